@@ -1,0 +1,88 @@
+// Addresses on the council's site. Each has one spelling, so that a request can be matched with
+// the referrers that name it.
+import url
+
+// A path and its query, such as /bins?zone=2. It's all printable ASCII, so it's safe to show.
+pub type Address = distinct Text
+
+// These say how a visitor came, and not which page they asked for. So does any name with utm_.
+const tracking_names: List<Text> = ["fbclid", "gclid", "msclkid", "mc_cid", "mc_eid", "_ga", "_gl"]
+
+const unreserved = ascii_set_where(c => c.is_letter() or c.is_digit() or "-._~".has(c))
+
+// Browsers differ on whether to escape these, and servers treat both spellings alike.
+const optionally_escaped = ascii_set("!'()*,:@[]")
+
+// Escaping one of these changes what it means.
+const delimiters = ascii_set("/?&=+;$")
+
+// Reads a request's target. Returns none unless it starts with a slash.
+pub fn Address.read(target: [u8]) -> Address? {
+  if not target.starts_with("/") { return none }
+  spelled = normalize_escapes(target.cut('#').0)
+  (path, query) = spelled.cut('?')
+  var text = url.remove_dot_segments(merge_slashes(path))
+  parameters = (query else "").split('&').filter(pair => pair != "" and not is_tracking(pair))
+  if not parameters.is_empty() { text += "?{parameters.join("&")}" }
+  Address(text)
+}
+
+pub fn Address.without_query(self) -> Address { Address(Text(self).cut('?').0) }
+
+pub fn Address.query(self) -> Text { Text(self).cut('?').1 else "" }
+
+// Returns the address that a whole URL names, or none if it isn't on one of these hosts.
+pub fn on_site(link: [u8], hosts: [Host]) -> Address? {
+  rest = try link.cut_bytes("://").1
+  host_end = rest.find_in(ends_host) else rest.size
+  if not hosts.has(try Host.read(try rest[..host_end].utf8())) { return none }
+  Address.read(concat(["/", rest[host_end..]]))
+}
+
+const ends_host = ascii_set("/?#")
+
+// A host's name in lower case, without "www." or a port.
+pub type Host = distinct Text
+
+pub fn Host.read(text: Str) -> Host? {
+  (name, port) = text.cut(':')
+  if port is some(digits) and digits.to_u64() is none { return none }
+  if name.is_empty() or not name.bytes.all(c => unreserved.has(c)) { return none }
+  Host(name.lower_ascii().trim_prefix("www.").trim_suffix("."))
+}
+
+fn is_tracking(pair: Str) -> Bool {
+  name = pair.cut('=').0
+  name.starts_with("utm_") or tracking_names.has(name)
+}
+
+// Servers do this too. It also keeps a destination such as //example.com from naming another site.
+fn merge_slashes(path: Str) -> Text {
+  var merged = ""
+  for c in path.chars {
+    if c != '/' or not merged.ends_with("/") { merged.push_char(c) }
+  }
+
+  merged
+}
+
+fn normalize_escapes(raw: [u8]) -> Text {
+  var text = "", at = 0
+  while at < raw.size {
+    escaped = if raw[at] == '%' { hex_byte(raw, at + 1) } else { none }
+    byte = escaped else raw[at]
+    is_plain = unreserved.has(byte)
+      or optionally_escaped.has(byte)
+      or (escaped is none and delimiters.has(byte))
+    if is_plain { text.push_char(Char(byte)) } else { text += [byte].percent_encode() }
+    at += if escaped is none { 1 } else { 3 }
+  }
+
+  text
+}
+
+// Reads the two hexadecimal digits at this position.
+pub fn hex_byte(raw: [u8], at: Int) -> u8? {
+  digits = try raw.slice(at, at + 2)
+  u8.of(try digits.parse_digits(16))
+}

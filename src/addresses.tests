@@ -1,0 +1,42 @@
+test "spellings of one page give one address" {
+  target = each(
+    "/waste/bins",
+    "/waste/%62ins",
+    "//waste///bins",
+    "/rates/../waste/./bins",
+    "/waste/bins#monday",
+    "/waste/bins?",
+    "/waste/bins?utm_source=newsletter&fbclid=1",
+  )
+  expect Address.read(target) == Address("/waste/bins")
+}
+
+test "what can name another page is kept" {
+  target = each("/Bins", "/bins/", "/bins?zone=2&week=1", "/a%2Fb", "/search?q=a%26b+c")
+  expect Address.read(target) == Address(target)
+}
+
+expect Address.read("/bin days %282027%29.pdf") == Address("/bin%20days%20(2027).pdf")
+expect Address.read("/café") == Address.read("/caf%c3%a9")
+expect Address.read("/100%") == Address("/100%25")
+expect Address.read("*") is none
+
+test "an address is printable, stays on the site, and reads back as itself" (raw: List<u8>) {
+  address = Address.read(concat(["/", raw])) else panic("it starts with a slash")
+  text = Text(address)
+  expect text.bytes.all(c => c is '!'..='~')
+  expect text.starts_with("/") and not text.starts_with("//")
+  expect Address.read(text) == address
+}
+
+test "only the site's own hosts are on the site" {
+  hosts = [Host("council.example")]
+  expect on_site("https://WWW.Council.example:443/bins?a=1", hosts) == Address("/bins?a=1")
+  expect on_site("http://council.example", hosts) == Address("/")
+  expect on_site("https://council.example.test/bins", hosts) is none
+  expect on_site("https://council.example:1@other.example/bins", hosts) is none
+  expect on_site("https://other.example/?to=https://council.example/bins", hosts) is none
+  expect on_site("-", hosts) is none
+}
+
+expect Host.read("https://council.example") is none
