@@ -1,0 +1,81 @@
+// Reads a line of the combined log format that Apache and nginx write:
+//
+//   v81 - - [04/Jan/2027:09:00:00 +1100] "GET /bins HTTP/1.1" 404 512 "REFERRER" "BROWSER"
+import zone
+import ./addresses { Address, Host }
+
+pub type Method = get | head | post
+
+pub data Request {
+  time: Moment,
+  local_time: zone.LocalTime,  // The time as the log wrote it, for finding the line again.
+  method: Method,
+  address: Address,
+  status: Status,
+  referrer: Address?,  // This is none unless the visitor came from a page on the site.
+}
+
+pub type Status = Int where 0 <= it <= 999
+
+pub data Entry { visitor: Text, browser: Text, request: Request }
+
+pub table Damage | message: Str {
+  bad_layout     | "it isn't in the combined log format"
+  no_visitor     | "it has no visitor id"
+  bad_time       | "its time isn't like 04/Jan/2027:09:00:00 +1100"
+  bad_status     | "its status isn't a number from 0 to 999"
+}
+
+pub fn Request.is_served(self) -> Bool { @status is 200 | 203 | 206 | 304 }
+
+pub fn Request.is_missing(self) -> Bool { @status is 404 | 410 }
+
+// Returns none for a sound line that isn't about a page, such as an OPTIONS request or a connection
+// that sent nothing. Fields after the browser's name are ignored.
+pub fn parse(line: [u8], hosts: [Host]) -> Entry? {
+  (visitor, some(after_visitor)) = line.cut(' ') else fail Damage.bad_layout
+  (_, some(from_time)) = after_visitor.cut('[') else fail Damage.bad_layout
+  (time_field, some(after_time)) = from_time.cut(']') else fail Damage.bad_layout
+  (request_line, after_request) = next_quoted(after_time)
+  (referrer, after_referrer) = next_quoted(after_request)
+  (browser, _) = next_quoted(after_referrer)
+
+  if visitor.is_empty() or visitor == "-" { fail Damage.no_visitor }
+  written = zone.parse("%d/%b/%Y:%T %z", time_field.utf8_lossy()) else fail Damage.bad_time
+  time = written.moment() else fail Damage.bad_time
+  number = after_request.trim_start().cut(' ').0.parse_digits(10) else fail Damage.bad_status
+  status = Status.of(number) else fail Damage.bad_status
+
+  (method, after_method) = request_line.cut(' ')
+  target = (try after_method).cut_last(' ').0
+  request = Request {
+    time,
+    local_time: written.local_time(),
+    method: try Method.from_name(method.utf8_lossy().lower_ascii()),
+    address: try (Address.read(target) else addresses.on_site(target, hosts)),
+    status,
+    referrer: addresses.on_site(referrer, hosts),
+  }
+
+  Entry { visitor: visitor.utf8_lossy(), browser: browser.utf8_lossy(), request }
+}
+
+// Returns the next field in quotes, with its \" and \xHH escapes undone, and what follows it.
+fn next_quoted(line: [u8]) -> (List<u8>, [u8]) {
+  opening = line.find('"') else fail Damage.bad_layout
+  var field = List<u8>(), at = opening + 1
+  loop {
+    byte = line.get(at) else fail Damage.bad_layout
+    if byte == '"' { return (field, line[at + 1..]) }
+    if byte != '\\' {
+      field.push(byte)
+      at += 1
+    } else if line.get(at + 1) == 'x' and addresses.hex_byte(line, at + 2) is some(escaped) {
+      field.push(escaped)
+      at += 4
+    } else {
+      field.push(line.get(at + 1) else fail Damage.bad_layout)
+      at += 2
+    }
+  }
+}
