@@ -3,6 +3,7 @@
 //   v81 - - [04/Jan/2027:09:00:00 +1100] "GET /bins HTTP/1.1" 404 512 "REFERRER" "BROWSER"
 import zone
 import ./addresses { Address, Host }
+import ./kinds { Kind, Patterns }
 
 pub type Method = get | head | post
 
@@ -11,6 +12,7 @@ pub data Request {
   local_time: zone.LocalTime,  // The time as the log wrote it, for finding the line again.
   method: Method,
   address: Address,
+  kind: Kind,
   status: Status,
   referrer: Address?,  // This is none unless the visitor came from a page on the site.
 }
@@ -32,7 +34,7 @@ pub fn Request.is_missing(self) -> Bool { @status is 404 | 410 }
 
 // Returns none for a sound line that isn't about a page, such as an OPTIONS request or a connection
 // that sent nothing. Fields after the browser's name are ignored.
-pub fn parse(line: [u8], hosts: [Host]) -> Entry? {
+pub fn parse(line: [u8], hosts: [Host], patterns: Patterns) -> Entry? {
   (visitor, some(after_visitor)) = line.cut(' ') else fail Damage.bad_layout
   (_, some(from_time)) = after_visitor.cut('[') else fail Damage.bad_layout
   (time_field, some(after_time)) = from_time.cut(']') else fail Damage.bad_layout
@@ -48,11 +50,13 @@ pub fn parse(line: [u8], hosts: [Host]) -> Entry? {
 
   (method, after_method) = request_line.cut(' ')
   target = (try after_method).cut_last(' ').0
+  address = try (Address.read(target) else addresses.on_site(target, hosts))
   request = Request {
     time,
     local_time: written.local_time(),
     method: try Method.from_name(method.utf8_lossy().lower_ascii()),
-    address: try (Address.read(target) else addresses.on_site(target, hosts)),
+    address,
+    kind: patterns.kind_of(address),
     status,
     referrer: addresses.on_site(referrer, hosts),
   }

@@ -3,7 +3,7 @@ import time
 const sample = `v81 - - [04/Jan/2027:09:00:05 +1100] "GET /bins?zone=2 HTTP/1.1" 404 512 `
   + `"https://www.council.example/waste" "Mozilla/5.0 (\"quoted\")" 0.003`
 
-fn parsed(line: Str) -> Entry? { parse(line, [Host("council.example")]) }
+fn parsed(line: Str) -> Entry? { parse(line, [Host("council.example")], Patterns {}) }
 
 test "reads every field of a line" {
   entry = parsed(sample) else panic("it's a request for a page")
@@ -11,7 +11,7 @@ test "reads every field of a line" {
   expect entry.request.time == time.parse("2027-01-03T22:00:05Z")
   expect "{entry.request.local_time}" == "2027-01-04T09:00:05"
   expect entry.request.method == :get and entry.request.status == 404
-  expect entry.request.address == Address("/bins?zone=2")
+  expect entry.request.address == Address("/bins?zone=2") and entry.request.kind == :page
   expect entry.request.referrer == Address("/waste")
 }
 

@@ -1,0 +1,50 @@
+// A log has no content types, so what an address holds is judged from how it's written.
+import glob
+import ./addresses { Address }
+
+// A background request is one that a page makes by itself, for a style, a picture or a script.
+pub type Kind = page | search | download | background
+
+// The web team's own patterns, which overrule the guesses. Each is matched with a whole path.
+pub data Patterns {
+  background: List<Text> = [],
+  search: List<Text> = [],
+  download: List<Text> = [],
+}
+
+const download_extensions = words("pdf doc docx odt rtf xls xlsx ods csv ppt pptx ics zip epub kml")
+
+const background_extensions = words(
+  "css js mjs map json xml axd webmanifest ico png jpg jpeg gif svg webp avif woff woff2 ttf otf eot"
+)
+
+const background_names = words("api ajax admin-ajax wp-json cdn-cgi")
+const search_names = words("search search-results site-search")
+const search_parameters = words("q s query search keywords")
+
+fn words(text: Str) -> Set<Text> { Set.of(text.words().map(word => Text(word))) }
+
+pub fn Patterns.kind_of(self, address: Address) -> Kind {
+  path = Text(address.without_query())
+  if matches_any(@background, path) { return :background }
+  if matches_any(@search, path) { return :search }
+  if matches_any(@download, path) { return :download }
+  guess(path.lower_ascii(), address.query().lower_ascii())
+}
+
+fn matches_any(patterns: [Text], path: Str) -> Bool {
+  patterns.any(pattern => glob.matches_wildcard(pattern, path))
+}
+
+fn guess(path: Str, query: Str) -> Kind {
+  extension = path.cut_last('.').1 else ""
+  if download_extensions.has(extension) { return :download }
+  if background_extensions.has(extension) or has_name(path, background_names) { return :background }
+  has_terms = query.split('&').any(pair => search_parameters.has(pair.cut('=').0))
+  if has_terms or has_name(path, search_names) { :search } else { :page }
+}
+
+// Whether a folder or a file in the path has one of these names, with any extension.
+fn has_name(path: Str, names: Set<Text>) -> Bool {
+  path.split('/').any(segment => names.has(segment.cut('.').0))
+}

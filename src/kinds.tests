@@ -1,0 +1,22 @@
+test "guesses from the extension, the path and the query" {
+  (address, kind) = each(
+    ("/", Kind.page),
+    ("/research/v1.pdf/notes", Kind.page),
+    ("/bins.aspx?file=a.pdf", Kind.page),
+    ("/files/Bins.PDF?v=2", Kind.download),
+    ("/api/search/bins.ics", Kind.download),
+    ("/Search.aspx", Kind.search),
+    ("/?page=2&s=bins", Kind.search),
+    ("/search/style.css", Kind.background),
+    ("/api/suggest?q=bi", Kind.background),
+  )
+  expect Patterns {}.kind_of(Address(address)) == kind
+}
+
+test "the team's patterns overrule the guesses" {
+  patterns = Patterns { background: ["/track/*"], search: ["/find"], download: ["/media/*/get"] }
+  expect patterns.kind_of(Address("/track/a.pdf")) == :background
+  expect patterns.kind_of(Address("/find?words=bins")) == :search
+  expect patterns.kind_of(Address("/media/41/get")) == :download
+  expect patterns.kind_of(Address("/finder")) == :page
+}
