@@ -1,0 +1,57 @@
+// What the logs last showed about each address. The live site is never asked.
+import ./addresses { Address }
+import ./requests { Request }
+
+// These run from best to worst. Of two answers in the same second, the worse one is believed.
+pub type State = working | redirecting | restricted | missing
+
+pub data Answer { time: Moment, state: State }
+
+pub type Site { pub readonly answers: Map<Address, Answer> }
+
+pub fn Site.new() -> Site { Site { answers: Map() } }
+
+// Returns none if the logs don't say.
+pub fn Site.state(self, address: Address) -> State? { @answers.get(address)?.state }
+
+// Requests may come in any order.
+pub fn Site.observe(edit self, request: Request) {
+  spec previous = (old @answers).get(request.address)
+
+  // A page that's found missing stays so, unless a later answer is known.
+  claim if request.method != :post and request.status is 404 | 410 {
+    @state(request.address) == :missing or (previous is some(known) and known.time > request.time)
+  }
+
+  // A page only comes to count as working by being served, later than every other answer.
+  claim if @state(request.address) == :working and previous?.state != :working {
+    request.method != :post
+      and request.status is 200 | 203 | 206 | 304
+      and (if previous is some(known) { known.time < request.time })
+  }
+
+  claim every other: Address {
+    other == request.address or @answers.get(other) == (old @answers).get(other)
+  }
+
+  answer = Answer { time: request.time, state: state_shown_by(request) else return }
+  edit latest = @answers.get_or_insert(request.address, answer)
+  if answer.supersedes(latest) { latest = answer }
+}
+
+fn Answer.supersedes(self, other: Answer) -> Bool {
+  @time > other.time or (@time == other.time and Int(@state) > Int(other.state))
+}
+
+// A redirected visitor arrives with a GET, so the answer to a POST says nothing. Nor does a passing
+// fault of the server.
+fn state_shown_by(request: Request) -> State? {
+  if request.method == :post { return none }
+  if request.is_served() { return :working }
+  if request.is_missing() { return :missing }
+  match request.status {
+    301 | 302 | 303 | 307 | 308 => :redirecting
+    401 | 403 => :restricted
+    else => none
+  }
+}
