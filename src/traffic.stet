@@ -1,0 +1,56 @@
+// Gathers the logs' requests into people's visits.
+import ./requests { Entry, Request }
+import ./site { Site }
+
+// What one browser asked for without a long pause, in order of time, from all of its tabs.
+pub data Visit { visitor: Str, requests: [Request] }
+
+pub type Traffic {
+  pub readonly site: Site,
+  by_browser: Map<(Text, Text), List<Request>>,  // The key is a visitor's id and a browser's name.
+}
+
+const robot_marks: List<Text> = [
+  "bot/", "bot-", "bot;", "bot)", "crawl", "spider", "+http", "linkcheck", "siteimprove",
+  "headless", "curl/", "wget/", "python", "go-http-client",
+]
+
+// No resident meets more missing pages than this in one visit.
+const most_dead_ends = 50
+
+pub fn Traffic.new() -> Traffic { Traffic { site: Site.new(), by_browser: Map() } }
+
+pub fn Traffic.add(edit self, take entry: Entry) {
+  // Even a robot's request shows whether a page is there.
+  @site.observe(entry.request)
+
+  Entry { visitor, browser, request } = take entry
+  if request.kind == :background or request.method == :head or names_a_robot(browser) { return }
+  @by_browser.get_or_insert((visitor, browser), []).push(request)
+}
+
+// Requests in the same second keep the order that they were logged in.
+pub fn Traffic.each_visit(edit self, longest_pause: Duration, handle: fn(Visit)) {
+  for (visitor, _), edit history in @by_browser {
+    history.sort_by(request => request.time)
+    var start = 0
+    for end in 1..=history.size {
+      if end < history.size and history[end].time - history[end - 1].time <= longest_pause {
+        continue
+      }
+
+      handle(Visit { visitor, requests: history[start..end] })
+      start = end
+    }
+  }
+}
+
+// Whether this is a link checker or a scanner that passes itself off as a browser.
+pub fn Visit.is_scan(self) -> Bool {
+  @requests.count(request => request.is_missing()) > most_dead_ends
+}
+
+fn names_a_robot(browser: Str) -> Bool {
+  name = browser.lower_ascii()
+  robot_marks.any(mark => name.contains(mark))
+}
