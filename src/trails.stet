@@ -5,12 +5,17 @@
 import ./addresses { Address }
 import ./requests { Request }
 
+// Nobody reads a page and acts on it faster than this.
+pub const reaction_time = 3s
+
 // Where a request stands. `from` is the position in the visit of the request that led to it.
 pub type Place =
   | outside            // in another tab, or before or after the hunt
   | unclear            // perhaps on the trail, and so not counted
   | dead_link          // the dead link, or another try of it
   | click(from: Size)  // a link, a search or a form on a page of the trail
+  | back(from: Size)   // a page before the dead link, which the Back button fetched again
+  | back_and_click     // another link on the page that held the dead one
 
 pub fn Place.is_on_trail(self) -> Bool { self is not :outside | :unclear }
 
@@ -18,24 +23,62 @@ pub fn Place.is_on_trail(self) -> Bool { self is not :outside | :unclear }
 pub fn rebuild(visit: [Request], start: Size, longest_pause: Duration) -> List<Place> {
   require start < visit.size
 
+  // Going back and clicking discards the pages ahead. So while those are still in use, a click on
+  // an earlier page has to be in another tab.
+  forward = follow(visit, start, longest_pause, back_after: visit.size)
+  last_click = forward.find_last_where(place => place is :click(_))
+  follow(visit, start, longest_pause, back_after: last_click else start)
+}
+
+// Only the requests after position `back_after` can be back steps.
+fn follow(visit: [Request], start: Size, longest_pause: Duration, back_after: Size) -> List<Place> {
+  require start < visit.size
+
+  way_in = way_in_to(visit, start)
   var places = List.filled(visit.size, Place.outside), last_step = visit[start].time
   var tabs = Tabs { on_trail: Map(), elsewhere: Set() }
   for at, request in visit {
     if request.time - last_step > longest_pause { break }
-    place: Place = if at < start { :outside } else { tabs.place_of(request, visit[start]) }
-    places[at] = place
-    if place.is_on_trail() {
+    if at < start and way_in.pages.has(request.address) { continue }
+    if at >= start {
+      places[at] = tabs.place_of(request, way_in, may_go_back: at > back_after)
+    }
+
+    if places[at].is_on_trail() {
       tabs.on_trail[request.address] = at
       last_step = request.time
     } else {
       tabs.elsewhere.add(request.address)
 
       // A page that came from the browser's cache only shows up as a referrer.
-      if request.referrer is some(page) and not tabs.on_trail.has(page) { tabs.elsewhere.add(page) }
+      if request.referrer is some(page) and not tabs.is_related(page, way_in) {
+        tabs.elsewhere.add(page)
+      }
     }
   }
 
   places
+}
+
+// The chain of clicks that ended at the dead link, which is what the Back button goes through.
+type WayIn {
+  dead: Request,
+  pages: Set<Address>,
+  next_page: Map<(Address, Address?), Address>,  // The key is a request's address and referrer.
+}
+
+fn way_in_to(visit: [Request], start: Size) -> WayIn {
+  require start < visit.size
+
+  var way_in = WayIn { dead: visit[start], pages: Set(), next_page: Map() }, at = start
+  while visit[at].referrer is some(page) {
+    way_in.pages.add(page)
+    earlier = visit[..at].find_last_where(request => request.address == page) else break
+    _ = way_in.next_page.get_or_insert((page, visit[earlier].referrer), visit[at].address)
+    at = earlier
+  }
+
+  way_in
 }
 
 // The pages that the visitor may have open. A page may be in both.
@@ -44,11 +87,32 @@ type Tabs {
   elsewhere: Set<Address>,
 }
 
-fn Tabs.place_of(self, request: Request, dead: Request) -> Place {
-  if request.address == dead.address { return :dead_link }
-  page = request.referrer else return :outside
-  from = @on_trail.get(page) else return :outside
+fn Tabs.is_related(self, page: Address, way_in: WayIn) -> Bool {
+  @on_trail.has(page) or way_in.pages.has(page)
+}
 
-  // Any tab that shows the dead link is hunting for the same thing.
-  if @elsewhere.has(page) and page != dead.address { :unclear } else { :click(from) }
+fn Tabs.place_of(self, request: Request, way_in: WayIn, may_go_back: Bool) -> Place {
+  dead = way_in.dead
+  if request.address == dead.address { return :dead_link }
+  if request.referrer is some(page) {
+    // Any tab that shows the dead link is hunting for the same thing.
+    if @elsewhere.has(page) and page != dead.address {
+      return if @is_related(page, way_in) { :unclear } else { :outside }
+    }
+
+    // This may be a tab that was opened on the way in, loading again.
+    if way_in.pages.has(page) and @elsewhere.has(request.address) { return :unclear }
+    if @on_trail.get(page) is some(from) { return :click(from) }
+  }
+
+  // If the Back button fetches a page, it sends the same referrer as the first time.
+  if way_in.next_page.get((request.address, request.referrer)) is some(left) {
+    return if may_go_back and @on_trail.get(left) is some(from) { :back(from) } else { :unclear }
+  }
+
+  // More often it fetches nothing, and only the next click shows.
+  page = request.referrer else return :outside
+  if not way_in.pages.has(page) { return :outside }
+  has_reacted = request.time - dead.time >= reaction_time
+  if may_go_back and has_reacted and page == dead.referrer { :back_and_click } else { :unclear }
 }

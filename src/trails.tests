@@ -38,3 +38,39 @@ test "a busy unrelated tab doesn't keep a trail alive" {
   expect places_of("0 /old 404; 900 /news 200; 1800 / 200 /old")[2] == :click(0)
   expect places_of("0 /old 404; 900 /news 200; 1801 / 200 /old")[2] == :outside
 }
+
+const way_to_dead_link = "0 / 200; 5 /waste 200 /; 10 /old 404 /waste;"
+
+fn places_after_dead_link(rows: Str) -> List<Place> { places_of(way_to_dead_link + rows)[3..] }
+
+test "the trail goes back to the page that held the dead link, and on from there" {
+  expect places_after_dead_link("15 /bins 200 /waste; 20 /bins.pdf 200 /bins")
+    == [:back_and_click, :click(3)]
+}
+
+test "the trail goes back through pages that are fetched again" {
+  expect places_after_dead_link("12 /waste 304 /; 13 / 200; 20 /bins 200 /")
+    == [:back(2), :back(3), :click(4)]
+}
+
+test "a page further back may be in another tab, unless the visitor is seen to return" {
+  expect places_after_dead_link("20 /rates 200 /") == [:unclear]
+  expect places_after_dead_link("15 / 200; 20 /rates 200 /") == [:unclear, :unclear]
+  expect places_after_dead_link("15 / 200 /old; 20 /bins 200 /") == [:click(2), :click(3)]
+}
+
+test "a tab that was opened along with the dead link isn't a back step" {
+  expect places_after_dead_link("12 /rates 200 /waste; 30 /rates.pdf 200 /rates")
+    == [:unclear, :outside]
+}
+
+test "a click isn't a back step if the hunt then carries on from the dead link" {
+  rows = "15 /search 200 /old; 20 /rates.pdf 200 /waste; 25 /bins 200 /search"
+  expect places_after_dead_link(rows) == [:click(2), :unclear, :click(3)]
+}
+
+test "a tab that was opened on the way in stays off the trail, even if it loads again" {
+  rows = "0 / 200; 2 /rates.pdf 200 /; 4 /pets 200 /; 10 /old 404 /; 20 /rates.pdf 206 /;"
+    + "25 /dog.pdf 200 /pets"
+  expect places_of(rows)[4..] == [:unclear, :outside]
+}
