@@ -1,0 +1,98 @@
+// Follows each trail from its dead link to a download, a completed form or surrender.
+import ./addresses { Address }
+import ./requests { Request }
+import ./traffic { Visit }
+import ./trails { Place, reaction_time }
+
+pub type Outcome =
+  | downloaded(Address)
+  | completed_form(Address)  // This is the page that shows the form, and not where it was sent.
+  | gave_up
+  | unclear  // The trail couldn't be told apart from the visitor's other tabs.
+
+// A request on a trail, with its position in the visit.
+pub data Step { at: Size, place: Place, request: Request }
+
+pub data Hunt {
+  link: Address,
+  visitor: Text,
+  began: Moment,
+  outcome: Outcome,
+  trail: List<Step> = [],  // Only a successful hunt keeps it. The last step is the success.
+}
+
+pub fn Hunt.destination(self) -> Address? {
+  match @outcome {
+    :downloaded(address) | :completed_form(address) => address
+    :gave_up | :unclear => none
+  }
+}
+
+pub fn hunts_in(visit: Visit, longest_pause: Duration) -> List<Hunt> {
+  var hunts = List<Hunt>(), hunted_until = Map<Address, Size>()
+  for start, dead in visit.requests {
+    if dead.method != :get or not dead.is_missing() { continue }
+
+    // Trying the link again is part of the hunt that's under way.
+    if hunted_until.get(dead.address) is some(previous_end) and start <= previous_end { continue }
+    places = trails.rebuild(visit.requests, start, longest_pause)
+    (end, outcome) = ending(visit.requests, places, dead)
+    hunted_until[dead.address] = end
+
+    var hunt = Hunt { link: dead.address, visitor: visit.visitor, began: dead.time, outcome }
+    if hunt.destination() is not none { hunt.trail = steps(visit.requests, places[..=end]) }
+    hunts.push(hunt)
+  }
+
+  hunts
+}
+
+// Returns the position of the hunt's last request, and how it ended.
+fn ending(visit: [Request], places: [Place], dead: Request) -> (Size, Outcome) {
+  require places.size == visit.size
+
+  for at, request in visit {
+    if places[at] is not :click(_) | :back_and_click { continue }
+    if request.kind == :download and request.is_served() {
+      return (at, :downloaded(request.address))
+    }
+
+    if not is_accepted_form(request, next: visit.get(at + 1)) { continue }
+
+    // The dead link was on a form, which the visitor finished without it.
+    if request.referrer == dead.referrer { return (at, :gave_up) }
+    if places[at] is :click(from) and was_filled_in(visit[from], sent: request.time) {
+      return (at, :completed_form(visit[from].address))
+    }
+  }
+
+  last = places.find_last_where(place => place.is_on_trail())
+    else panic("the dead link is on its own trail")
+  (last, if places.has(:unclear) { :unclear } else { :gave_up })
+}
+
+fn is_accepted_form(request: Request, next: Request?) -> Bool {
+  // Some search boxes post to the page that they're on, which redirects to the results.
+  is_search_box = next is some(results)
+    and results.kind == :search
+    and results.time - request.time < reaction_time
+  request.method == :post
+    and request.kind == :page
+    and request.status is 200 | 201 | 302 | 303
+    and not is_search_box
+}
+
+// A form on an error page or among search results only gives feedback, and one that's sent as soon
+// as its page loads was sent by a script.
+fn was_filled_in(page: Request, sent: Moment) -> Bool {
+  page.kind == :page and not page.is_missing() and sent - page.time >= reaction_time
+}
+
+fn steps(visit: [Request], places: [Place]) -> List<Step> {
+  var trail = List<Step>()
+  for at, place in places {
+    if place.is_on_trail() { trail.push(Step { at, place, request: visit[at] }) }
+  }
+
+  trail
+}
