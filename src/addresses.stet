@@ -44,11 +44,19 @@ const ends_host = ascii_set("/?#")
 // A host's name in lower case, without "www." or a port.
 pub type Host = distinct Text
 
-pub fn Host.read(text: Str) -> Host? {
-  (name, port) = text.cut(':')
-  if port is some(digits) and digits.to_u64() is none { return none }
-  if name.is_empty() or not name.bytes.all(c => unreserved.has(c)) { return none }
-  Host(name.lower_ascii().trim_prefix("www.").trim_suffix("."))
+pub Host is Shown {
+  fn text(self) -> Text { Text(self) }
+}
+
+pub Host is FromText {
+  misfit = "must be a host name, such as council.example"
+
+  fn read(text: Str) -> Host? {
+    (name, port) = text.cut(':')
+    if port is some(digits) and digits.to_u64() is none { return none }
+    if name.is_empty() or not name.bytes.all(c => unreserved.has(c)) { return none }
+    Host(name.lower_ascii().trim_prefix("www.").trim_suffix("."))
+  }
 }
 
 fn is_tracking(pair: Str) -> Bool {

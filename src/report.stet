@@ -1,0 +1,70 @@
+// Writes the findings for the web team.
+import ./findings { Finding, Verdict }
+import ./hunts { Hunt }
+
+table Section | title: Str {
+  redirects   | "Proposed redirects"
+  divided     | "Links whose visitors wanted different things"
+  others      | "Other dead links"
+}
+
+table section_of(verdict: Verdict) -> Section {
+  :redirect(_) => :redirects
+  :divided     => :divided
+  else         => :others
+}
+
+pub fn text(findings: [Finding]) -> Text {
+  hunts = findings.sum(finding => finding.hunt_count).with_noun("hunt", "hunts")
+  var out = "Found {hunts} from {findings.size.with_noun("dead link", "dead links")}.\n"
+  by_section = busiest_first(findings).group_by(finding => section_of(finding.verdict))
+  for section in Section.all {
+    listed = by_section.get(section) else continue
+    out += "\n== {section.title} ({listed.size}) ==\n"
+    for finding in listed { add_finding(edit out, finding) }
+  }
+
+  out
+}
+
+fn busiest_first(findings: [Finding]) -> List<Finding> {
+  findings.sorted_by(finding => (-finding.hunt_count, Text(finding.link)))
+}
+
+fn add_finding(edit out: Text, finding: Finding) {
+  out += "\n{finding.link} {conclusion(finding.verdict)}\n  {tally(finding)}\n"
+  var groups = finding.votes.group_by(vote => destination_of(vote)).into_list()
+  groups.sort_by(((destination, votes)) => (-votes.size, destination[..]))
+  for (destination, votes) in groups {
+    out += "  {votes.size.with_noun("visitor", "visitors")} ended at {destination}\n"
+  }
+}
+
+fn destination_of(vote: Hunt) -> Text {
+  Text(vote.destination() else panic("only a successful hunt is a vote"))
+}
+
+fn conclusion(verdict: Verdict) -> Text {
+  match verdict {
+    :redirect(to) => "-> {to}"
+    :divided => "(no destination has a large enough share)"
+    :too_few => "(too few hunts agree)"
+    :nothing_found => "(no hunt succeeded)"
+    :bad_destination(:missing) => "(its destination is now missing too)"
+    :bad_destination(:redirecting) => "(its destination now redirects)"
+    :bad_destination(_) => "(its destination isn't known to work for everyone)"
+    :could_loop => "(a redirect could loop, as hunts end at this path with a query)"
+    :no_longer_missing => "(no longer missing)"
+  }
+}
+
+fn tally(finding: Finding) -> Text {
+  successes = finding.hunt_count - finding.gave_up_count - finding.unclear_count
+  counts = [
+    (successes, "succeeded"),
+    (finding.gave_up_count, "gave up"),
+    (finding.unclear_count, "couldn't be told from other tabs"),
+  ]
+  parts = counts.filter(((count, _)) => count > 0).map(((count, label)) => "{count} {label}")
+  "{finding.hunt_count.with_noun("hunt", "hunts")}: {parts.join(", ")}"
+}
