@@ -41,7 +41,27 @@ test "reports each kind of link in its own section" with scenarios {
       1 hunt: 1 gave up
 
     """
-  with_tool(() => { expect run(log) == CommandResult { stdout: expected } })
+  with_tool(() => {
+    expect run(log, "--trails 0") == CommandResult { stdout: expected }
+  })
+}
+
+test "a redirect comes with its latest trails, which name no visitor" with scenarios {
+  log = log_of("60 /old 404; 64 /bins.pdf 200 /old", "di") + three_visitors(calendar_hunt)
+  expected = """
+    /old -> /bins.pdf
+      4 hunts: 4 succeeded
+      4 visitors ended at /bins.pdf
+        Trail from 2027-01-04T00:00:00
+           0s  /old (missing)
+           5s  /bins
+           9s  /bins.pdf (downloaded)
+        Trail from 2027-01-04T00:01:00
+           0s  /old (missing)
+           4s  /bins.pdf (downloaded)
+
+    """
+  with_tool(() => { expect run(log, "--trails 2").stdout.ends_with(expected) })
 }
 
 test "a hunt may span logs, which may come in any order or twice" with scenarios {

@@ -1,4 +1,5 @@
 // Writes the findings for the web team.
+import ./drawing
 import ./findings { Finding, Verdict }
 import ./hunts { Hunt }
 
@@ -14,14 +15,15 @@ table section_of(verdict: Verdict) -> Section {
   else         => :others
 }
 
-pub fn text(findings: [Finding]) -> Text {
+// Shows the latest `trail_count` trails for each destination.
+pub fn text(findings: [Finding], trail_count: Size) -> Text {
   hunts = findings.sum(finding => finding.hunt_count).with_noun("hunt", "hunts")
   var out = "Found {hunts} from {findings.size.with_noun("dead link", "dead links")}.\n"
   by_section = busiest_first(findings).group_by(finding => section_of(finding.verdict))
   for section in Section.all {
     listed = by_section.get(section) else continue
     out += "\n== {section.title} ({listed.size}) ==\n"
-    for finding in listed { add_finding(edit out, finding) }
+    for finding in listed { add_finding(edit out, finding, trail_count) }
   }
 
   out
@@ -31,12 +33,16 @@ fn busiest_first(findings: [Finding]) -> List<Finding> {
   findings.sorted_by(finding => (-finding.hunt_count, Text(finding.link)))
 }
 
-fn add_finding(edit out: Text, finding: Finding) {
+fn add_finding(edit out: Text, finding: Finding, trail_count: Size) {
   out += "\n{finding.link} {conclusion(finding.verdict)}\n  {tally(finding)}\n"
   var groups = finding.votes.group_by(vote => destination_of(vote)).into_list()
   groups.sort_by(((destination, votes)) => (-votes.size, destination[..]))
   for (destination, votes) in groups {
     out += "  {votes.size.with_noun("visitor", "visitors")} ended at {destination}\n"
+    for vote in votes.sorted_by(vote => (vote.began, vote.visitor[..])).last_items(trail_count) {
+      out += "    Trail from {vote.trail[0].request.local_time}\n"
+      for line in drawing.lines(vote) { out += "    {line}\n" }
+    }
   }
 }
 
