@@ -18,6 +18,7 @@ data Options {
   min_share: Percent = 70,      // their share of the visitors who found anything
   pause: Pause = 30m,           // a longer pause than this ends a hunt
   trails: Size = 3,             // how many trails to show for each destination
+  csv: Bool,                    // print only the proposed redirects, as CSV
   search: List<PathPattern>,    // paths that are site searches, such as /find
   download: List<PathPattern>,  // paths that are downloads, such as '/media/*'
   ignore: List<PathPattern>,    // paths that pages fetch by themselves, such as '/track/*'
@@ -102,7 +103,13 @@ fn main() -> u8 {
   var (traffic, damaged) = read_logs(options) catch e { return io.report(2, "deadlink: {e}") }
   found = find_hunts(edit traffic, options.pause)
   quorum = Quorum { min_hunts: options.min_hunts, min_share: options.min_share }
-  output = report.text(findings.weigh(found, traffic.site, quorum), options.trails)
+  links = findings.weigh(found, traffic.site, quorum)
+  output = if options.csv {
+    report.redirects_csv(links)
+  } else {
+    report.text(links, options.trails)
+  }
+
   io.with_stdout(add => add(output)) catch e {
     return io.report(3, "deadlink: the report is incomplete: {e}")
   }

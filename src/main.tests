@@ -64,6 +64,15 @@ test "a redirect comes with its latest trails, which name no visitor" with scena
   with_tool(() => { expect run(log, "--trails 2").stdout.ends_with(expected) })
 }
 
+test "--csv lists only the proposed redirects" with scenarios {
+  log = three_visitors("0 /a,b 404; 5 /bins.pdf 200 /a,b")
+    + log_of("0 /a,b 404; 5 /tip.pdf 200 /a,b; 9 /pool 404", "di")
+  expected = "from,to,agreeing_visitors,successful_visitors\n\"/a,b\",/bins.pdf,3,4\n"
+  with_tool(() => {
+    expect run(log, "--csv") == CommandResult { stdout: expected }
+  })
+}
+
 test "a hunt may span logs, which may come in any order or twice" with scenarios {
   with_tool(() => {
     write_file("first", three_visitors("0 /old 404; 5 /bins 200 /old"))

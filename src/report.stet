@@ -1,4 +1,5 @@
 // Writes the findings for the web team.
+import csv
 import ./drawing
 import ./findings { Finding, Verdict }
 import ./hunts { Hunt }
@@ -27,6 +28,19 @@ pub fn text(findings: [Finding], trail_count: Size) -> Text {
   }
 
   out
+}
+
+// Lists just the proposed redirects, for loading into a website's redirect manager.
+pub fn redirects_csv(findings: [Finding]) -> Text {
+  var out = csv.Writer.for_programs(',', line_ending: :lf)
+  out.write_row(["from", "to", "agreeing_visitors", "successful_visitors"])
+  for finding in busiest_first(findings) {
+    :redirect(to) = finding.verdict else continue
+    support = finding.votes.count(vote => vote.destination() == to)
+    out.write_row(["{finding.link}", "{to}", "{support}", "{finding.votes.size}"])
+  }
+
+  out.take_text()
 }
 
 fn busiest_first(findings: [Finding]) -> List<Finding> {
