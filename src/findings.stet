@@ -28,6 +28,27 @@ pub data Finding {
 
 // Returns one finding for each dead link.
 pub fn weigh(all_hunts: [Hunt], site: Site, quorum: Quorum) -> List<Finding> {
+  // The votes are real hunts, by different visitors, and no successful visitor is left out.
+  claim every finding in result { are_fair(finding.votes, finding.link, all_hunts) }
+
+  // Enough of them agree on a redirect, which leads from a missing page to one that works.
+  claim every finding in result {
+    if finding.verdict is :redirect(to) {
+      agree_on(to, finding.votes, quorum)
+        and site.state(finding.link) == :missing
+        and site.state(to) == :working
+    }
+  }
+
+  // Nobody is redirected twice, even by a server that ignores queries, so there's no loop.
+  claim every first in result {
+    every second in result {
+      if first.verdict is :redirect(to) and second.verdict is :redirect(_) {
+        second.link != to and second.link != to.without_query()
+      }
+    }
+  }
+
   paths = destination_paths(all_hunts)
   var findings = List<Finding>()
   for link, hunts in all_hunts.group_by(hunt => hunt.link) {
@@ -45,6 +66,24 @@ pub fn weigh(all_hunts: [Hunt], site: Site, quorum: Quorum) -> List<Finding> {
   findings
 }
 
+spec fn are_fair(votes: [Hunt], link: Address, hunts: [Hunt]) -> Bool {
+  votes.all_distinct(vote => vote.visitor)
+    and (every vote in votes {
+      hunts.has(vote) and vote.link == link and vote.destination() is not none
+    })
+    and every hunt in hunts {
+      if hunt.link == link and hunt.destination() is not none {
+        any vote in votes { vote.visitor == hunt.visitor and vote.began >= hunt.began }
+      }
+    }
+}
+
+spec fn agree_on(to: Address, votes: [Hunt], quorum: Quorum) -> Bool {
+  agreeing =
+    votes.count(vote => vote.outcome == :downloaded(to) or vote.outcome == :completed_form(to))
+  agreeing >= quorum.min_hunts and 100 * agreeing >= quorum.min_share * votes.size
+}
+
 fn decide(
   link: Address,
   votes: [Hunt],
@@ -52,6 +91,14 @@ fn decide(
   reached_paths: Set<Address>,
   quorum: Quorum,
 ) -> Verdict {
+  claim if result is :redirect(to) {
+    agree_on(to, votes, quorum)
+      and votes.any(vote => vote.destination() == to)
+      and site.state(link) == :missing
+      and site.state(to) == :working
+      and not reached_paths.has(link)
+  }
+
   if site.state(link) != :missing { return :no_longer_missing }
   favorite = most_wanted(votes) else return :nothing_found
   support = votes.count(vote => vote.destination() == favorite)
@@ -65,8 +112,25 @@ fn decide(
 }
 
 fn votes_in(hunts: [Hunt]) -> List<Hunt> {
+  claim result.all_distinct(vote => vote.visitor)
+  claim every vote in result { hunts.has(vote) and vote.destination() is not none }
+  claim every hunt in hunts {
+    if hunt.destination() is not none {
+      any vote in result { vote.visitor == hunt.visitor and vote.began >= hunt.began }
+    }
+  }
+
   var latest = Map<Text, Hunt>()
-  for hunt in hunts {
+  for at, hunt in hunts {
+    invariant every visitor, vote in latest {
+      vote.visitor == visitor and hunts.has(vote) and vote.destination() is not none
+    }
+
+    invariant every seen in hunts[..at] {
+      seen.destination() is none
+        or (latest.get(seen.visitor) is some(vote) and vote.began >= seen.began)
+    }
+
     if hunt.destination() is none { continue }
     if latest.get(hunt.visitor) is some(other) and other.began > hunt.began { continue }
     latest[hunt.visitor] = hunt
@@ -83,6 +147,10 @@ fn most_wanted(votes: [Hunt]) -> Address? {
 
 // The paths of the destinations that have a query.
 fn destination_paths(hunts: [Hunt]) -> Set<Address> {
+  claim every hunt in hunts {
+    if hunt.destination() is some(to) { to.without_query() == to or result.has(to.without_query()) }
+  }
+
   var paths = Set<Address>()
   for hunt in hunts {
     destination = hunt.destination() else continue
