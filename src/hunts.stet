@@ -28,7 +28,36 @@ pub fn Hunt.destination(self) -> Address? {
   }
 }
 
+// Whether the request at `end` is this success, and can't be in a tab that's unrelated to the dead
+// link at `start`.
+spec fn is_own_success(outcome: Outcome, visit: [Request], start: Int, end: Int) -> Bool {
+  0 <= end < visit.size and achieves(visit[end], outcome) and every others: Set<Int> {
+    if trails.are_unrelated(others, visit, start) { not others.has(end) }
+  }
+}
+
+spec fn achieves(request: Request, outcome: Outcome) -> Bool {
+  match outcome {
+    :downloaded(file) =>
+      request.address == file and request.kind == :download and request.is_served()
+    :completed_form(form) => request.referrer == form and request.method == :post
+    :gave_up | :unclear => false
+  }
+}
+
 pub fn hunts_in(visit: Visit, longest_pause: Duration) -> List<Hunt> {
+  // Activity in an unrelated tab never counts as a hunt's success.
+  claim every hunt in result {
+    hunt.outcome is :gave_up | :unclear or any first, request in visit.requests {
+      request.address == hunt.link
+        and request.time == hunt.began
+        and request.is_missing()
+        and any last in 0..visit.requests.size {
+          is_own_success(hunt.outcome, visit.requests, first, last)
+        }
+    }
+  }
+
   var hunts = List<Hunt>(), hunted_until = Map<Address, Size>()
   for start, dead in visit.requests {
     if dead.method != :get or not dead.is_missing() { continue }
@@ -37,6 +66,7 @@ pub fn hunts_in(visit: Visit, longest_pause: Duration) -> List<Hunt> {
     if hunted_until.get(dead.address) is some(previous_end) and start <= previous_end { continue }
     places = trails.rebuild(visit.requests, start, longest_pause)
     (end, outcome) = ending(visit.requests, places, dead)
+    prove outcome is :gave_up | :unclear or is_own_success(outcome, visit.requests, start, end)
     hunted_until[dead.address] = end
 
     var hunt = Hunt { link: dead.address, visitor: visit.visitor, began: dead.time, outcome }
@@ -50,6 +80,8 @@ pub fn hunts_in(visit: Visit, longest_pause: Duration) -> List<Hunt> {
 // Returns the position of the hunt's last request, and how it ended.
 fn ending(visit: [Request], places: [Place], dead: Request) -> (Size, Outcome) {
   require places.size == visit.size
+  claim result.0 < visit.size and places[result.0].is_on_trail()
+  claim result.1 is :gave_up | :unclear or achieves(visit[result.0], result.1)
 
   for at, request in visit {
     if places[at] is not :click(_) | :back_and_click { continue }
@@ -58,11 +90,12 @@ fn ending(visit: [Request], places: [Place], dead: Request) -> (Size, Outcome) {
     }
 
     if not is_accepted_form(request, next: visit.get(at + 1)) { continue }
+    form = request.referrer else panic("a click has a referrer")
 
     // The dead link was on a form, which the visitor finished without it.
-    if request.referrer == dead.referrer { return (at, :gave_up) }
+    if form == dead.referrer { return (at, :gave_up) }
     if places[at] is :click(from) and was_filled_in(visit[from], sent: request.time) {
-      return (at, :completed_form(visit[from].address))
+      return (at, :completed_form(form))
     }
   }
 

@@ -19,9 +19,37 @@ pub type Place =
 
 pub fn Place.is_on_trail(self) -> Bool { self is not :outside | :unclear }
 
+// Whether the requests at these positions could be those of unrelated tabs. Such tabs are opened
+// from outside the site or from each other, and load neither the dead link nor a page that led to
+// it. They may well load the same pages as the hunt does.
+pub spec fn are_unrelated(others: Set<Int>, visit: [Request], start: Int) -> Bool {
+  every at in others {
+    0 <= at < visit.size
+      and visit[at].address != visit[start].address
+      and not pages_leading_to(visit, start).has(visit[at].address)
+      and (visit[at].referrer is none or any earlier in 0..at {
+        others.has(earlier) and visit[at].referrer == visit[earlier].address
+      })
+  }
+}
+
+spec fn pages_leading_to(visit: [Request], at: Int) -> [Address] {
+  decreases max(at, 0)
+
+  page = visit.get(at)?.referrer else return []
+  earlier = visit[..at].find_last_where(request => request.address == page) else return [page]
+  [page] + pages_leading_to(visit, earlier)
+}
+
 // Returns a place for each request of the visit. The one at `start` is the dead link.
 pub fn rebuild(visit: [Request], start: Size, longest_pause: Duration) -> List<Place> {
   require start < visit.size
+  claim result.size == visit.size
+  claim every others: Set<Int> {
+    if are_unrelated(others, visit, start) {
+      every at in others { not result[at].is_on_trail() }
+    }
+  }
 
   // Going back and clicking discards the pages ahead. So while those are still in use, a click on
   // an earlier page has to be in another tab.
@@ -33,11 +61,29 @@ pub fn rebuild(visit: [Request], start: Size, longest_pause: Duration) -> List<P
 // Only the requests after position `back_after` can be back steps.
 fn follow(visit: [Request], start: Size, longest_pause: Duration, back_after: Size) -> List<Place> {
   require start < visit.size
+  claim result.size == visit.size
+  claim every others: Set<Int> {
+    if are_unrelated(others, visit, start) {
+      every at in others { not result[at].is_on_trail() }
+    }
+  }
 
   way_in = way_in_to(visit, start)
   var places = List.filled(visit.size, Place.outside), last_step = visit[start].time
   var tabs = Tabs { on_trail: Map(), elsewhere: Set() }
   for at, request in visit {
+    invariant places.size == visit.size
+    invariant every later in at..visit.size { places[later] is :outside }
+    invariant every others: Set<Int> {
+      if are_unrelated(others, visit, start) {
+        every seen in 0..at {
+          if others.has(seen) {
+            not places[seen].is_on_trail() and tabs.elsewhere.has(visit[seen].address)
+          }
+        }
+      }
+    }
+
     if request.time - last_step > longest_pause { break }
     if at < start and way_in.pages.has(request.address) { continue }
     if at >= start {
@@ -69,9 +115,16 @@ type WayIn {
 
 fn way_in_to(visit: [Request], start: Size) -> WayIn {
   require start < visit.size
+  claim result.dead == visit[start]
+  claim every page in result.pages { pages_leading_to(visit, start).has(page) }
+  claim every key, _ in result.next_page { result.pages.has(key.0) }
 
   var way_in = WayIn { dead: visit[start], pages: Set(), next_page: Map() }, at = start
   while visit[at].referrer is some(page) {
+    invariant every ahead in pages_leading_to(visit, at) {
+      pages_leading_to(visit, start).has(ahead)
+    }
+
     way_in.pages.add(page)
     earlier = visit[..at].find_last_where(request => request.address == page) else break
     _ = way_in.next_page.get_or_insert((page, visit[earlier].referrer), visit[at].address)
