@@ -68,3 +68,27 @@ test "there's no loop on a server that ignores queries, either" {
   expect verdicts(both_ways, "9 /a 404; 9 /a?id=1 200; 9 /old?id=1 200")
     == [:could_loop, :could_loop]
 }
+
+type Resident = ann | bo | cy | di | ed
+type Choice = a | b
+
+test "verdicts agree with a plain count" (tries: List<(Resident, Choice?)>) {
+  var rows: List<Text> = ["flo /old"], last_choice = Map<Resident, Choice>()
+  for (resident, choice) in tries {
+    rows.push("{resident.name} /old {choice.map(chosen => "/{chosen.name}") else ""}")
+    if choice is some(chosen) { last_choice[resident] = chosen }
+  }
+
+  // With five voters at most, these are all the ways to have 70%.
+  counts =
+    (last_choice.count((_, chosen) => chosen == :a), last_choice.count((_, chosen) => chosen == :b))
+  expected: Verdict = match counts {
+    (0, 0) => :nothing_found
+    (1..=2, 0) | (0, 1..=2) => :too_few
+    (3..=5, 0..=1) => :redirect("/a")
+    (0..=1, 3..=5) => :redirect("/b")
+    else => :divided
+  }
+
+  expect verdicts(rows) == [expected]
+}

@@ -60,3 +60,49 @@ test "a second dead link has its own hunt, which only its own branch can end" {
   expect outcomes(start + "20 /x.pdf 200 /older") == [:downloaded("/x.pdf"), :downloaded("/x.pdf")]
   expect outcomes(start + "20 /x.pdf 200 /b") == [:downloaded("/x.pdf"), :gave_up]
 }
+
+// A model of a browser, which knows what a log doesn't: the tab that each request is from.
+type Page = home | bins | rates
+type Action = click(Page) | open_tab(Page) | type_in(Page) | go_back | download
+data Tab { history: List<Text>, is_hunting: Bool }
+
+test "hunts agree with a browser that knows its tabs" (
+  actions: List<(u8, Action)>,
+  do_tabs_share_pages: Bool,
+) {
+  var tabs: List<Tab> = [
+    Tab { history: ["/news"], is_hunting: false },
+    Tab { history: ["/old"], is_hunting: true },
+  ]
+  var rows = "0 /news 200; 0 /old 404;", hunted_files = List<Address>()
+  for second, (choice, action) in actions {
+    index = Int(choice) % tabs.size
+    is_hunting = tabs[index].is_hunting
+    current = tabs[index].history.last() else panic("a tab shows a page")
+    folder = if is_hunting and not do_tabs_share_pages { "/hunt" } else { "" }
+    match action {
+      :click(page) => {
+        rows += "{second} {folder}/{page.name} 200 {current};"
+        tabs[index].history.push("{folder}/{page.name}")
+      }
+      :open_tab(page) => {
+        rows += "{second} {folder}/{page.name} 200 {current};"
+        tabs.push(Tab { history: ["{folder}/{page.name}"], is_hunting })
+      }
+      :type_in(page) => {
+        rows += "{second} /{page.name} 200;"
+        tabs.push(Tab { history: ["/{page.name}"], is_hunting: false })
+      }
+      :go_back => if tabs[index].history.size > 1 { _ = tabs[index].history.pop() }
+      :download => {
+        rows += "{second} /{second}.pdf 200 {current};"
+        if is_hunting { hunted_files.push(Address("/{second}.pdf")) }
+      }
+    }
+  }
+
+  [hunt] = hunts_of(rows) else panic("there's one dead link")
+  if hunt.destination() is some(file) { expect hunted_files.has(file) }
+  if hunt.outcome is :gave_up { expect hunted_files.is_empty() }
+  if not do_tabs_share_pages { expect hunt.destination() == hunted_files.first() }
+}
