@@ -18,7 +18,9 @@ pub data Hunt {
   visitor: Text,
   began: Moment,
   outcome: Outcome,
-  trail: List<Step> = [],  // Only a successful hunt keeps it. The last step is the success.
+
+  // Only a successful hunt has steps, and its last is the success. Copies of a hunt share them.
+  trail: Frozen<List<Step>> = Frozen.of([]),
 }
 
 pub fn Hunt.destination(self) -> Address? {
@@ -70,7 +72,10 @@ pub fn hunts_in(visit: Visit, longest_pause: Duration) -> List<Hunt> {
     hunted_until[dead.address] = end
 
     var hunt = Hunt { link: dead.address, visitor: visit.visitor, began: dead.time, outcome }
-    if hunt.destination() is not none { hunt.trail = steps(visit.requests, places[..=end]) }
+    if hunt.destination() is not none {
+      hunt.trail = Frozen.of(steps(visit.requests, places[..=end]))
+    }
+
     hunts.push(hunt)
   }
 

@@ -1,0 +1,35 @@
+#!/bin/sh
+# Runs the built program, $PROGRAM, on a million requests, and on the visits that cost it most.
+set -eu
+
+logger='function request(visitor, second, page, status, referrer) {
+  printf "v%d - - [04/Jan/2027:%02d:%02d:%02d +1100] \"GET %s HTTP/1.1\" %d 512 \"%s\" \"Firefox\"\n",
+    visitor, second / 3600, second / 60 % 60, second % 60, page, status,
+    referrer == "" ? "-" : "https://council.example" referrer
+}'
+
+redirects_for() {
+  awk "$logger BEGIN { $1 }" | "$PROGRAM" --site council.example --csv > out
+}
+
+# Each of 200,000 visitors finds a calendar, while another tab downloads something else.
+redirects_for 'for (v = 0; v < 200000; v++) {
+  t = v % 80000; n = v % 1000
+  request(v, t, "/rates", 200, "")
+  request(v, t + 5, "/old/" n, 404, "")
+  request(v, t + 10, "/bins", 200, "/old/" n)
+  request(v, t + 15, "/rates.pdf", 200, "/rates")
+  request(v, t + 20, "/new/" n ".pdf", 200, "/bins")
+}'
+[ "$(grep -c '^/old/\([0-9]*\),/new/\1\.pdf,200,200$' out)" = 1000 ]
+
+# Three visitors each follow one chain of 20,000 pages, which begins with 50 dead links.
+redirects_for 'for (v = 0; v < 3; v++) {
+  for (n = 1; n <= 20000; n++) request(v, n, "/" n, n <= 50 ? 404 : 200, "/" (n - 1))
+  request(v, 20001, "/end.pdf", 200, "/20000")
+}'
+[ "$(grep -c ',/end\.pdf,3,3$' out)" = 50 ]
+
+# A scanner tries 200,000 missing pages.
+redirects_for 'for (n = 0; n < 200000; n++) request(0, n / 10, "/" n, 404, "/")'
+[ "$(grep -c . out)" = 1 ]
