@@ -8,6 +8,8 @@
 - **Is the page that held the dead link an unrelated tab?** Browsers usually send nothing for the
   Back button, so going back to that page looks just like having kept it open. It counts as part of
   the hunt. Tabs that were opened from it before the dead link don't.
+- **Is the first download the right one?** A hunt ends at its first download or completed form, since
+  what follows is often another errand. Someone who opens the wrong file first counts for that file.
 
 ## Rules that must always hold
 1. A redirect is proposed only when enough separate hunts agree on its destination.
@@ -16,3 +18,32 @@
 4. Proposed redirects never form a loop.
 5. A proposed redirect never points at a missing page, and never replaces a page that works.
 6. A link whose visitors wanted different things is reported as that, and gets no redirect.
+
+## Other rules
+Addresses
+- Case, a trailing slash and the query all make a different address. Fragments, tracking parameters
+  such as `utm_source`, repeated slashes, dot segments and needless escapes don't.
+- A host's case, port and `www.` are ignored. All the `--site` hosts are taken to be one site.
+- An address's state is its latest answer to a GET or HEAD from anyone, robots included. Server
+  errors don't change it, and of two answers in one second the worse is believed.
+- Documents, spreadsheets, calendars and archives are downloads. Styles, scripts, pictures and paths
+  such as `/api/` are ignored. A path with a part named `search`, or a parameter such as `q`, is a
+  search. src/kinds.stet has the lists.
+
+Hunts
+- A trail belongs to one visitor id and one browser name. Votes go by the id alone.
+- Named robots start no hunts. Nor does a visit with more than 50 requests for missing pages.
+- Trying a dead link again during its hunt is the same hunt. Another dead link starts its own, and
+  the first carries on through it.
+- A click on the page that held the dead link is a back step only if it comes at least 3 seconds
+  after the dead link, and after the last click on the pages beyond it.
+- A page further back joins the trail only once the visitor is seen to return to it.
+- A form is completed by a POST that's answered with 200, 201, 302 or 303, at least 3 seconds after
+  its page loaded. Search boxes, and forms on error pages or among search results, don't count.
+- Sending the form that held the dead link ends the hunt as a surrender.
+
+Redirects
+- A visitor's vote is their latest successful hunt for that link.
+- A link is divided whenever its leading destination is short of `--min-share`, even at one all.
+- A link that now works, redirects or asks for a sign-in is left alone.
+- `/form` gets no redirect if any hunt ended at `/form?…`, as many servers would then loop.

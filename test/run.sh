@@ -18,6 +18,10 @@ expect_text() {
   grep -qF -- "$2" "$1" || { echo "expected '$2' in $1, but got: $(cat "$1")"; exit 1; }
 }
 
+sample=$(dirname "$0")/../sample
+expect_exit 0 "$PROGRAM" --site council.example "$sample/access.log"
+diff "$sample/report.txt" out
+
 expect_exit 2 "$PROGRAM" --site council.example missing
 expect_text err 'no such file or folder'
 
