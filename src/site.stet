@@ -30,6 +30,15 @@ pub fn Site.observe(edit self, request: Request) {
       and (if previous is some(known) { known.time < request.time })
   }
 
+  // The time that's kept never goes back, and is at least that of any 404 or 410.
+  claim if previous is some(known) {
+    @answers.get(request.address) is some(kept) and kept.time >= known.time
+  }
+
+  claim if request.method != :post and request.status is 404 | 410 {
+    @answers.get(request.address) is some(kept) and kept.time >= request.time
+  }
+
   claim every other: Address {
     other == request.address or @answers.get(other) == (old @answers).get(other)
   }
