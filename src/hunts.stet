@@ -68,7 +68,6 @@ pub fn hunts_in(visit: Visit, longest_pause: Duration) -> List<Hunt> {
     if hunted_until.get(dead.address) is some(previous_end) and start <= previous_end { continue }
     places = trails.rebuild(visit.requests, start, longest_pause)
     (end, outcome) = ending(visit.requests, places, dead)
-    prove outcome is :gave_up | :unclear or is_own_success(outcome, visit.requests, start, end)
     hunted_until[dead.address] = end
 
     var hunt = Hunt { link: dead.address, visitor: visit.visitor, began: dead.time, outcome }

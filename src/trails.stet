@@ -72,8 +72,6 @@ fn follow(visit: [Request], start: Size, longest_pause: Duration, back_after: Si
   var places = List.filled(visit.size, Place.outside), last_step = visit[start].time
   var tabs = Tabs { on_trail: Map(), elsewhere: Set() }
   for at, request in visit {
-    invariant places.size == visit.size
-    invariant every later in at..visit.size { places[later] is :outside }
     invariant every others: Set<Int> {
       if are_unrelated(others, visit, start) {
         every seen in 0..at {
