@@ -53,7 +53,8 @@ name tabs either. If a page is open both in the hunt and in another tab, clicks 
 - No proposed redirect leads to the start of another, with or without its query, so there's no loop.
 - A hunt's success is never a request from an unrelated tab, even one that shows the same pages as
   the hunt. A tab is unrelated if, during the same visit, it was opened from outside the site or from
-  another unrelated tab, and it loads neither the dead link nor a page that led to it.
+  another unrelated tab, and it loads neither the dead link nor a page that led to it. The proof
+  needs each page that such a tab clicks on to be in the log. Pages from the cache are only tested.
 
 ## What's only tested
 
