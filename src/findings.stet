@@ -132,11 +132,16 @@ fn votes_in(hunts: [Hunt]) -> List<Hunt> {
     }
 
     if hunt.destination() is none { continue }
-    if latest.get(hunt.visitor) is some(other) and other.began > hunt.began { continue }
+    if latest.get(hunt.visitor) is some(other) and outvotes(other, hunt) { continue }
     latest[hunt.visitor] = hunt
   }
 
   latest.values()
+}
+
+// Two browsers' hunts may begin in the same second, and the order of the logs mustn't decide then.
+fn outvotes(hunt: Hunt, other: Hunt) -> Bool {
+  hunt.began > other.began or (hunt.began == other.began and "{hunt}" > "{other}")
 }
 
 fn most_wanted(votes: [Hunt]) -> Address? {

@@ -93,7 +93,7 @@ fn ending(visit: [Request], places: [Place], dead: Request) -> (Size, Outcome) {
       return (at, :downloaded(request.address))
     }
 
-    if not is_accepted_form(request, next: visit.get(at + 1)) { continue }
+    if not is_accepted_form(request, later: visit[at + 1..]) { continue }
     form = request.referrer else panic("a click has a referrer")
 
     // The dead link was on a form, which the visitor finished without it.
@@ -108,15 +108,22 @@ fn ending(visit: [Request], places: [Place], dead: Request) -> (Size, Outcome) {
   (last, if places.has(:unclear) { :unclear } else { :gave_up })
 }
 
-fn is_accepted_form(request: Request, next: Request?) -> Bool {
-  // Some search boxes post to the page that they're on, which redirects to the results.
-  is_search_box = next is some(results)
-    and results.kind == :search
-    and results.time - request.time < reaction_time
+fn is_accepted_form(request: Request, later: [Request]) -> Bool {
   request.method == :post
     and request.kind == :page
     and request.status is 200 | 201 | 302 | 303
-    and not is_search_box
+    and not leads_to_search(request, later)
+}
+
+// Some search boxes post to the page that they're on, which redirects to the results. Other tabs'
+// requests may come between the two.
+fn leads_to_search(post: Request, later: [Request]) -> Bool {
+  for request in later {
+    if request.time - post.time >= reaction_time { break }
+    if request.kind == :search { return true }
+  }
+
+  false
 }
 
 // A form on an error page or among search results only gives feedback, and one that's sent as soon

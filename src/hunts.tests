@@ -21,6 +21,11 @@ test "a completed form leads to the form's own page, even after a refused try" {
     == [:completed_form("/dogs")]
 }
 
+test "a search that the visitor makes after a form doesn't undo it" {
+  expect outcomes("0 /old 404; 5 /dogs 200 /old; 60 POST /dogs 200 /dogs; 63 /search 200 /dogs")
+    == [:completed_form("/dogs")]
+}
+
 test "these are all surrender" {
   rest = each(
     "",
@@ -32,6 +37,7 @@ test "these are all surrender" {
     "5 /search 200 /old; 30 POST /was-this-helpful 200 /search",
     "5 / 200 /old; 30 POST /search 200 /",
     "5 / 200 /old; 30 POST / 302 /; 30 /search?q=bins 200 /",
+    "5 / 200 /old; 30 POST / 302 /; 30 /other-tab 200; 32 /search?q=bins 200 /",
   )
   expect outcomes("0 /old 404; {rest}") == [:gave_up]
 }

@@ -82,6 +82,23 @@ test "a hunt may span logs, which may come in any order or twice" with scenarios
   })
 }
 
+test "lines from the same second may come in either order" with scenarios {
+  rows = each(
+    "0 /old 404; 5 /bins 200 /old; 5 /bins.pdf 200 /bins",
+    "0 /old 404; 5 /bins.pdf 200 /bins; 5 /bins 200 /old",
+    "0 /bins.pdf 200 /old; 0 /old 404",
+  )
+  with_tool(() => {
+    expect run(three_visitors(rows)).stdout.contains("/old -> /bins.pdf\n")
+  })
+}
+
+test "of a visitor's two hunts in one second, the same one votes in either order" with scenarios {
+  phone = log_of("0 /old 404; 5 /a.pdf 200 /old", browser: "Safari")
+  laptop = log_of(each("0 /old 404; 5 /b.pdf 200 /old", "0 /old 404; 9 /a.pdf 200 /old"))
+  with_tool(() => { expect run(phone + laptop) == run(laptop + phone) })
+}
+
 test "options change what counts" with scenarios {
   log = three_visitors(calendar_hunt) + log_of("0 /old 404; 2 /tip.pdf 200 /old", "di")
   (arguments, line) = each(

@@ -30,6 +30,8 @@ pub table Damage | message: Str {
 
 pub fn Request.is_served(self) -> Bool { @status is 200 | 203 | 206 | 304 }
 
+pub fn Request.is_redirect(self) -> Bool { @status is 301 | 302 | 303 | 307 | 308 }
+
 pub fn Request.is_missing(self) -> Bool { @status is 404 | 410 }
 
 // Returns none for a sound line that isn't about a page, such as an OPTIONS request or a connection

@@ -58,9 +58,6 @@ fn state_shown_by(request: Request) -> State? {
   if request.method == :post { return none }
   if request.is_served() { return :working }
   if request.is_missing() { return :missing }
-  match request.status {
-    301 | 302 | 303 | 307 | 308 => :redirecting
-    401 | 403 => :restricted
-    else => none
-  }
+  if request.is_redirect() { return :redirecting }
+  if request.status is 401 | 403 { :restricted } else { none }
 }

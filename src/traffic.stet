@@ -1,4 +1,5 @@
 // Gathers the logs' requests into people's visits.
+import ./ordering
 import ./requests { Entry, Request }
 import ./site { Site }
 
@@ -29,10 +30,9 @@ pub fn Traffic.add(edit self, take entry: Entry) {
   @by_browser.get_or_insert((visitor, browser), []).push(request)
 }
 
-// Requests in the same second keep the order that they were logged in.
 pub fn Traffic.each_visit(edit self, longest_pause: Duration, handle: fn(Visit)) {
   for (visitor, _), edit history in @by_browser {
-    history.sort_by(request => request.time)
+    ordering.sort(edit history)
     var start = 0
     for end in 1..=history.size {
       if end < history.size and history[end].time - history[end - 1].time <= longest_pause {

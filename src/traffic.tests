@@ -18,7 +18,7 @@ fn visits_in(log: Str) -> List<Text> {
 
 test "a visit is put in order of time, and ends at a long pause" {
   log = log_of("3601 /d 200; 1800 /c 200; 0 /b 200; 0 /a 200")
-  expect visits_in(log) == ["ann /b /a /c", "ann /d"]
+  expect visits_in(log) == ["ann /a /b /c", "ann /d"]
 }
 
 test "each visitor, and each of their browsers, has its own visits" {

@@ -30,6 +30,13 @@ redirects_for 'for (v = 0; v < 3; v++) {
 }'
 [ "$(grep -c ',/end\.pdf,3,3$' out)" = 50 ]
 
+# Three visitors each make 20,000 clicks in one second, which are logged backwards.
+redirects_for 'for (v = 0; v < 3; v++) {
+  request(v, 0, "/end.pdf", 200, "/20000")
+  for (n = 20000; n >= 1; n--) request(v, 0, "/" n, n == 1 ? 404 : 200, "/" (n - 1))
+}'
+grep -qx '/1,/end\.pdf,3,3' out
+
 # A scanner tries 200,000 missing pages.
 redirects_for 'for (n = 0; n < 200000; n++) request(0, n / 10, "/" n, 404, "/")'
 [ "$(grep -c . out)" = 1 ]
