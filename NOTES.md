@@ -34,6 +34,7 @@ Hunts
 - A trail belongs to one visitor id and one browser name. Votes go by the id alone.
 - The order of a log's lines is never used. Within a second, a page is taken to load before any
   click on it, and otherwise forms go first, downloads last, and the rest by address.
+- A redirect that comes back to its own address within a second, as from http to https, is left out.
 - Named robots start no hunts. Nor does a visit with more than 50 requests for missing pages.
 - Trying a dead link again during its hunt is the same hunt. Another dead link starts its own, and
   the first carries on through it.

@@ -33,6 +33,7 @@ pub fn Traffic.add(edit self, take entry: Entry) {
 pub fn Traffic.each_visit(edit self, longest_pause: Duration, handle: fn(Visit)) {
   for (visitor, _), edit history in @by_browser {
     ordering.sort(edit history)
+    drop_detours(edit history)
     var start = 0
     for end in 1..=history.size {
       if end < history.size and history[end].time - history[end - 1].time <= longest_pause {
@@ -43,6 +44,27 @@ pub fn Traffic.each_visit(edit self, longest_pause: Duration, handle: fn(Visit))
       start = end
     }
   }
+}
+
+// A redirect from http to https, or to www, comes back to the same address. That loads one page,
+// and mustn't look like two tabs.
+fn drop_detours(edit history: List<Request>) {
+  var kept = 0
+  for at in 0..history.size {
+    if history.get(at + 1) is some(next) and is_detour(history[at], next) { continue }
+    history.swap(kept, at)
+    kept += 1
+  }
+
+  history.truncate(kept)
+}
+
+fn is_detour(request: Request, next: Request) -> Bool {
+  request.method == :get
+    and request.is_redirect()
+    and next.address == request.address
+    and next.referrer == request.referrer
+    and next.time - request.time <= 1s
 }
 
 // Whether this is a link checker or a scanner that passes itself off as a browser.

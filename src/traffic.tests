@@ -21,6 +21,19 @@ test "a visit is put in order of time, and ends at a long pause" {
   expect visits_in(log) == ["ann /a /b /c", "ann /d"]
 }
 
+test "a redirect that comes back to its own address is one load of the page" {
+  (rows, visit) = each(
+    ("0 / 200; 0 / 301; 5 /a 200 /", "ann / /a"),
+    ("0 / 301; 0 / 308; 1 / 200", "ann /"),
+    ("0 / 301; 2 / 200", "ann / /"),
+    ("0 / 200; 1 / 200", "ann / /"),
+    ("0 / 301; 1 /a 200", "ann / /a"),
+    ("0 / 301 /a; 1 / 200 /b", "ann / /"),
+    ("0 POST /a 303 /a; 0 /a 200 /a", "ann /a /a"),
+  )
+  expect visits_in(log_of(rows)) == [visit]
+}
+
 test "each visitor, and each of their browsers, has its own visits" {
   log = log_of("0 /a 200") + log_of("1 /b 200", "bo") + log_of("2 /c 200", browser: "CUBOT X30")
   expect visits_in(log) == ["ann /a", "bo /b", "ann /c"]
