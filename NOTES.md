@@ -8,6 +8,9 @@
 - **Is the page that held the dead link an unrelated tab?** Browsers usually send nothing for the
   Back button, so going back to that page looks just like having kept it open. It counts as part of
   the hunt. Tabs that were opened from it before the dead link don't.
+- **Is a new tab on the page where the visitor came in an unrelated tab?** If it's opened after the
+  dead link, and the trail has got back to the page after that one, it looks like a back step that
+  fetched the page again. It counts as one, or such back steps couldn't be followed at all.
 - **Is the first download the right one?** A hunt ends at its first download or completed form, since
   what follows is often another errand. Someone who opens the wrong file first counts for that file.
 
@@ -40,6 +43,8 @@ Hunts
   the first carries on through it.
 - A click on the page that held the dead link is a back step only if it comes at least 3 seconds
   after the dead link, and after the last click on the pages beyond it.
+- A page that was loaded twice before the dead link may be open in two tabs, so clicks on it aren't
+  counted, nor are those on the pages that led to it. A reload, or a log given twice, looks the same.
 - A page further back joins the trail only once the visitor is seen to return to it.
 - A form is completed by a POST that's answered with 200, 201, 302 or 303, at least 3 seconds after
   its page loaded. Search boxes, and forms on error pages or among search results, don't count.

@@ -41,7 +41,8 @@ It exits with 0, with 1 if it had to leave out damaged lines, with 2 for a wrong
 can't be read, and with 3 if the report couldn't be written.
 
 It never contacts the site, so a page "works" if it did when the logs last showed it. A log doesn't
-name tabs either. If a page is open both in the hunt and in another tab, clicks on it aren't counted.
+name tabs either. If it shows a page being loaded both for the hunt and for another tab, clicks on
+that page aren't counted, unless it's the dead link itself.
 [NOTES.md](NOTES.md) has the finer rules.
 
 ## What's proved
@@ -52,9 +53,15 @@ name tabs either. If a page is open both in the hunt and in another tab, clicks 
   working. Once an address has answered 404 or 410, only being served later makes it count as working.
 - No proposed redirect leads to the start of another, with or without its query, so there's no loop.
 - A hunt's success is never a request from an unrelated tab, even one that shows the same pages as
-  the hunt. A tab is unrelated if, during the same visit, it was opened from outside the site or from
-  another unrelated tab, and it loads neither the dead link nor a page that led to it. The proof
-  needs each page that such a tab clicks on to be in the log. Pages from the cache are only tested.
+  the hunt, or the pages that led to the dead link. A tab is unrelated if it never loads the dead
+  link, and none of its clicks led there. It may have been opened before the dead link from anywhere,
+  or after it from outside the site or from another unrelated tab. The proof stops at three things:
+  - A tab that's opened after the dead link, from outside the site, at the very page where the way
+    to the dead link began. That looks just like the Back button, and can count as the hunt's.
+  - Pages from the cache. Each page that an unrelated tab clicks on after the dead link has to be in
+    the log for that visit, and so does the hunt's own copy of any page on its way in that an
+    unrelated tab had loaded first.
+  - The order of the requests, which it takes as given.
 
 ## What's only tested
 

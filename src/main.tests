@@ -99,6 +99,20 @@ test "of a visitor's two hunts in one second, the same one votes in either order
   with_tool(() => { expect run(phone + laptop) == run(laptop + phone) })
 }
 
+test "a download from a second tab on the home page gets no redirect" with scenarios {
+  rows = "0 / 200; 20 / 200; 30 /news 200 /; 40 /old 404 /news; 50 / 200 /old;"
+    + "60 /rates 200 /; 70 /rates.pdf 200 /rates"
+  with_tool(() => {
+    expect run(three_visitors(rows)).stdout
+      .ends_with("/old (no hunt succeeded)\n  3 hunts: 3 couldn't be told from other tabs\n")
+  })
+}
+
+test "a redirect to https on the way in isn't taken for a second tab" with scenarios {
+  log = three_visitors("0 / 301; 0 / 200; 10 /old 404 /; 20 /bins.pdf 200 /")
+  with_tool(() => { expect run(log).stdout.contains("/old -> /bins.pdf\n") })
+}
+
 test "options change what counts" with scenarios {
   log = three_visitors(calendar_hunt) + log_of("0 /old 404; 2 /tip.pdf 200 /old", "di")
   (arguments, line) = each(

@@ -19,18 +19,36 @@ pub type Place =
 
 pub fn Place.is_on_trail(self) -> Bool { self is not :outside | :unclear }
 
-// Whether the requests at these positions could be those of unrelated tabs. Such tabs are opened
-// from outside the site or from each other, and load neither the dead link nor a page that led to
-// it. They may well load the same pages as the hunt does.
+// Whether the requests at these positions could be those of unrelated tabs. Such tabs may load any
+// page but the dead link, even those that led to it. Before the dead link they may be opened from
+// anywhere, and after it from each other or from outside the site.
 pub spec fn are_unrelated(others: Set<Int>, visit: [Request], start: Int) -> Bool {
-  every at in others {
+  has_own_way_in(others, visit, start) and every at in others {
     0 <= at < visit.size
       and visit[at].address != visit[start].address
-      and not pages_leading_to(visit, start).has(visit[at].address)
-      and (visit[at].referrer is none or any earlier in 0..at {
+      and (at < start or opens_another_tab(visit, start, at) or any earlier in 0..at {
         others.has(earlier) and visit[at].referrer == visit[earlier].address
       })
   }
+}
+
+// Whether this request, and some chain of clicks that could have led to it, are outside `others`.
+// The chain begins outside the site, or on a page that the log doesn't have before then.
+spec fn has_own_way_in(others: Set<Int>, visit: [Request], at: Int) -> Bool {
+  decreases max(at, 0)
+
+  if at < 0 or at >= visit.size or others.has(at) { return false }
+  (every earlier in 0..at { visit[at].referrer != visit[earlier].address })
+    or any earlier in 0..at {
+      visit[at].referrer == visit[earlier].address and has_own_way_in(others, visit, earlier)
+    }
+}
+
+// Coming from outside the site to the page where the way in began looks just like the Back button.
+spec fn opens_another_tab(visit: [Request], start: Int, at: Int) -> Bool {
+  visit.get(at) is some(request)
+    and request.referrer is none
+    and pages_leading_to(visit, start).last() != request.address
 }
 
 spec fn pages_leading_to(visit: [Request], at: Int) -> [Address] {
@@ -39,6 +57,23 @@ spec fn pages_leading_to(visit: [Request], at: Int) -> [Address] {
   page = visit.get(at)?.referrer else return []
   earlier = visit[..at].find_last_where(request => request.address == page) else return [page]
   [page] + pages_leading_to(visit, earlier)
+}
+
+// The definition isn't empty. It covers a home page that's open twice, whichever copy is the
+// hunt's.
+pub proof fn second_home_tab_is_unrelated(visit: [Request], others: Set<Int>, copy_at: Int) {
+  require visit.size == 4 and 0 <= copy_at <= 1
+  require every at: Int { others.has(at) == (at == copy_at or at == 3) }
+
+  spec home = visit[0].address
+
+  require every at in 0..2 { visit[at].address == home and visit[at].referrer is none }
+  require every at in 2..4 { visit[at].referrer == home }
+  require visit[2].address != home and visit[2].address != visit[3].address
+
+  claim are_unrelated(others, visit, start: 2)
+
+  prove has_own_way_in(others, visit, 1 - copy_at)
 }
 
 // Returns a place for each request of the visit. The one at `start` is the dead link.
@@ -83,7 +118,7 @@ fn follow(visit: [Request], start: Size, longest_pause: Duration, back_after: Si
     }
 
     if request.time - last_step > longest_pause { break }
-    if at < start and way_in.pages.has(request.address) { continue }
+    if at < start and way_in.own_pages.has(request.address) { continue }
     if at >= start {
       places[at] = tabs.place_of(request, way_in, may_go_back: at > back_after)
     }
@@ -108,28 +143,76 @@ fn follow(visit: [Request], start: Size, longest_pause: Duration, back_after: Si
 type WayIn {
   dead: Request,
   pages: Set<Address>,
+  own_pages: Set<Address>,  // Those of the pages that no other tab can have loaded before then.
   next_page: Map<(Address, Address?), Address>,  // The key is a request's address and referrer.
 }
 
 fn way_in_to(visit: [Request], start: Size) -> WayIn {
   require start < visit.size
   claim result.dead == visit[start]
-  claim every page in result.pages { pages_leading_to(visit, start).has(page) }
-  claim every key, _ in result.next_page { result.pages.has(key.0) }
+  claim every key, _ in result.next_page {
+    if key.1 is none { pages_leading_to(visit, start).last() == key.0 }
+  }
 
-  var way_in = WayIn { dead: visit[start], pages: Set(), next_page: Map() }, at = start
+  claim every others: Set<Int> {
+    if has_own_way_in(others, visit, start) {
+      every before in 0..start {
+        if others.has(before) { not result.own_pages.has(visit[before].address) }
+      }
+    }
+  }
+
+  var way_in = WayIn { dead: visit[start], pages: Set(), own_pages: Set(), next_page: Map() }
+  if visit[start].referrer is none { return way_in }
+
+  // Past a page that was loaded twice, the chain may be following another tab's clicks.
+  repeated = pages_loaded_twice(visit[..start])
+  var at = start, is_sure = true
   while visit[at].referrer is some(page) {
-    invariant every ahead in pages_leading_to(visit, at) {
-      pages_leading_to(visit, start).has(ahead)
+    invariant at <= start
+    invariant pages_leading_to(visit, start).last()
+      == if visit[at].referrer is none {
+        visit[at].address
+      } else {
+        pages_leading_to(visit, at).last()
+      }
+
+    invariant every others: Set<Int> {
+      if has_own_way_in(others, visit, start) {
+        (if is_sure { has_own_way_in(others, visit, at) }) and every before in 0..start {
+          if others.has(before) { not way_in.own_pages.has(visit[before].address) }
+        }
+      }
     }
 
     way_in.pages.add(page)
+    if repeated.has(page) { is_sure = false }
+    if is_sure { way_in.own_pages.add(page) }
     earlier = visit[..at].find_last_where(request => request.address == page) else break
     _ = way_in.next_page.get_or_insert((page, visit[earlier].referrer), visit[at].address)
     at = earlier
   }
 
   way_in
+}
+
+// A click on a page that hasn't been logged yet shows that it was loaded too, from the cache.
+fn pages_loaded_twice(requests: [Request]) -> Set<Address> {
+  claim every second in 0..requests.size {
+    every first in 0..second {
+      page = requests[second].address
+      if requests[first].address == page or requests[first].referrer == page { result.has(page) }
+    }
+  }
+
+  var seen = Set<Address>(), repeated = Set<Address>()
+  for request in requests {
+    if seen.has(request.address) { repeated.add(request.address) }
+    seen.add(request.address)
+    if request.referrer is some(page) { seen.add(page) }
+  }
+
+  repeated
 }
 
 // The pages that the visitor may have open. A page may be in both.

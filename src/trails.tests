@@ -28,6 +28,8 @@ test "a click on a page that another tab also shows is unclear, and leads nowher
 test "another tab's page is noticed even if it came from the cache" {
   expect places_of("0 /rates 200 /; 1 /old 404; 5 / 200 /old; 9 /a 200 /")
     == [:outside, :dead_link, :click(1), :unclear]
+  expect places_of("1 /old 404; 2 /rates 200 /; 5 / 200 /old; 9 /a 200 /")
+    == [:dead_link, :outside, :click(0), :unclear]
 }
 
 test "reloading the dead link continues the trail" {
@@ -57,6 +59,30 @@ test "a page further back may be in another tab, unless the visitor is seen to r
   expect places_after_dead_link("20 /rates 200 /") == [:unclear]
   expect places_after_dead_link("15 / 200; 20 /rates 200 /") == [:unclear, :unclear]
   expect places_after_dead_link("15 / 200 /old; 20 /bins 200 /") == [:click(2), :click(3)]
+}
+
+test "a page that led to the dead link is unclear if another tab may have loaded it too" {
+  before = each(
+    "0 / 200; 20 / 200; 30 /news 200 /",
+    "0 / 200; 0 / 200; 30 /news 200 /",
+    "0 / 200; 30 /news 200 /; 35 / 200",
+    "0 / 200; 5 /pets 200 /; 20 / 200 /pets; 30 /news 200 /",
+    "0 /pets 200 /; 20 / 200; 30 /news 200 /",
+  )
+  places = places_of("{before}; 40 /old 404 /news; 50 / 200 /old; 60 /rates 200 /")
+  expect places[places.size - 1] == :unclear
+}
+
+test "the way in is only trusted as far back as a page that was loaded twice" {
+  // Either copy of / may have led to /news, so /pets may be another tab's.
+  rows = "0 / 200; 5 /pets 200; 9 / 200 /pets; 30 /news 200 /; 40 /old 404 /news;"
+  expect places_of(rows + "50 /pets 200 /old; 60 /dog.pdf 200 /pets")[5..] == [:click(4), :unclear]
+  expect places_of(rows + "50 /bins.pdf 200 /news")[5..] == [:back_and_click]
+}
+
+test "a new tab on the page where the way in began passes for a back step" {
+  expect places_of("0 / 200; 10 /old 404 /; 20 / 200; 30 /rates 200 /")[2..]
+    == [:back(1), :click(2)]
 }
 
 test "a tab that was opened along with the dead link isn't a back step" {
