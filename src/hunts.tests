@@ -1,3 +1,5 @@
+import random
+import ./browser { Browser, Fetch, Move }
 import ./samples { requests_of }
 
 fn hunts_of(rows: Str) -> List<Hunt> {
@@ -111,4 +113,115 @@ test "hunts agree with a browser that knows its tabs" (
   if hunt.destination() is some(file) { expect hunted_files.has(file) }
   if hunt.outcome is :gave_up { expect hunted_files.is_empty() }
   if not do_tabs_share_pages { expect hunt.destination() == hunted_files.first() }
+}
+
+// The rest use the fuller model in browser.tests, whose hunts begin partway through a visit.
+test "hunts agree with a browser that came to its dead links by other pages" (
+  before: List<Move>,
+  after: List<Move>,
+  do_pages_repeat: Bool,
+) {
+  dead_link = Move { tab: 0, action: :click_dead_link(:old_form), is_quick: false }
+  check_hunts(before + [dead_link] + after, do_pages_repeat)
+}
+
+test "hunts agree with a browser that wanders for longer" (seed: u64, do_pages_repeat: Bool) {
+  var rng = random.new(seed)
+  for _ in 0..20 { check_hunts(browser.wander(edit rng), do_pages_repeat) }
+}
+
+type FalseSuccess { story: Text }
+type WrongEnding { story: Text }
+
+fn check_hunts(moves: [Move], do_pages_repeat: Bool) {
+  model = browser.browse(moves, do_pages_repeat)
+  rows = model.rows()
+  visit = Visit { visitor: "ann", requests: requests_of(rows) }
+  found = hunts_in(visit, 24h)  // The model's visitor never tires. trails.tests tries the pause.
+  opened = visit.requests[0].time
+  for load in model.loads {
+    if load.content == :error { expect found.any(hunt => hunt.link == Address(load.address)) }
+  }
+
+  for hunt in found {
+    dead = model.fetches.first_where(fetch => fetch.second == (hunt.began - opened).seconds())
+      else panic("a hunt begins at a request")
+    endings = model.fetches.map(fetch => fetch.load).filter(load => {
+      model.loads[load].second > dead.second
+        and ending_at(model, load, dead) is not none
+        and may_be_hunting(model, load, dead)
+    })
+
+    story = "the hunt from second {dead.second} ended as {hunt.outcome} in {rows}"
+    is_real = endings.any(load => ending_at(model, load, dead) == hunt.outcome)
+    if hunt.destination() is not none and not is_real { fail FalseSuccess { story } }
+
+    first = endings.first() else continue
+    if not do_pages_repeat and is_plain_to_see(model, first, dead) {
+      if hunt.outcome != ending_at(model, first, dead) { fail WrongEnding { story } }
+    }
+  }
+}
+
+// How the hunt would end if this load were its own.
+fn ending_at(model: Browser, at: Size, dead: Fetch) -> Outcome? {
+  load = model.loads[at]
+  if load.content == :file { return :downloaded(Address(load.address)) }
+  if load.content != :sent_form { return none }
+  form = model.loads[try load.parent]
+  if form.address == model.loads[try model.loads[dead.load].parent].address { return :gave_up }
+  if form.content == :page { :completed_form(Address(form.address)) } else { none }
+}
+
+// Whether the load came from the dead link, or from what NOTES.md lets pass for a back step.
+fn may_be_hunting(model: Browser, at: Size, dead: Fetch) -> Bool {
+  load = model.loads[at]
+  if load.address == model.loads[dead.load].address { return true }
+  if load.second < dead.second { return false }
+  way_in = model.way_to(dead.load)
+  parent = load.parent else return load.address == model.loads[way_in[way_in.size - 1]].address
+  has_returned = model.fetches.any(fetch => {
+    dead.second < fetch.second < load.second
+      and model.loads[fetch.load].address == model.loads[parent].address
+  })
+
+  // Following a link of the way in again is logged just as going back to its page is.
+  is_retraced = way_in.any(step => {
+    model.loads[step].parent == parent and model.loads[step].address == load.address
+  })
+
+  parent == way_in[0]
+    or (way_in.has(parent) and has_returned)
+    or is_retraced
+    or may_be_hunting(model, parent, dead)
+}
+
+// Whether the log leaves no doubt that this load is the hunt's.
+fn is_plain_to_see(model: Browser, at: Size, dead: Fetch) -> Bool {
+  if dead.second != model.loads[dead.load].second { return false }
+  if model.way_to(at).has(dead.load) { return true }
+
+  way_in = model.way_to(dead.load)
+  var has_gone_back = false, pages_fetched_again = 0
+  for fetch in model.fetches {
+    load = model.loads[fetch.load]
+    if fetch.second <= dead.second {
+      if way_in.has(fetch.load) and fetch.second != load.second { return false }
+    } else if model.way_to(fetch.load).has(dead.load) {
+      if has_gone_back { return false }
+    } else if way_in.find(fetch.load) is some(steps_back) {
+      if steps_back > pages_fetched_again { return false }
+      pages_fetched_again = max(pages_fetched_again, steps_back + 1)
+      has_gone_back = true
+    } else if fetch.load != dead.load
+        and way_in.find(load.parent else continue) is some(steps_back) {
+      if steps_back >= max(pages_fetched_again, 1) or fetch.second < dead.second + 3 {
+        return false
+      }
+
+      has_gone_back = true
+    }
+  }
+
+  true
 }
