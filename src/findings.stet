@@ -1,7 +1,7 @@
 // Weighs all the hunts for each dead link, and decides whether to propose a redirect.
 import ./addresses { Address }
 import ./hunts { Hunt }
-import ./site { Site, State }
+import ./site { Site, State, is_missing_in, works_in }
 
 pub type HuntCount = Int where it >= 2
 pub type Percent = Int where 51 <= it <= 100  // A majority, so that two destinations can't tie.
@@ -37,6 +37,16 @@ pub fn weigh(all_hunts: [Hunt], site: Site, quorum: Quorum) -> List<Finding> {
       agree_on(to, finding.votes, quorum)
         and site.state(finding.link) == :missing
         and site.state(to) == :working
+    }
+  }
+
+  // By the logs themselves, it never replaces a page that works, nor points at one that's missing.
+  claim every finding in result {
+    if finding.verdict is :redirect(to) {
+      is_missing_in(site.observed, finding.link)
+        and not works_in(site.observed, finding.link)
+        and works_in(site.observed, to)
+        and not is_missing_in(site.observed, to)
     }
   }
 

@@ -7,16 +7,78 @@ pub type State = working | redirecting | restricted | missing
 
 pub data Answer { time: Moment, state: State }
 
-pub type Site { pub readonly answers: Map<Address, Answer> }
+pub type Site {
+  pub readonly answers: Map<Address, Answer>,
+  pub readonly observed: ProofOnly<List<Request>>,
+}
+  // Each answer that's kept was really given, and none that was given supersedes it.
+  claim every address, kept in @answers {
+    any request in @observed {
+      shows(request, address, kept.state) and request.time == kept.time
+    }
+  }
+  claim every request in @observed {
+    if meaning_of(request) is some(state) {
+      @answers.get(request.address) is some(kept)
+        and (kept.time > request.time
+          or (kept.time == request.time and Int(kept.state) >= Int(state)))
+    }
+  }
 
-pub fn Site.new() -> Site { Site { answers: Map() } }
+// Whether the address answered 404 or 410, and gave no other answer later.
+pub spec fn is_missing_in(log: [Request], address: Address) -> Bool {
+  any failed in log {
+    shows(failed, address, :missing) and every other in log {
+      if other.address == address and meaning_of(other) is not none { other.time <= failed.time }
+    }
+  }
+}
+
+// Whether the address was served later than every answer of another kind.
+pub spec fn works_in(log: [Request], address: Address) -> Bool {
+  any served in log {
+    shows(served, address, :working) and every other in log {
+      if other.address == address and meaning_of(other) is some(state) and state != :working {
+        other.time < served.time
+      }
+    }
+  }
+}
+
+spec fn shows(request: Request, address: Address, state: State) -> Bool {
+  request.address == address and meaning_of(request) == state
+}
+
+// This spells the statuses out, so that a slip in the code's own tests of them would show.
+spec fn meaning_of(request: Request) -> State? {
+  match (request.method, request.status) {
+    (:get | :head, 200 | 203 | 206 | 304) => :working
+    (:get | :head, 301 | 302 | 303 | 307 | 308) => :redirecting
+    (:get | :head, 401 | 403) => :restricted
+    (:get | :head, 404 | 410) => :missing
+    else => none
+  }
+}
+
+pub fn Site.new() -> Site {
+  claim result.observed.is_empty()
+
+  Site { answers: Map(), observed: proof_only([]) }
+}
 
 // Returns none if the logs don't say.
-pub fn Site.state(self, address: Address) -> State? { @answers.get(address)?.state }
+pub fn Site.state(self, address: Address) -> State? {
+  claim (result == :missing) == is_missing_in(@observed, address)
+  claim (result == :working) == works_in(@observed, address)
+
+  @answers.get(address)?.state
+}
 
 // Requests may come in any order.
 pub fn Site.observe(edit self, request: Request) {
   spec previous = (old @answers).get(request.address)
+
+  claim @observed == old @observed + [request]
 
   // A page that's found missing stays so, unless a later answer is known.
   claim if request.method != :post and request.status is 404 | 410 {
@@ -43,6 +105,7 @@ pub fn Site.observe(edit self, request: Request) {
     other == request.address or @answers.get(other) == (old @answers).get(other)
   }
 
+  @observed = proof_only(@observed + [request])
   answer = Answer { time: request.time, state: state_shown_by(request) else return }
   edit latest = @answers.get_or_insert(request.address, answer)
   if answer.supersedes(latest) { latest = answer }

@@ -23,14 +23,17 @@ pub fn Traffic.new() -> Traffic { Traffic { site: Site.new(), by_browser: Map() 
 
 pub fn Traffic.add(edit self, take entry: Entry) {
   // Even a robot's request shows whether a page is there.
-  @site.observe(entry.request)
+  claim @site.observed == old @site.observed + [old entry.request]
 
+  @site.observe(entry.request)
   Entry { visitor, browser, request } = take entry
   if request.kind == :background or request.method == :head or names_a_robot(browser) { return }
   @by_browser.get_or_insert((visitor, browser), []).push(request)
 }
 
 pub fn Traffic.each_visit(edit self, longest_pause: Duration, handle: fn(Visit)) {
+  claim @site.observed == old @site.observed
+
   for (visitor, _), edit history in @by_browser {
     ordering.sort(edit history)
     drop_detours(edit history)
