@@ -28,6 +28,11 @@ pub data Finding {
 
 // Returns one finding for each dead link.
 pub fn weigh(all_hunts: [Hunt], site: Site, quorum: Quorum) -> List<Finding> {
+  claim result.all_distinct(finding => finding.link)
+  claim every hunt in all_hunts {
+    any finding in result { finding.link == hunt.link }
+  }
+
   // The votes are real hunts, by different visitors, and no successful visitor is left out.
   claim every finding in result { are_fair(finding.votes, finding.link, all_hunts) }
 
@@ -47,6 +52,24 @@ pub fn weigh(all_hunts: [Hunt], site: Site, quorum: Quorum) -> List<Finding> {
         and not works_in(site.observed, finding.link)
         and works_in(site.observed, to)
         and not is_missing_in(site.observed, to)
+    }
+  }
+
+  // A link that's missing is listed as divided exactly when its visitors wanted different things.
+  claim every finding in result {
+    (finding.verdict is :divided)
+      == (site.state(finding.link) == :missing and are_divided(finding.votes, quorum))
+  }
+
+  // A redirect is held back for no reason but those above, and the risk of a loop.
+  claim every finding in result {
+    every to: Address {
+      if agree_on(to, finding.votes, quorum)
+          and site.state(finding.link) == :missing
+          and site.state(to) == :working
+          and not is_reached_with_query(finding.link, all_hunts) {
+        finding.verdict == :redirect(to)
+      }
     }
   }
 
@@ -89,9 +112,26 @@ spec fn are_fair(votes: [Hunt], link: Address, hunts: [Hunt]) -> Bool {
 }
 
 spec fn agree_on(to: Address, votes: [Hunt], quorum: Quorum) -> Bool {
-  agreeing =
-    votes.count(vote => vote.outcome == :downloaded(to) or vote.outcome == :completed_form(to))
-  agreeing >= quorum.min_hunts and 100 * agreeing >= quorum.min_share * votes.size
+  votes_for(to, votes) >= quorum.min_hunts and has_share(to, votes, quorum)
+}
+
+spec fn are_divided(votes: [Hunt], quorum: Quorum) -> Bool {
+  votes.any(vote => vote.destination() is not none)
+    and every to: Address { not has_share(to, votes, quorum) }
+}
+
+spec fn has_share(to: Address, votes: [Hunt], quorum: Quorum) -> Bool {
+  100 * votes_for(to, votes) >= quorum.min_share * votes.size
+}
+
+spec fn votes_for(to: Address, votes: [Hunt]) -> Int {
+  votes.count(vote => vote.outcome == :downloaded(to) or vote.outcome == :completed_form(to))
+}
+
+spec fn is_reached_with_query(path: Address, hunts: [Hunt]) -> Bool {
+  any hunt in hunts {
+    hunt.destination() is some(to) and to != path and to.without_query() == path
+  }
 }
 
 fn decide(
@@ -107,6 +147,16 @@ fn decide(
       and site.state(link) == :missing
       and site.state(to) == :working
       and not reached_paths.has(link)
+  }
+
+  claim (result is :divided) == (site.state(link) == :missing and are_divided(votes, quorum))
+  claim every to: Address {
+    if agree_on(to, votes, quorum)
+        and site.state(link) == :missing
+        and site.state(to) == :working
+        and not reached_paths.has(link) {
+      result == :redirect(to)
+    }
   }
 
   if site.state(link) != :missing { return :no_longer_missing }
@@ -155,8 +205,19 @@ fn outvotes(hunt: Hunt, other: Hunt) -> Bool {
 }
 
 fn most_wanted(votes: [Hunt]) -> Address? {
+  claim (result is none) == votes.all(vote => vote.destination() is none)
+  claim if result is some(favorite) {
+    every to: Address { votes_for(to, votes) <= votes_for(favorite, votes) }
+  }
+
   var support = Map<Address, Int>()
-  for vote in votes { support.increment(vote.destination() else continue) }
+  for at, vote in votes {
+    invariant every to: Address { (support.get(to) else 0) == votes_for(to, votes[..at]) }
+    invariant support.is_empty() == votes[..at].all(seen => seen.destination() is none)
+
+    support.increment(vote.destination() else continue)
+  }
+
   support.entry_list().max_by(entry => entry.value)?.key
 }
 
@@ -165,6 +226,8 @@ fn destination_paths(hunts: [Hunt]) -> Set<Address> {
   claim every hunt in hunts {
     if hunt.destination() is some(to) { to.without_query() == to or result.has(to.without_query()) }
   }
+
+  claim every path in result { is_reached_with_query(path, hunts) }
 
   var paths = Set<Address>()
   for hunt in hunts {

@@ -40,21 +40,33 @@ spec fn is_own_success(outcome: Outcome, visit: [Request], start: Int, end: Int)
 
 spec fn achieves(request: Request, outcome: Outcome) -> Bool {
   match outcome {
-    :downloaded(file) =>
-      request.address == file and request.kind == :download and request.is_served()
-    :completed_form(form) => request.referrer == form and request.method == :post
+    :downloaded(file) => request.address == file
+      and request.kind == :download
+      and request.status is 200 | 203 | 206 | 304
+    :completed_form(form) => request.referrer == form
+      and request.method == :post
+      and request.status is 200 | 201 | 302 | 303
     :gave_up | :unclear => false
   }
 }
 
 pub fn hunts_in(visit: Visit, longest_pause: Duration) -> List<Hunt> {
+  // No dead link is passed over, and no hunt is put down to someone else.
+  claim every request in visit.requests {
+    if request.method == :get and request.status is 404 | 410 {
+      any hunt in result { hunt.link == request.address }
+    }
+  }
+
+  claim every hunt in result { hunt.visitor == visit.visitor }
+
   // Activity in an unrelated tab never counts as a hunt's success.
   claim every hunt in result {
     hunt.outcome is :gave_up | :unclear or any first, request in visit.requests {
       request.address == hunt.link
         and request.time == hunt.began
-        and request.is_missing()
-        and any last in 0..visit.requests.size {
+        and request.status is 404 | 410
+        and any last in first + 1..visit.requests.size {
           is_own_success(hunt.outcome, visit.requests, first, last)
         }
     }
@@ -85,7 +97,8 @@ pub fn hunts_in(visit: Visit, longest_pause: Duration) -> List<Hunt> {
 fn ending(visit: [Request], places: [Place], dead: Request) -> (Size, Outcome) {
   require places.size == visit.size
   claim result.0 < visit.size and places[result.0].is_on_trail()
-  claim result.1 is :gave_up | :unclear or achieves(visit[result.0], result.1)
+  claim result.1 is :gave_up | :unclear
+    or (achieves(visit[result.0], result.1) and places[result.0] != :dead_link)
 
   for at, request in visit {
     if places[at] is not :click(_) | :back_and_click { continue }

@@ -80,6 +80,7 @@ pub proof fn second_home_tab_is_unrelated(visit: [Request], others: Set<Int>, co
 pub fn rebuild(visit: [Request], start: Size, longest_pause: Duration) -> List<Place> {
   require start < visit.size
   claim result.size == visit.size
+  claim every at in 0..=start { result[at] is :outside | :dead_link }
   claim every others: Set<Int> {
     if are_unrelated(others, visit, start) {
       every at in others { not result[at].is_on_trail() }
@@ -97,6 +98,7 @@ pub fn rebuild(visit: [Request], start: Size, longest_pause: Duration) -> List<P
 fn follow(visit: [Request], start: Size, longest_pause: Duration, back_after: Size) -> List<Place> {
   require start < visit.size
   claim result.size == visit.size
+  claim every at in 0..=start { result[at] is :outside | :dead_link }
   claim every others: Set<Int> {
     if are_unrelated(others, visit, start) {
       every at in others { not result[at].is_on_trail() }
@@ -107,6 +109,7 @@ fn follow(visit: [Request], start: Size, longest_pause: Duration, back_after: Si
   var places = List.filled(visit.size, Place.outside), last_step = visit[start].time
   var tabs = Tabs { on_trail: Map(), elsewhere: Set() }
   for at, request in visit {
+    invariant every before in 0..=start { places[before] is :outside | :dead_link }
     invariant every others: Set<Int> {
       if are_unrelated(others, visit, start) {
         every seen in 0..at {
