@@ -1,5 +1,7 @@
 // These tests run the real main on a simulated machine.
+import random
 import server/scenarios { CommandResult, run_command, write_file }
+import ./crowds { Crowd, Errands }
 import ./samples { log_of }
 
 fn with_tool(scene: fn()) { scenarios.run(main, autostart: false, scene) }
@@ -172,4 +174,76 @@ test "a wrong command line or a missing log exits with 2" with scenarios {
     outcome = run_command(arguments)
     expect outcome.exit_code == 2 and outcome.stdout == ""
   })
+}
+
+table Share      | percent: Int {
+  usual          | 70
+  bare_majority  | 51
+  three_quarters | 75
+  everyone       | 100
+}
+
+type FewHunts = Int where 2 <= it <= 4
+
+fn shuffled(log: Str, seed: u64) -> Text {
+  var lines = log.lines(), rng = random.new(seed)
+  rng.shuffle(edit lines)
+  lines.join("\n")
+}
+
+test "the report and the CSV agree with a plain model, in any order of lines" (
+  errands: Errands,
+  min_hunts: FewHunts,
+  share: Share,
+  seed: u64,
+) with scenarios {
+  crowd = Crowd(errands)
+  log = shuffled(crowd.log, seed)
+  options = "--min-hunts {min_hunts} --min-share {share.percent}"
+  expected = crowd.printout(min_hunts, share.percent)
+  with_tool(() => {
+    expect run(log, "{options} --trails 0") == CommandResult { stdout: expected.report }
+    expect run(log, "{options} --csv") == CommandResult { stdout: expected.csv }
+    expect run(log, options) == run(crowd.log, options)
+  })
+}
+
+test "printed redirects do no harm, and their trails lead where they say" (
+  errands: Errands,
+  seed: u64,
+) with scenarios {
+  crowd = Crowd(errands)
+  log = shuffled(crowd.log, seed)
+  with_tool(() => {
+    csv = run(log, "--csv").stdout
+    redirects = csv.lines()[1..].map(row => row.split(',').list())
+    for row in redirects {
+      [from, to, ..] = row else panic("a row has two addresses")
+      votes = crowd.votes(from)
+      agreeing = votes.count(vote => vote == to)
+      expect agreeing >= 3 and 10 * agreeing >= 7 * votes.size
+      expect crowd.latest_status(from) is some(404 | 410) and crowd.latest_status(to) == 200
+      expect not redirects.any(other => other[0] == to or other[0] == to.cut('?').0)
+    }
+
+    report = run(log).stdout
+    expect report.lines().filter(line => line.contains(" -> ")).map(line => copy line)
+      == redirects.map(row => "{row[0]} -> {row[1]}")
+    for entry in report.split_text("\n\n") { check_trails(entry) }
+  })
+}
+
+// Each trail starts at the entry's link, and ends at the destination that it's listed under.
+fn check_trails(entry: Str) {
+  link = entry.cut(' ').0
+  for group in entry.split_text(" ended at ").list()[1..] {
+    destination = group.cut('\n').0
+    trails = group.split_text("Trail from ").list()[1..]
+    expect 1 <= trails.size <= 3
+    for trail in trails {
+      expect trail.lines()[1].trim() == "0s  {link} (missing)"
+      expect trail.contains("{destination} (downloaded)")
+        or (trail.contains("{destination}\n") and trail.contains("(form completed)"))
+    }
+  }
 }

@@ -1,0 +1,188 @@
+// Crowds whose errands are known, with their log and a plain model of what should be printed for
+// it. The model uses none of the program's code.
+import ./samples { log_of }
+
+// Each of these may be a dead link at one time, and a destination at another.
+pub table Spot | address: Str | is_file: Bool {
+  calendar     | "/bins.pdf"  | true
+  form         | "/form"      | false
+  form_by_id   | "/form?id=1" | false
+  permit       | "/tree.pdf"  | true
+}
+
+pub table Ending | label: Str {
+  succeeded      | "succeeded"
+  gave_up        | "gave up"
+  unclear        | "couldn't be told from other tabs"
+}
+
+pub table Route | ending: Ending | rows: Str {
+  direct        | :succeeded     | "0 LINK 404; 9 GOAL 200 LINK"
+  quick_search  | :succeeded     | "0 LINK 410; 9 /search 200 LINK; 9 GOAL 200 /search"
+  back_step     | :succeeded     | "0 /news 200; 2 LINK 404 /news; 9 GOAL 200 /news"
+  busy_tab      | :succeeded     | "0 /rates 200; 0 LINK 404; 3 /rates.pdf 200 /rates; 9 GOAL 200 LINK"
+  other_tab     | :gave_up       | "0 /rates 200; 1 LINK 404; 9 GOAL 200 /rates"
+  two_home_tabs | :unclear       | "0 / 200; 1 / 200; 2 LINK 404 /; 5 / 200 LINK; 9 GOAL 200 /"
+}
+
+pub type Visitor = Int where 0 <= it <= 5
+
+// Several visitors take one route at the same time. A robot may then look at the link or the goal.
+pub data Errand {
+  link: Spot,
+  goal: Spot,
+  route: Route,
+  first_visitor: Visitor,
+  last_visitor: Visitor,
+  is_on_phone: Bool,
+  probe: Probe?,
+}
+
+pub data Probe { is_of_goal: Bool, is_in_same_second: Bool, reply: Reply }
+
+pub table Reply | status: Int {
+  gone          | 404
+  served        | 200
+  moved         | 301
+  forbidden     | 403
+  broken        | 500
+}
+
+// Each errand has an hour of one day to itself.
+pub type Errands = List<Errand> where it.size <= 24
+
+data Attempt { visitor: Int, link: Spot, goal: Spot, ending: Ending }
+
+pub type Crowd {
+  pub readonly log: Text = "",
+  attempts: List<Attempt> = [],
+  answers: List<(Text, Int, Int)> = [],  // Each has an address, a second and a status.
+}
+
+pub fn Crowd.new(errands: Errands) -> Crowd {
+  var crowd = Crowd {}
+  for hour, errand in errands {
+    link = errand.link
+    goal = if errand.goal != link { errand.goal } else { Spot.all[(Int(link) + 1) % Spot.all.size] }
+    var rows = errand.route.rows.replace("LINK", link.address).replace("GOAL", goal.address)
+    if not goal.is_file { rows += "; 60 POST /submit 303 {goal.address}" }
+    (first, last) = (errand.first_visitor, errand.last_visitor)
+    for visitor in min(first, last)..=max(first, last) {
+      crowd.add(rows, hour, "v{visitor}", if errand.is_on_phone { "Safari" } else { "Firefox" })
+      crowd.attempts.push(Attempt { visitor, link, goal, ending: errand.route.ending })
+    }
+
+    probe = errand.probe else continue
+    (spot, second) = if probe.is_of_goal { (goal, 9) } else { (link, 0) }
+    delay = if probe.is_in_same_second { 0 } else { 99 }
+    crowd.add("{second + delay} {spot.address} {probe.reply.status}", hour, "bot", "Googlebot/2.1")
+  }
+
+  crowd
+}
+
+fn Crowd.add(edit self, rows: Str, hour: Int, visitor: Str, browser: Str) {
+  for row in rows.split(';') {
+    cells = row.words().list()
+    second = hour * 3600 + (cells[0].to_int() else panic("a row starts with its second"))
+    @log += log_of("{second} {cells[1..].join(" ")}", visitor, browser)
+    if cells[2].to_int() is some(status) { @answers.push((cells[1], second, status)) }
+  }
+}
+
+// Of two answers in one second the worse is believed, and here that's the higher status.
+pub fn Crowd.latest_status(self, address: Str) -> Int? {
+  answers = @answers.filter(((of, _, status)) => of == address and status != 500)
+  answers.map(((_, second, status)) => (second, status)).max()?.1
+}
+
+// Where each visitor last ended up from this link.
+pub fn Crowd.votes(self, link: Str) -> List<Text> {
+  var votes = Map<Int, Text>()
+  for attempt in @attempts {
+    if attempt.link.address == link and attempt.ending == :succeeded {
+      votes[attempt.visitor] = attempt.goal.address
+    }
+  }
+
+  votes.values()
+}
+
+pub data Printout { report: Text, csv: Text }
+
+const sections: List<Text> = [
+  "Proposed redirects",
+  "Links whose visitors wanted different things",
+  "Other dead links",
+]
+
+// The report is the one with --trails 0.
+pub fn Crowd.printout(self, min_hunts: Int, min_share: Int) -> Printout {
+  var links = @attempts.group_by(attempt => attempt.link).into_list()
+  links.sort_by(((link, attempts)) => (-attempts.size, link.address))
+  var csv = "from,to,agreeing_visitors,successful_visitors\n"
+  var enattempts = List.filled(sections.size, List<Text>())
+  for (link, attempts) in links {
+    votes = @votes(link.address)
+    ranking = Set.of(votes).map(goal => (-votes.count(vote => vote == goal), copy goal)).sorted()
+    (minus_support, goal) = ranking.first() else (0, "")
+    (section, conclusion) = @conclusion(link, goal, -minus_support, min_hunts, min_share)
+    if section == 0 {
+      csv += "{link.address},{goal},{-minus_support},{votes.size}\n"
+    }
+
+    var entry = "\n{link.address} {conclusion}\n  {tally(attempts)}\n"
+    for (minus_count, address) in ranking {
+      entry += "  {(-minus_count).with_noun("visitor", "visitors")} ended at {address}\n"
+    }
+
+    enattempts[section].push(entry)
+  }
+
+  var report = "Found {@attempts.size.with_noun("hunt", "hunts")} "
+    + "from {links.size.with_noun("dead link", "dead links")}.\n"
+  for section, listed in enattempts {
+    if listed.is_empty() { continue }
+    report += "\n== {sections[section]} ({listed.size}) ==\n{listed.join("")}"
+  }
+
+  Printout { report, csv }
+}
+
+// Returns the link's section, and what's said of it.
+fn Crowd.conclusion(
+  self,
+  link: Spot,
+  goal: Str,
+  support: Int,
+  min_hunts: Int,
+  min_share: Int,
+) -> (Int, Text) {
+  if @latest_status(link.address) is not some(404 | 410) { return (2, "(no longer missing)") }
+  if support == 0 { return (2, "(no hunt succeeded)") }
+  if support * 100 / @votes(link.address).size < min_share {
+    return (1, "(no destination has a large enough share)")
+  }
+
+  if support < min_hunts { return (2, "(too few hunts agree)") }
+  is_reached_by_id =
+    @attempts.any(attempt => attempt.goal == :form_by_id and attempt.ending == :succeeded)
+  match @latest_status(goal) else 0 {
+    200 if link == :form and is_reached_by_id =>
+      (2, "(a redirect could loop, as hunts end at this path with a query)")
+    200 => (0, "-> {goal}")
+    301 => (2, "(its destination now redirects)")
+    404 | 410 => (2, "(its destination is now missing too)")
+    else => (2, "(its destination isn't known to work for everyone)")
+  }
+}
+
+fn tally(attempts: [Attempt]) -> Text {
+  var parts = List<Text>()
+  for ending in Ending.all {
+    count = attempts.count(attempt => attempt.ending == ending)
+    if count > 0 { parts.push("{count} {ending.label}") }
+  }
+
+  "{attempts.size.with_noun("hunt", "hunts")}: {parts.join(", ")}"
+}
