@@ -39,4 +39,4 @@ test "only the site's own hosts are on the site" {
   expect on_site("-", hosts) is none
 }
 
-expect Host.read("https://council.example") is none
+expect Host.read(each("https://council.example", "council.example/bins", "")) is none

@@ -148,6 +148,13 @@ test "a damaged line is reported, and the rest is still used" with scenarios {
   })
 }
 
+test "a line that isn't about a page changes nothing" with scenarios {
+  log = three_visitors(calendar_hunt)
+  with_tool(() => {
+    expect run(log_of("99 OPTIONS /bins.pdf 404") + log) == run(log)
+  })
+}
+
 test "warns of a scan, and of a site that no referrer names" with scenarios {
   with_tool(() => {
     expect run(log_of("0 /admin 404;".repeat(51))) == CommandResult {

@@ -34,7 +34,7 @@ test "damage is named" {
   expect parsed(sample.replace("v81", "-")) fails :no_visitor
   expect parsed(sample.replace("04/Jan", "30/Feb")) fails :bad_time
   expect parsed(sample.replace(" +1100", "")) fails :bad_time
-  expect parsed(sample.replace("404", "4040")) fails :bad_status
+  expect parsed(sample.replace("404", each("4040", "-", "OK"))) fails :bad_status
 }
 
 test "a line that's cut short is damaged" {

@@ -30,6 +30,13 @@ redirects_for 'for (v = 0; v < 3; v++) {
 }'
 [ "$(grep -c ',/end\.pdf,3,3$' out)" = 50 ]
 
+# The same, with the dead links at the end of the chain, so that each has a long way in.
+redirects_for 'for (v = 0; v < 3; v++) {
+  for (n = 1; n <= 20000; n++) request(v, n, "/" n, n > 19950 ? 404 : 200, "/" (n - 1))
+  request(v, 20001, "/end.pdf", 200, "/20000")
+}'
+[ "$(grep -c ',/end\.pdf,3,3$' out)" = 50 ]
+
 # Three visitors each make 20,000 clicks in one second, which are logged backwards.
 redirects_for 'for (v = 0; v < 3; v++) {
   request(v, 0, "/end.pdf", 200, "/20000")

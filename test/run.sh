@@ -25,5 +25,10 @@ diff "$sample/report.txt" out
 expect_exit 2 "$PROGRAM" --site council.example missing
 expect_text err 'no such file or folder'
 
+if [ -c /dev/full ]; then
+  expect_exit 3 sh -c '"$PROGRAM" --site council.example "$1" > /dev/full' sh "$sample/access.log"
+  expect_text err 'the report is incomplete'
+fi
+
 expect_exit 0 "$PROGRAM" --help
 expect_text out usage
