@@ -100,13 +100,22 @@ fn ending(visit: [Request], places: [Place], dead: Request) -> (Size, Outcome) {
   claim result.1 is :gave_up | :unclear
     or (achieves(visit[result.0], result.1) and places[result.0] != :dead_link)
 
+  var next_search = 0
   for at, request in visit {
     if places[at] is not :click(_) | :back_and_click { continue }
     if request.kind == :download and request.is_served() {
       return (at, :downloaded(request.address))
     }
 
-    if not is_accepted_form(request, later: visit[at + 1..]) { continue }
+    if not is_accepted_form(request) { continue }
+
+    // Some search boxes post to the page that they're on, which redirects to the results. Other
+    // tabs' requests may come between the two.
+    if next_search <= at { next_search = first_search_from(visit, at) }
+    if visit.get(next_search) is some(results) and results.time - request.time < reaction_time {
+      continue
+    }
+
     form = request.referrer else panic("a click has a referrer")
 
     // The dead link was on a form, which the visitor finished without it.
@@ -121,22 +130,14 @@ fn ending(visit: [Request], places: [Place], dead: Request) -> (Size, Outcome) {
   (last, if places.has(:unclear) { :unclear } else { :gave_up })
 }
 
-fn is_accepted_form(request: Request, later: [Request]) -> Bool {
-  request.method == :post
-    and request.kind == :page
-    and request.status is 200 | 201 | 302 | 303
-    and not leads_to_search(request, later)
+fn is_accepted_form(request: Request) -> Bool {
+  request.method == :post and request.kind == :page and request.status is 200 | 201 | 302 | 303
 }
 
-// Some search boxes post to the page that they're on, which redirects to the results. Other tabs'
-// requests may come between the two.
-fn leads_to_search(post: Request, later: [Request]) -> Bool {
-  for request in later {
-    if request.time - post.time >= reaction_time { break }
-    if request.kind == :search { return true }
-  }
-
-  false
+// Returns the visit's size if there are no more searches.
+fn first_search_from(visit: [Request], start: Size) -> Int {
+  offset = visit[start..].find_where(request => request.kind == :search) else return visit.size
+  start + offset
 }
 
 // A form on an error page or among search results only gives feedback, and one that's sent as soon

@@ -28,6 +28,12 @@ test "a search that the visitor makes after a form doesn't undo it" {
     == [:completed_form("/dogs")]
 }
 
+test "a form counts after a search box, and a search box doesn't after another" {
+  start = "0 /old 404; 5 / 200 /old; 30 POST / 302 /; 30 /search 200 /; 40 /dogs 200 /search;"
+  expect outcomes(start + "90 POST /dogs 200 /dogs") == [:completed_form("/dogs")]
+  expect outcomes(start + "90 POST /dogs 302 /dogs; 90 /search 200 /dogs") == [:gave_up]
+}
+
 test "these are all surrender" {
   rest = each(
     "",

@@ -87,16 +87,25 @@ pub fn rebuild(visit: [Request], start: Size, longest_pause: Duration) -> List<P
     }
   }
 
+  way_in = way_in_to(visit, start)
+
   // Going back and clicking discards the pages ahead. So while those are still in use, a click on
   // an earlier page has to be in another tab.
-  forward = follow(visit, start, longest_pause, back_after: visit.size)
+  forward = follow(visit, start, way_in, longest_pause, back_after: visit.size)
   last_click = forward.find_last_where(place => place is :click(_))
-  follow(visit, start, longest_pause, back_after: last_click else start)
+  follow(visit, start, way_in, longest_pause, back_after: last_click else start)
 }
 
 // Only the requests after position `back_after` can be back steps.
-fn follow(visit: [Request], start: Size, longest_pause: Duration, back_after: Size) -> List<Place> {
+fn follow(
+  visit: [Request],
+  start: Size,
+  way_in: WayIn,
+  longest_pause: Duration,
+  back_after: Size,
+) -> List<Place> {
   require start < visit.size
+  proved require is_sound(way_in, visit, start)
   claim result.size == visit.size
   claim every at in 0..=start { result[at] is :outside | :dead_link }
   claim every others: Set<Int> {
@@ -105,7 +114,6 @@ fn follow(visit: [Request], start: Size, longest_pause: Duration, back_after: Si
     }
   }
 
-  way_in = way_in_to(visit, start)
   var places = List.filled(visit.size, Place.outside), last_step = visit[start].time
   var tabs = Tabs { on_trail: Map(), elsewhere: Set() }
   for at, request in visit {
@@ -150,20 +158,24 @@ type WayIn {
   next_page: Map<(Address, Address?), Address>,  // The key is a request's address and referrer.
 }
 
-fn way_in_to(visit: [Request], start: Size) -> WayIn {
-  require start < visit.size
-  claim result.dead == visit[start]
-  claim every key, _ in result.next_page {
-    if key.1 is none { pages_leading_to(visit, start).last() == key.0 }
-  }
-
-  claim every others: Set<Int> {
-    if has_own_way_in(others, visit, start) {
-      every before in 0..start {
-        if others.has(before) { not result.own_pages.has(visit[before].address) }
+// Only the way in's first page was reached from outside, and no other tab had loaded its own pages.
+spec fn is_sound(way_in: WayIn, visit: [Request], start: Int) -> Bool {
+  visit.get(start) == way_in.dead
+    and (every key, _ in way_in.next_page {
+      if key.1 is none { pages_leading_to(visit, start).last() == key.0 }
+    })
+    and every others: Set<Int> {
+      if has_own_way_in(others, visit, start) {
+        every before in 0..start {
+          if others.has(before) { not way_in.own_pages.has(visit[before].address) }
+        }
       }
     }
-  }
+}
+
+fn way_in_to(visit: [Request], start: Size) -> WayIn {
+  require start < visit.size
+  claim is_sound(result, visit, start)
 
   var way_in = WayIn { dead: visit[start], pages: Set(), own_pages: Set(), next_page: Map() }
   if visit[start].referrer is none { return way_in }

@@ -9,7 +9,7 @@ logger='function request(visitor, second, page, status, referrer) {
 }'
 
 redirects_for() {
-  awk "$logger BEGIN { $1 }" | "$PROGRAM" --site council.example --csv > out
+  awk "$logger BEGIN { $1 }" | sed '\|GET /submit |s|GET|POST|' | "$PROGRAM" --site council.example --csv > out
 }
 
 # Each of 200,000 visitors finds a calendar, while another tab downloads something else.
@@ -43,6 +43,14 @@ redirects_for 'for (v = 0; v < 3; v++) {
   for (n = 20000; n >= 1; n--) request(v, 0, "/" n, n == 1 ? 404 : 200, "/" (n - 1))
 }'
 grep -qx '/1,/end\.pdf,3,3' out
+
+# A script on a page of the trail posts 300,000 times in one second.
+redirects_for 'for (v = 0; v < 3; v++) {
+  request(v, 0, "/old", 404, "")
+  for (n = 0; v == 0 && n < 300000; n++) request(v, 5, "/submit", 200, "/old")
+  request(v, 9, "/end.pdf", 200, "/old")
+}'
+grep -qx '/old,/end\.pdf,3,3' out
 
 # A scanner tries 200,000 missing pages.
 redirects_for 'for (n = 0; n < 200000; n++) request(0, n / 10, "/" n, 404, "/")'
