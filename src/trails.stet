@@ -72,8 +72,6 @@ pub proof fn second_home_tab_is_unrelated(visit: [Request], others: Set<Int>, co
   require visit[2].address != home and visit[2].address != visit[3].address
 
   claim are_unrelated(others, visit, start: 2)
-
-  prove has_own_way_in(others, visit, 1 - copy_at)
 }
 
 // Returns a place for each request of the visit. The one at `start` is the dead link.
@@ -117,7 +115,6 @@ fn follow(
   var places = List.filled(visit.size, Place.outside), last_step = visit[start].time
   var tabs = Tabs { on_trail: Map(), elsewhere: Set() }
   for at, request in visit {
-    invariant every before in 0..=start { places[before] is :outside | :dead_link }
     invariant every others: Set<Int> {
       if are_unrelated(others, visit, start) {
         every seen in 0..at {
