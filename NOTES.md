@@ -47,11 +47,13 @@ Hunts
   counted, nor are those on the pages that led to it. A reload, or a log given twice, looks the same.
 - A page further back joins the trail only once the visitor is seen to return to it.
 - A form is completed by a POST that's answered with 200, 201, 302 or 303, at least 3 seconds after
-  its page loaded. Search boxes, and forms on error pages or among search results, don't count.
+  its page loaded. Search boxes, and forms on error pages or among search results, don't count. A POST
+  is taken for a search box if any search follows it in under 3 seconds.
 - Sending the form that held the dead link ends the hunt as a surrender.
 
 Redirects
-- A visitor's vote is their latest successful hunt for that link.
+- A visitor's vote is their latest successful hunt for that link. Of two that began in one second,
+  the choice is arbitrary, but the same on every run.
 - A link is divided whenever its leading destination is short of `--min-share`, even at one all.
 - A link that now works, redirects or asks for a sign-in is left alone.
 - `/form` gets no redirect if any hunt ended at `/form?…`, as many servers would then loop.

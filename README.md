@@ -47,28 +47,47 @@ that page aren't counted, unless it's the dead link itself.
 
 ## What's proved
 
+The proofs begin with requests that have been read and put in order, and end at the findings.
+
 - Every proposed redirect has at least `--min-hunts` hunts by different visitor ids that ended at its
   destination, and they are at least `--min-share` of the visitors whose hunts for that link succeeded.
-- Every proposed redirect leads from an address that's recorded as missing to one that's recorded as
-  working. Once an address has answered 404 or 410, only being served later makes it count as working.
-- No proposed redirect leads to the start of another, with or without its query, so there's no loop.
-- A hunt's success is never a request from an unrelated tab, even one that shows the same pages as
-  the hunt, or the pages that led to the dead link. A tab is unrelated if it never loads the dead
-  link, and none of its clicks led there. It may have been opened before the dead link from anywhere,
-  or after it from outside the site or from another unrelated tab. The proof stops at three things:
-  - A tab that's opened after the dead link, from outside the site, at the very page where the way
-    to the dead link began. That looks just like the Back button, and can count as the hunt's.
-  - Pages from the cache. Each page that an unrelated tab clicks on after the dead link has to be in
-    the log for that visit, and so does the hunt's own copy of any page on its way in that an
-    unrelated tab had loaded first.
-  - The order of the requests, which it takes as given.
+  Each of those visitors counts once, for their latest success.
+- Every proposed redirect leads from a missing address to a working one, whatever order the requests
+  came in. Missing means that it answered 404 or 410, and wasn't later served, redirected or
+  restricted. Working means that it was served later than every 404, 410, redirect, 401 and 403.
+  Only GET and HEAD count, from anyone, robots included.
+- No proposed redirect leads to the start of another, so there's no loop. That still holds with the
+  destination's query cut off, though the cutting itself is only tested.
+- Every GET that answered 404 or 410 in a person's visit has its link listed, once. A link that's still
+  missing is listed as divided exactly when some hunt succeeded and no destination has `--min-share`.
+  It does get its redirect if enough visitors agree on a working address, unless a hunt ended at the
+  link's own path with a query.
+- A hunt's success is a served download or an accepted form that came after its dead link.
+- That success is never a request from an unrelated tab, even one that shows the same pages as the
+  hunt, or the pages that led to the dead link. A tab is unrelated if it never loads the dead link,
+  and none of its clicks led there. It may have been opened before the dead link from anywhere, or
+  after it from outside the site or from another unrelated tab. This proof leaves out:
+  - A tab that comes from outside the site, after the dead link, to the very page where the log's
+    way to the dead link began. That looks just like the Back button, and can count as the hunt's.
+  - Pages from the cache. After the dead link, an unrelated tab's referrer has to be a page that such
+    a tab loaded earlier in that visit. And if one loaded a page before the hunt clicked on it on
+    its way to the dead link, the hunt's own copy has to be in the log too.
 
 ## What's only tested
 
 - Reading logs, spelling addresses, splitting visits, and recognizing robots, searches, downloads and
   forms.
-- That real successes are found, that a link with enough agreement does get its redirect, and that a
-  divided one is listed as such.
-- Telling a back step from a tab that was opened from a page before the dead link. The two can look
-  the same in a log, and a later click on the page that held the dead link can count as the hunt's.
-- Writing the report and the CSV.
+- Putting a visit in order, and that the output is the same for any order of lines. If one browser's
+  pages lead to each other in a circle within one second, their real order can't be recovered.
+- That real successes are found. Hunts are compared with a model browser that has tabs, back steps,
+  reloads, forms and several dead links.
+- Telling a back step from a tab that's still on a page before the dead link, or is opened from one
+  afterward. The two can look the same in a log, and such a tab's clicks can count as the hunt's.
+- Passing the options and hunts from one stage to the next, and writing the report and the CSV. Drawn
+  crowds go from shuffled log lines to both, which are compared with a plain model and the rules.
+
+## What's checked at run time
+
+- `--min-hunts` is at least 2, and `--min-share` is from 51 to 100. The proofs rely on both.
+- Nothing is proved about panics. Indexes and arithmetic are guarded where the compiler can't rule
+  out a fault.
