@@ -42,7 +42,7 @@ can't be read, and with 3 if the report couldn't be written.
 
 It never contacts the site, so a page "works" if it did when the logs last showed it. A log doesn't
 name tabs either. If it shows a page being loaded both for the hunt and for another tab, clicks on
-that page aren't counted, unless it's the dead link itself.
+that page aren't counted, unless it's the dead link itself or the load looks just like a back step.
 [NOTES.md](NOTES.md) has the finer rules.
 
 ## What's proved
@@ -58,8 +58,8 @@ The proofs begin with requests that have been read and put in order, and end at 
   Only GET and HEAD count, from anyone, robots included.
 - No proposed redirect leads to the start of another, so there's no loop. That still holds with the
   destination's query cut off, though the cutting itself is only tested.
-- Every GET that answered 404 or 410 in a person's visit has its link listed, once. A link that's still
-  missing is listed as divided exactly when some hunt succeeded and no destination has `--min-share`.
+- Every dead link in a person's visit starts a hunt, and each hunted link has one finding. A link that's
+  still missing is marked as divided exactly when some hunt succeeded and no destination has `--min-share`.
   It does get its redirect if enough visitors agree on a working address, unless a hunt ended at the
   link's own path with a query.
 - A hunt's success is a served download or an accepted form that came after its dead link.
