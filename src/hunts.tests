@@ -23,6 +23,28 @@ test "a completed form leads to the form's own page, even after a refused try" {
     == [:completed_form("/dogs")]
 }
 
+test "a form that comes back at another address still leads to its own page" {
+  start = "0 /old 404; 5 /dogs/new 200 /old; 60 POST /dogs 422 /dogs/new;"
+  tries = each("90 POST /dogs 303 /dogs", "70 POST /check 400 /dogs; 90 POST /save 200 /check")
+  expect outcomes(start + tries) == [:completed_form("/dogs/new")]
+  expect outcomes("0 /a 200; 9 /old 404 /a; 60 POST /submit 422 /a; 90 POST /submit 303 /submit")
+    == [:gave_up]
+}
+
+test "a form that answers with a file leads to the form, as the file can't be linked to" {
+  expect outcomes("0 /old 404; 5 /bins 200 /old; 60 POST /calendar.pdf {each(200, 303)} /bins")
+    == [:completed_form("/bins")]
+}
+
+test "a form on any error page only gives feedback, however often it's sent" {
+  rest = each(
+    "5 /tip 500 /old; 60 POST /feedback 303 /tip",
+    "5 /tip 403 /old; 60 POST /feedback 303 /tip",
+    "30 POST /feedback 200 /old; 60 POST /feedback 303 /feedback",
+  )
+  expect outcomes("0 /old 404; {rest}") == [:gave_up]
+}
+
 test "a search that the visitor makes after a form doesn't undo it" {
   expect outcomes("0 /old 404; 5 /dogs 200 /old; 60 POST /dogs 200 /dogs; 63 /search 200 /dogs")
     == [:completed_form("/dogs")]
