@@ -30,24 +30,44 @@ pub fn Hunt.destination(self) -> Address? {
   }
 }
 
-// Whether the request at `end` is this success, and can't be in a tab that's unrelated to the dead
-// link at `start`.
+// Whether the request at `end` is this success, and the same hunt was served its destination by a
+// plain GET, as a redirected visitor will have to be.
 spec fn is_own_success(outcome: Outcome, visit: [Request], start: Int, end: Int) -> Bool {
-  0 <= end < visit.size and achieves(visit[end], outcome) and every others: Set<Int> {
-    if trails.are_unrelated(others, visit, start) { not others.has(end) }
+  is_own(visit, start, end) and achieves(visit, end, outcome) and any shown in 0..=end {
+    is_own(visit, start, shown) and serves(visit[shown], outcome)
   }
 }
 
-spec fn achieves(request: Request, outcome: Outcome) -> Bool {
-  match outcome {
-    :downloaded(file) => request.address == file
-      and request.kind == :download
-      and request.status is 200 | 203 | 206 | 304
-    :completed_form(form) => request.referrer == form
-      and request.method == :post
-      and request.status is 200 | 201 | 302 | 303
+// Whether the request at `at` can't be in a tab that's unrelated to the dead link at `start`.
+spec fn is_own(visit: [Request], start: Int, at: Int) -> Bool {
+  0 <= at < visit.size and every others: Set<Int> {
+    if trails.are_unrelated(others, visit, start) { not others.has(at) }
+  }
+}
+
+spec fn achieves(visit: [Request], at: Int, outcome: Outcome) -> Bool {
+  visit.get(at) is some(request) and match outcome {
+    :downloaded(_) => request.kind == :download and serves(request, outcome)
+    :completed_form(form) => request.status is 200 | 201 | 302 | 303 and sends(visit, at, form)
     :gave_up | :unclear => false
   }
+}
+
+spec fn serves(request: Request, outcome: Outcome) -> Bool {
+  (outcome == :downloaded(request.address) or outcome == :completed_form(request.address))
+    and request.method == :get
+    and request.status is 200 | 203 | 206 | 304
+}
+
+// Whether this is a POST from the form's page, or from the answer to an earlier try of the form.
+spec fn sends(visit: [Request], at: Int, form: Address) -> Bool {
+  decreases max(at, 0)
+
+  request = visit.get(at) else return false
+  request.method == :post
+    and (request.referrer == form or any earlier in 0..at {
+      request.referrer == visit[earlier].address and sends(visit, earlier, form)
+    })
 }
 
 pub fn hunts_in(visit: Visit, longest_pause: Duration) -> List<Hunt> {
@@ -98,7 +118,11 @@ fn ending(visit: [Request], places: [Place], dead: Request) -> (Size, Outcome) {
   require places.size == visit.size
   claim result.0 < visit.size and places[result.0].is_on_trail()
   claim result.1 is :gave_up | :unclear
-    or (achieves(visit[result.0], result.1) and places[result.0] != :dead_link)
+    or (achieves(visit, result.0, result.1)
+      and places[result.0] != :dead_link
+      and any shown in 0..=result.0 {
+        places[shown].is_on_trail() and serves(visit[shown], result.1)
+      })
 
   var next_search = 0
   for at, request in visit {
