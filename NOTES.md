@@ -49,6 +49,8 @@ Hunts
 - A form is completed by a POST that's answered with 200, 201, 302 or 303, at least 3 seconds after
   its page loaded. Search boxes, and forms on error pages or among search results, don't count. A POST
   is taken for a search box if any search follows it in under 3 seconds.
+- A completed form leads to the page that first showed it, even if a refused try came back at another
+  address, or the form answered with a file.
 - Sending the form that held the dead link ends the hunt as a surrender.
 
 Redirects

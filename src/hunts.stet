@@ -124,14 +124,24 @@ fn ending(visit: [Request], places: [Place], dead: Request) -> (Size, Outcome) {
         places[shown].is_on_trail() and serves(visit[shown], result.1)
       })
 
-  var next_search = 0
+  var forms = Map<Address, Address>(), next_search = 0
+  if dead.referrer is some(holder) { forms[holder] = holder }
   for at, request in visit {
-    if places[at] is not :click(_) | :back_and_click { continue }
-    if request.kind == :download and request.is_served() {
-      return (at, :downloaded(request.address))
+    invariant every page, form in forms {
+      (page == form
+          or any sent in 0..at { visit[sent].address == page and sends(visit, sent, form) })
+        and (form == dead.referrer or any shown in 0..at {
+          places[shown].is_on_trail() and serves(visit[shown], :completed_form(form))
+        })
     }
 
-    if not is_accepted_form(request) { continue }
+    if not places[at].is_on_trail() { continue }
+    sent_form = form_sent_by(request, forms)
+    if request.address != dead.referrer { note_page(edit forms, request, sent_form) }
+    if places[at] is not :click(_) | :back_and_click { continue }
+    if is_download(request) { return (at, :downloaded(request.address)) }
+    form = sent_form else continue
+    if not is_accepted(request) { continue }
 
     // Some search boxes post to the page that they're on, which redirects to the results. Other
     // tabs' requests may come between the two.
@@ -140,11 +150,11 @@ fn ending(visit: [Request], places: [Place], dead: Request) -> (Size, Outcome) {
       continue
     }
 
-    form = request.referrer else panic("a click has a referrer")
-
     // The dead link was on a form, which the visitor finished without it.
     if form == dead.referrer { return (at, :gave_up) }
-    if places[at] is :click(from) and was_filled_in(visit[from], sent: request.time) {
+
+    // A form that's sent as soon as its page loads was sent by a script.
+    if places[at] is :click(from) and request.time - visit[from].time >= reaction_time {
       return (at, :completed_form(form))
     }
   }
@@ -154,20 +164,37 @@ fn ending(visit: [Request], places: [Place], dead: Request) -> (Size, Outcome) {
   (last, if places.has(:unclear) { :unclear } else { :gave_up })
 }
 
-fn is_accepted_form(request: Request) -> Bool {
-  request.method == :post and request.kind == :page and request.status is 200 | 201 | 302 | 303
+fn is_download(request: Request) -> Bool {
+  request.method == :get and request.kind == :download and request.is_served()
+}
+
+fn is_accepted(post: Request) -> Bool {
+  post.kind != :search and post.status is 200 | 201 | 302 | 303
+}
+
+// `forms` has the trail's pages whose forms count, each with the address that shows its form to
+// anyone. The two differ when a refused form comes back at the address that it was posted to.
+fn form_sent_by(request: Request, forms: Map<Address, Address>) -> Address? {
+  if request.method != :post { return none }
+  forms.get(try request.referrer)
+}
+
+// A form on an error page or among search results only gives feedback.
+fn note_page(edit forms: Map<Address, Address>, request: Request, sent_form: Address?) {
+  if request.is_redirect() or request.status == 204 { return }  // The browser shows no new page.
+  if request.kind == :page and request.method == :get and request.is_served() {
+    forms[request.address] = request.address
+  } else if request.kind != :search and not request.is_missing() and sent_form is some(form) {
+    forms[request.address] = form
+  } else {
+    _ = forms.swap_remove(request.address)
+  }
 }
 
 // Returns the visit's size if there are no more searches.
 fn first_search_from(visit: [Request], start: Size) -> Int {
   offset = visit[start..].find_where(request => request.kind == :search) else return visit.size
   start + offset
-}
-
-// A form on an error page or among search results only gives feedback, and one that's sent as soon
-// as its page loads was sent by a script.
-fn was_filled_in(page: Request, sent: Moment) -> Bool {
-  page.kind == :page and not page.is_missing() and sent - page.time >= reaction_time
 }
 
 fn steps(visit: [Request], places: [Place]) -> List<Step> {
