@@ -78,6 +78,15 @@ test "finishing the form that held the dead link isn't finding what it linked to
   expect outcomes(rows) == [:gave_up]
 }
 
+test "a script or a feedback box on the page that held the dead link doesn't end the hunt" {
+  rows = each(
+    "0 /a 200; 9 /old 404 /a; 15 /a 200; 15 POST /stats 200 /a; 20 /bins.pdf 200 /a",
+    "0 /search 200; 9 /old 404 /search; 15 POST /helpful 200 /search; 20 /bins.pdf 200 /search",
+    "0 /a 404; 9 /old 404 /a; 15 POST /report-this-link 303 /a; 20 /bins.pdf 200 /a",
+  )
+  expect outcomes(rows).last() == :downloaded("/bins.pdf")
+}
+
 test "a download or a form in an unrelated tab isn't a success" {
   other_tab = each("30 /rates.pdf 200 /rates", "30 POST /pay 303 /rates")
   expect outcomes("0 /rates 200; 5 /old 404; {other_tab}") == [:gave_up]
