@@ -16,7 +16,7 @@ pub type Action =
 
 pub data Move { tab: u8, action: Action, is_quick: Bool }
 
-pub type Content = page | results | error | file | sent_form
+pub type Content = page | results | error | file | sent_form | beacon
 
 // What one click or typed address brought. `parent` is the load that the click was on.
 pub data Load { address: Text, content: Content, parent: Size?, second: Int }
@@ -30,11 +30,12 @@ pub type Browser {
   tabs: List<List<Size>> = [],  // Each tab's history of loads.
   second: Int = 0,
   do_pages_repeat: Bool,  // If not, every load has an address of its own.
+  has_scripts: Bool,      // If so, a script posts from each page as soon as it's fetched.
 }
 
 // The first tab starts on the home page.
-pub fn browse(moves: [Move], do_pages_repeat: Bool) -> Browser {
-  var browser = Browser { do_pages_repeat }
+pub fn browse(moves: [Move], do_pages_repeat: Bool, has_scripts: Bool) -> Browser {
+  var browser = Browser { do_pages_repeat, has_scripts }
   browser.act(tab: 0, action: :type_in(:home))
   for move in moves {
     browser.second += if move.is_quick { 1 } else { 5 }
@@ -55,7 +56,7 @@ fn Browser.act(edit self, tab: Size, action: Action) {
       _ = @tabs[tab].pop()
       if is_fetched { @act(tab, :reload) }
     }
-    :reload => @fetches.push(Fetch { load: current else return, second: @second })
+    :reload => @fetch(current else return)
     :download => _ = @load("/{@loads.size}.pdf", :file, current)
     :send_form => {
       @second += 30
@@ -74,9 +75,17 @@ fn Browser.load_page(edit self, page: Page, parent: Size?) -> Size {
 }
 
 fn Browser.load(edit self, take address: Text, content: Content, parent: Size?) -> Size {
-  @fetches.push(Fetch { load: @loads.size, second: @second })
+  load = @loads.size
   @loads.push(Load { address, content, parent, second: @second })
-  @loads.size - 1
+  @fetch(load)
+  load
+}
+
+fn Browser.fetch(edit self, load: Size) {
+  @fetches.push(Fetch { load, second: @second })
+  if @has_scripts and @loads[load].content is :page | :results | :error {
+    _ = @load(@address_for("stats"), :beacon, load)
+  }
 }
 
 // The log, as rows for samples.log_of.
@@ -84,7 +93,7 @@ pub fn Browser.rows(self) -> Text {
   @fetches
     .map(fetch => {
       load = @loads[fetch.load]
-      method = if load.content == :sent_form { "POST " } else { "" }
+      method = if load.content is :sent_form | :beacon { "POST " } else { "" }
       status = if load.content == :error { 404 } else { 200 }
       referrer = load.parent.map(parent => " {@loads[parent].address}") else ""
       "{fetch.second} {method}{load.address} {status}{referrer}"

@@ -157,21 +157,28 @@ test "hunts agree with a browser that came to its dead links by other pages" (
   before: List<Move>,
   after: List<Move>,
   do_pages_repeat: Bool,
+  has_scripts: Bool,
 ) {
   dead_link = Move { tab: 0, action: :click_dead_link(:old_form), is_quick: false }
-  check_hunts(before + [dead_link] + after, do_pages_repeat)
+  check_hunts(before + [dead_link] + after, do_pages_repeat, has_scripts)
 }
 
-test "hunts agree with a browser that wanders for longer" (seed: u64, do_pages_repeat: Bool) {
+test "hunts agree with a browser that wanders for longer" (
+  seed: u64,
+  do_pages_repeat: Bool,
+  has_scripts: Bool,
+) {
   var rng = random.new(seed)
-  for _ in 0..20 { check_hunts(browser.wander(edit rng), do_pages_repeat) }
+  for _ in 0..20 {
+    check_hunts(browser.wander(edit rng), do_pages_repeat, has_scripts)
+  }
 }
 
 type FalseSuccess { story: Text }
 type WrongEnding { story: Text }
 
-fn check_hunts(moves: [Move], do_pages_repeat: Bool) {
-  model = browser.browse(moves, do_pages_repeat)
+fn check_hunts(moves: [Move], do_pages_repeat: Bool, has_scripts: Bool) {
+  model = browser.browse(moves, do_pages_repeat, has_scripts)
   rows = model.rows()
   visit = Visit { visitor: "ann", requests: requests_of(rows) }
   found = hunts_in(visit, 24h)  // The model's visitor never tires. trails.tests tries the pause.
@@ -206,8 +213,9 @@ fn ending_at(model: Browser, at: Size, dead: Fetch) -> Outcome? {
   if load.content == :file { return :downloaded(Address(load.address)) }
   if load.content != :sent_form { return none }
   form = model.loads[try load.parent]
-  if form.address == model.loads[try model.loads[dead.load].parent].address { return :gave_up }
-  if form.content == :page { :completed_form(Address(form.address)) } else { none }
+  if form.content != :page { return none }
+  holder = model.loads[try model.loads[dead.load].parent]
+  if form.address == holder.address { :gave_up } else { :completed_form(Address(form.address)) }
 }
 
 // Whether the load came from the dead link, or from what NOTES.md lets pass for a back step.
