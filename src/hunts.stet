@@ -99,7 +99,7 @@ pub fn hunts_in(visit: Visit, longest_pause: Duration) -> List<Hunt> {
     // Trying the link again is part of the hunt that's under way.
     if hunted_until.get(dead.address) is some(previous_end) and start <= previous_end { continue }
     places = trails.rebuild(visit.requests, start, longest_pause)
-    (end, outcome) = ending(visit.requests, places, dead)
+    (end, outcome) = ending(visit.requests, places, start)
     hunted_until[dead.address] = end
 
     var hunt = Hunt { link: dead.address, visitor: visit.visitor, began: dead.time, outcome }
@@ -114,8 +114,8 @@ pub fn hunts_in(visit: Visit, longest_pause: Duration) -> List<Hunt> {
 }
 
 // Returns the position of the hunt's last request, and how it ended.
-fn ending(visit: [Request], places: [Place], dead: Request) -> (Size, Outcome) {
-  require places.size == visit.size
+fn ending(visit: [Request], places: [Place], start: Size) -> (Size, Outcome) {
+  require start < visit.size and places.size == visit.size
   claim result.0 < visit.size and places[result.0].is_on_trail()
   claim result.1 is :gave_up | :unclear
     or (achieves(visit, result.0, result.1)
@@ -124,8 +124,12 @@ fn ending(visit: [Request], places: [Place], dead: Request) -> (Size, Outcome) {
         places[shown].is_on_trail() and serves(visit[shown], result.1)
       })
 
+  dead = visit[start]
   var forms = Map<Address, Address>(), next_search = 0
-  if dead.referrer is some(holder) { forms[holder] = holder }
+  if dead.referrer is some(holder) and may_be_form(holder, visit[..start]) {
+    forms[holder] = holder
+  }
+
   for at, request in visit {
     invariant every page, form in forms {
       (page == form
@@ -137,7 +141,7 @@ fn ending(visit: [Request], places: [Place], dead: Request) -> (Size, Outcome) {
 
     if not places[at].is_on_trail() { continue }
     sent_form = form_sent_by(request, forms)
-    if request.address != dead.referrer { note_page(edit forms, request, sent_form) }
+    if shows_page(request) { note_page(edit forms, request, sent_form) }
     if places[at] is not :click(_) | :back_and_click { continue }
     if is_download(request) { return (at, :downloaded(request.address)) }
     form = sent_form else continue
@@ -150,13 +154,12 @@ fn ending(visit: [Request], places: [Place], dead: Request) -> (Size, Outcome) {
       continue
     }
 
+    // A form that's sent as soon as its page loads was sent by a script.
+    if places[at] is :click(from) and request.time - visit[from].time < reaction_time { continue }
+
     // The dead link was on a form, which the visitor finished without it.
     if form == dead.referrer { return (at, :gave_up) }
-
-    // A form that's sent as soon as its page loads was sent by a script.
-    if places[at] is :click(from) and request.time - visit[from].time >= reaction_time {
-      return (at, :completed_form(form))
-    }
+    return (at, :completed_form(form))
   }
 
   last = places.find_last_where(place => place.is_on_trail())
@@ -179,16 +182,28 @@ fn form_sent_by(request: Request, forms: Map<Address, Address>) -> Address? {
   forms.get(try request.referrer)
 }
 
-// A form on an error page or among search results only gives feedback.
 fn note_page(edit forms: Map<Address, Address>, request: Request, sent_form: Address?) {
-  if request.is_redirect() or request.status == 204 { return }  // The browser shows no new page.
-  if request.kind == :page and request.method == :get and request.is_served() {
-    forms[request.address] = request.address
-  } else if request.kind != :search and not request.is_missing() and sent_form is some(form) {
-    forms[request.address] = form
+  form = if request.method == :get { request.address } else { sent_form }
+  if form is some(address) and not only_takes_feedback(request) {
+    forms[request.address] = address
   } else {
     _ = forms.swap_remove(request.address)
   }
+}
+
+// A page that came from the cache is taken to be an ordinary one.
+fn may_be_form(page: Address, earlier: [Request]) -> Bool {
+  load =
+    earlier.last_where(request => request.address == page and shows_page(request)) else return true
+  not only_takes_feedback(load)
+}
+
+// After a redirect or a 204, the browser has nothing to show at the request's address.
+fn shows_page(request: Request) -> Bool { not request.is_redirect() and request.status != 204 }
+
+// Whether this is an error page or search results. A POST's other errors may just refuse a form.
+fn only_takes_feedback(load: Request) -> Bool {
+  load.kind == :search or load.is_missing() or (load.method == :get and not load.is_served())
 }
 
 // Returns the visit's size if there are no more searches.
