@@ -78,6 +78,12 @@ test "finishing the form that held the dead link isn't finding what it linked to
   expect outcomes(rows) == [:gave_up]
 }
 
+test "reading on in the document that held the dead link isn't finding what it linked to" {
+  rows = "0 /guide.pdf 200; 10 /old 404 /guide.pdf; 20 /guide.pdf 206 /guide.pdf;"
+  expect outcomes(rows) == [:gave_up]
+  expect outcomes(rows + "30 /bins.pdf 200 /guide.pdf") == [:downloaded("/bins.pdf")]
+}
+
 test "a script or a feedback box on the page that held the dead link doesn't end the hunt" {
   rows = each(
     "0 /a 200; 9 /old 404 /a; 15 /a 200; 15 POST /stats 200 /a; 20 /bins.pdf 200 /a",
