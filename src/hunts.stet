@@ -80,12 +80,14 @@ pub fn hunts_in(visit: Visit, longest_pause: Duration) -> List<Hunt> {
 
   claim every hunt in result { hunt.visitor == visit.visitor }
 
-  // Activity in an unrelated tab never counts as a hunt's success.
+  // Activity in an unrelated tab never counts as a hunt's success. Nor does the page that held the
+  // dead link, where a redirect would only send visitors back to click on it again.
   claim every hunt in result {
     hunt.outcome is :gave_up | :unclear or any first, request in visit.requests {
       request.address == hunt.link
         and request.time == hunt.began
         and request.status is 404 | 410
+        and hunt.destination() != request.referrer
         and any last in first + 1..visit.requests.size {
           is_own_success(hunt.outcome, visit.requests, first, last)
         }
@@ -117,6 +119,7 @@ pub fn hunts_in(visit: Visit, longest_pause: Duration) -> List<Hunt> {
 fn ending(visit: [Request], places: [Place], start: Size) -> (Size, Outcome) {
   require start < visit.size and places.size == visit.size
   claim result.0 < visit.size and places[result.0].is_on_trail()
+  claim if result.1 is :downloaded(to) | :completed_form(to) { to != visit[start].referrer }
   claim result.1 is :gave_up | :unclear
     or (achieves(visit, result.0, result.1)
       and places[result.0] != :dead_link
