@@ -51,7 +51,8 @@ Hunts
   is taken for a search box if any search follows it in under 3 seconds.
 - A completed form leads to the page that first showed it, even if a refused try came back at another
   address, or the form answered with a file.
-- Completing the form that held the dead link ends the hunt as a surrender.
+- Completing the form that held the dead link ends the hunt as a surrender. Fetching the document that
+  held it doesn't end the hunt.
 
 Redirects
 - A visitor's vote is their latest successful hunt for that link. Of two that began in one second,

@@ -146,7 +146,10 @@ fn ending(visit: [Request], places: [Place], start: Size) -> (Size, Outcome) {
     sent_form = form_sent_by(request, forms)
     if shows_page(request) { note_page(edit forms, request, sent_form) }
     if places[at] is not :click(_) | :back_and_click { continue }
-    if is_download(request) { return (at, :downloaded(request.address)) }
+    if is_download(request) and request.address != dead.referrer {
+      return (at, :downloaded(request.address))
+    }
+
     form = sent_form else continue
     if not is_accepted(request) { continue }
 
