@@ -95,6 +95,11 @@ test "a click isn't a back step if the hunt then carries on from the dead link" 
   expect places_after_dead_link(rows) == [:click(2), :unclear, :click(3)]
 }
 
+test "nor is it a back step if the hunt carries on only after a long pause" {
+  rows = "1000 /rates.pdf 200 /waste; 2000 /search 200 /old"
+  expect places_after_dead_link(rows) == [:unclear, :outside]
+}
+
 test "a tab that was opened on the way in stays off the trail, even if it loads again" {
   rows = "0 / 200; 2 /rates.pdf 200 /; 4 /pets 200 /; 10 /old 404 /; 20 /rates.pdf 206 /;"
     + "25 /dog.pdf 200 /pets"
