@@ -1,3 +1,5 @@
+import random
+import ./browser
 import ./samples { requests_of }
 
 // The place of each row, on the trail from the first missing page.
@@ -104,4 +106,23 @@ test "a tab that was opened on the way in stays off the trail, even if it loads 
   rows = "0 / 200; 2 /rates.pdf 200 /; 4 /pets 200 /; 10 /old 404 /; 20 /rates.pdf 206 /;"
     + "25 /dog.pdf 200 /pets"
   expect places_of(rows)[4..] == [:unclear, :outside]
+}
+
+// hunts.tests checks hunts that never pause against the model, and this carries that over to the
+// rest.
+test "a pause only cuts a trail short, and never puts anything on it" (
+  seed: u64,
+  do_pages_repeat: Bool,
+  has_scripts: Bool,
+) {
+  var rng = random.new(seed)
+  for _ in 0..20 {
+    visit =
+      requests_of(browser.browse(browser.wander(edit rng), do_pages_repeat, has_scripts).rows())
+    start = visit.find_where(request => request.is_missing()) else panic("it meets a dead link")
+    whole = rebuild(visit, start, 24h)
+    for at, place in rebuild(visit, start, rng.between(1, 40) * 1s) {
+      expect place == :outside or place == whole[at]
+    }
+  }
 }
