@@ -88,8 +88,9 @@ pub fn rebuild(visit: [Request], start: Size, longest_pause: Duration) -> List<P
   way_in = way_in_to(visit, start)
 
   // Going back and clicking discards the pages ahead. So while those are still in use, a click on
-  // an earlier page has to be in another tab.
-  forward = follow(visit, start, way_in, longest_pause, back_after: visit.size)
+  // an earlier page has to be in another tab, however long they then lie idle.
+  rest_of_visit = visit[visit.size - 1].time - visit[start].time
+  forward = follow(visit, start, way_in, longest_pause: rest_of_visit, back_after: visit.size)
   last_click = forward.find_last_where(place => place is :click(_))
   follow(visit, start, way_in, longest_pause, back_after: last_click else start)
 }
