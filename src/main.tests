@@ -115,6 +115,11 @@ test "a redirect to https on the way in isn't taken for a second tab" with scena
   with_tool(() => { expect run(log).stdout.contains("/old -> /bins.pdf\n") })
 }
 
+test "a redirect to https doesn't make a destination look as if it has moved" with scenarios {
+  log = three_visitors(calendar_hunt) + log_of("99 /bins.pdf 301; 99 /bins.pdf 200", "di")
+  with_tool(() => { expect run(log).stdout.contains("/old -> /bins.pdf\n") })
+}
+
 test "options change what counts" with scenarios {
   log = three_visitors(calendar_hunt) + log_of("0 /old 404; 2 /tip.pdf 200 /old", "di")
   (arguments, line) = each(

@@ -25,6 +25,7 @@ test "a redirect that comes back to its own address is one load of the page" {
   (rows, visit) = each(
     ("0 / 200; 0 / 301; 5 /a 200 /", "ann / /a"),
     ("0 / 301; 0 / 308; 1 / 200", "ann /"),
+    ("0 / 301; 0 /a 200; 1 / 200", "ann /a /"),
     ("0 / 301; 2 / 200", "ann / /"),
     ("0 / 200; 1 / 200", "ann / /"),
     ("0 / 301; 1 /a 200", "ann / /a"),
