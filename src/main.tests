@@ -2,7 +2,7 @@
 import random
 import server/scenarios { CommandResult, run_command, write_file }
 import ./crowds { Crowd, Errands }
-import ./samples { log_of }
+import ./samples { entries_in, log_of, requests_of }
 
 fn with_tool(scene: fn()) { scenarios.run(main, autostart: false, scene) }
 
@@ -218,6 +218,27 @@ test "the report and the CSV agree with a plain model, in any order of lines" (
     expect run(log, "{options} --csv") == CommandResult { stdout: expected.csv }
     expect run(log, options) == run(crowd.log, options)
   })
+}
+
+// Has some of the GETs come by http, and be redirected to https in that second or the one before.
+// A server error is left alone, since the redirect would then be all that's known of the page.
+fn with_detours(log: Str, seed: u64) -> Text {
+  var detours = "", rng = random.new(seed)
+  for entry in entries_in(log) {
+    request = entry.request
+    if request.method != :get or request.status == 500 or rng.chance(0.5) { continue }
+    second = max((request.time - requests_of("0 / 200")[0].time).seconds() - rng.below(2), 0)
+    referrer = request.referrer.map(page => Text(page)) else ""
+    detours += log_of("{second} {request.address} 301 {referrer}", entry.visitor, entry.browser)
+  }
+
+  detours + log
+}
+
+test "redirects to https change nothing in the report" (errands: Errands, seed: u64)
+    with scenarios {
+  log = Crowd(errands).log
+  with_tool(() => { expect run(with_detours(log, seed)) == run(log) })
 }
 
 test "printed redirects do no harm, and their trails lead where they say" (
