@@ -28,7 +28,8 @@ Addresses
   such as `utm_source`, repeated slashes, dot segments and needless escapes don't.
 - A host's case, port and `www.` are ignored. All the `--site` hosts are taken to be one site.
 - An address's state is its latest answer to a GET or HEAD from anyone, robots included. Server
-  errors don't change it, and of two answers in one second the worse is believed.
+  errors don't change it, and of two answers in one second the worse is believed, except that
+  being served outweighs a redirect.
 - Documents, spreadsheets, calendars and archives are downloads. Styles, scripts, pictures and paths
   such as `/api/` are ignored. A path with a part named `search`, or a parameter such as `q`, is a
   search. src/kinds.stet has the lists.

@@ -54,8 +54,8 @@ The proofs begin with requests that have been read and put in order, and end at 
   Each of those visitors counts once, for their latest success.
 - Every proposed redirect leads from a missing address to a working one, whatever order the requests
   came in. Missing means that it answered 404 or 410, and wasn't later served, redirected or
-  restricted. Working means that it was served later than every 404, 410, redirect, 401 and 403.
-  Only GET and HEAD count, from anyone, robots included.
+  restricted. Working means that it was served later than every 404, 410, 401 and 403, and wasn't
+  redirected in a later second. Only GET and HEAD count, from anyone, robots included.
 - No proposed redirect leads to the start of another, so there's no loop. That still holds with the
   destination's query cut off, though the cutting itself is only tested.
 - Every dead link in a person's visit starts a hunt, and each hunted link has one finding. A link that's

@@ -90,10 +90,10 @@ fn Crowd.add(edit self, rows: Str, hour: Int, visitor: Str, browser: Str) {
   }
 }
 
-// Of two answers in one second the worse is believed, and here that's the higher status.
+// Of two answers in one second the higher status is believed, unless it's a redirect.
 pub fn Crowd.latest_status(self, address: Str) -> Int? {
   answers = @answers.filter(((of, _, status)) => of == address and status != 500)
-  answers.map(((_, second, status)) => (second, status)).max()?.1
+  answers.map(((_, second, status)) => (second, status != 301, status)).max()?.2
 }
 
 // Where each visitor last ended up from this link.

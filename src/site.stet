@@ -2,8 +2,9 @@
 import ./addresses { Address }
 import ./requests { Request }
 
-// These run from best to worst. Of two answers in the same second, the worse one is believed.
-pub type State = working | redirecting | restricted | missing
+// Of two answers in the same second, the one that's later here is believed. A page that's both
+// redirected and served was only redirected to itself, as from http to https.
+pub type State = redirecting | working | restricted | missing
 
 pub data Answer { time: Moment, state: State }
 
@@ -34,12 +35,12 @@ pub spec fn is_missing_in(log: [Request], address: Address) -> Bool {
   }
 }
 
-// Whether the address was served later than every answer of another kind.
+// Whether the address was served later than every refusal, and wasn't redirected in a later second.
 pub spec fn works_in(log: [Request], address: Address) -> Bool {
   any served in log {
     shows(served, address, :working) and every other in log {
       if other.address == address and meaning_of(other) is some(state) and state != :working {
-        other.time < served.time
+        other.time < served.time or (other.time == served.time and state == :redirecting)
       }
     }
   }
@@ -85,11 +86,13 @@ pub fn Site.observe(edit self, request: Request) {
     @state(request.address) == :missing or (previous is some(known) and known.time > request.time)
   }
 
-  // A page only comes to count as working by being served, later than every other answer.
+  // A page only comes to count as working by being served, later than every answer but a redirect.
   claim if @state(request.address) == :working and previous?.state != :working {
     request.method != :post
       and request.status is 200 | 203 | 206 | 304
-      and (if previous is some(known) { known.time < request.time })
+      and (if previous is some(known) {
+        known.time < request.time or (known.time == request.time and known.state == :redirecting)
+      })
   }
 
   // The time that's kept never goes back, and is at least that of any 404 or 410.

@@ -6,6 +6,8 @@ test "the latest answer decides, in whatever order the logs come" {
     ("0 /a 404; 9 /a 304", State.working),
     ("0 /a 200; 9 HEAD /a 410", State.missing),
     ("0 /a 404; 9 /a 301", State.redirecting),
+    ("0 /a 200; 1 /a 301", State.redirecting),
+    ("5 /a 301; 5 /a 200", State.working),
     ("0 /a 200; 9 /a 403", State.restricted),
     ("5 /a 200; 5 /a 404", State.missing),
     ("0 /a 404; 9 /a 404; 5 /a 200", State.missing),

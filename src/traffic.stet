@@ -1,4 +1,5 @@
 // Gathers the logs' requests into people's visits.
+import ./addresses { Address }
 import ./ordering
 import ./requests { Entry, Request }
 import ./site { Site }
@@ -52,22 +53,16 @@ pub fn Traffic.each_visit(edit self, longest_pause: Duration, handle: fn(Visit))
 // A redirect from http to https, or to www, comes back to the same address. That loads one page,
 // and mustn't look like two tabs.
 fn drop_detours(edit history: List<Request>) {
-  var kept = 0
-  for at in 0..history.size {
-    if history.get(at + 1) is some(next) and is_detour(history[at], next) { continue }
-    history.swap(kept, at)
-    kept += 1
+  if not history.any(request => request.is_redirect()) { return }
+  var next_times = Map<(Address, Address?), Moment>(), kept = List<Request>()
+  while history.pop() is some(request) {
+    key = (request.address, request.referrer)
+    comes_back = next_times.get(key) is some(next) and next - request.time <= 1s
+    next_times[key] = request.time
+    if not (request.method == :get and request.is_redirect() and comes_back) { kept.push(request) }
   }
 
-  history.truncate(kept)
-}
-
-fn is_detour(request: Request, next: Request) -> Bool {
-  request.method == :get
-    and request.is_redirect()
-    and next.address == request.address
-    and next.referrer == request.referrer
-    and next.time - request.time <= 1s
+  history = kept.reversed()
 }
 
 // Whether this is a link checker or a scanner that passes itself off as a browser.
