@@ -141,6 +141,19 @@ test "a robot's later 404 stops a redirect to that page" with scenarios {
   })
 }
 
+test "a link gets no redirect while its path serves pages with a query" with scenarios {
+  log = three_visitors("60 /page.aspx 404; 65 /bins.pdf 200 /page.aspx")
+  (rows, redirects) = each(
+    ("99 /page.aspx?id=7 200", 0),
+    ("60 /page.aspx?id=7 200", 0),
+    ("59 /page.aspx?id=7 200", 1),  // This may be from before the site was reorganized.
+    ("99 /page.aspx?id=7 200; 100 /page.aspx?id=7 404", 1),
+  )
+  with_tool(() => {
+    expect run(log + log_of(rows, "di"), "--csv").stdout.count("/page.aspx,") == redirects
+  })
+}
+
 test "a damaged line is reported, and the rest is still used" with scenarios {
   with_tool(() => {
     write_file("log", "\nrubbish\n" + three_visitors(calendar_hunt))
