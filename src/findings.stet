@@ -1,7 +1,7 @@
 // Weighs all the hunts for each dead link, and decides whether to propose a redirect.
 import ./addresses { Address }
 import ./hunts { Hunt }
-import ./site { Site, State, is_missing_in, works_in }
+import ./site { Site, State, is_missing_in, is_path_in_use, works_in }
 
 pub type HuntCount = Int where it >= 2
 pub type Percent = Int where 51 <= it <= 100  // A majority, so that two destinations can't tie.
@@ -53,6 +53,11 @@ pub fn weigh(all_hunts: [Hunt], site: Site, quorum: Quorum) -> List<Finding> {
         and works_in(site.observed, to)
         and not is_missing_in(site.observed, to)
     }
+  }
+
+  // Nor does a server that ignores queries lose a page that worked while the link was being hunted.
+  claim every finding in result {
+    if finding.verdict is :redirect(_) { not was_in_use(finding.link, finding.votes, site) }
   }
 
   // A link that's missing is listed as divided exactly when its visitors wanted different things.
@@ -126,6 +131,10 @@ spec fn has_share(to: Address, votes: [Hunt], quorum: Quorum) -> Bool {
 
 spec fn votes_for(to: Address, votes: [Hunt]) -> Int {
   votes.count(vote => vote.outcome == :downloaded(to) or vote.outcome == :completed_form(to))
+}
+
+spec fn was_in_use(path: Address, votes: [Hunt], site: Site) -> Bool {
+  any vote in votes { is_path_in_use(site.observed, path, since: vote.began) }
 }
 
 spec fn is_reached_with_query(path: Address, hunts: [Hunt]) -> Bool {

@@ -46,6 +46,16 @@ pub spec fn works_in(log: [Request], address: Address) -> Bool {
   }
 }
 
+// Whether an address with this path, and any query, works and was served at or after that time.
+pub spec fn is_path_in_use(log: [Request], path: Address, since: Moment) -> Bool {
+  any served in log {
+    served.address.without_query() == path
+      and served.time >= since
+      and meaning_of(served) == :working
+      and works_in(log, served.address)
+  }
+}
+
 spec fn shows(request: Request, address: Address, state: State) -> Bool {
   request.address == address and meaning_of(request) == state
 }
