@@ -60,4 +60,5 @@ Redirects
   the choice is arbitrary, but the same on every run.
 - A link is divided whenever its leading destination is short of `--min-share`, even at one all.
 - A link that now works, redirects or asks for a sign-in is left alone.
-- `/form` gets no redirect if any hunt ended at `/form?…`, as many servers would then loop.
+- `/form` gets no redirect if any hunt ended at `/form?…`, as many servers would then loop. Nor does
+  it if a `/form?…` works and was served since the first of the counted hunts began.

@@ -60,8 +60,8 @@ The proofs begin with requests that have been read and put in order, and end at 
   destination's query cut off, though the cutting itself is only tested.
 - Every dead link in a person's visit starts a hunt, and each hunted link has one finding. A link that's
   still missing is marked as divided exactly when some hunt succeeded and no destination has `--min-share`.
-  It does get its redirect if enough visitors agree on a working address, unless a hunt ended at the
-  link's own path with a query.
+  It does get its redirect if enough visitors agree on a working address, unless its own path is in
+  use with a query: a hunt ended there, or a page there works and was served since a counted hunt began.
 - A hunt's success is a served download or an accepted form that came after its dead link.
 - That success is never a request from an unrelated tab, even one that shows the same pages as the
   hunt, or the pages that led to the dead link. A tab is unrelated if it never loads the dead link,

@@ -51,7 +51,7 @@ pub table Reply | status: Int {
 // Each errand has an hour of one day to itself.
 pub type Errands = List<Errand> where it.size <= 24
 
-data Attempt { visitor: Int, link: Spot, goal: Spot, ending: Ending }
+data Attempt { visitor: Int, hour: Int, link: Spot, goal: Spot, ending: Ending }
 
 pub type Crowd {
   pub readonly log: Text = "",
@@ -69,7 +69,7 @@ pub fn Crowd.new(errands: Errands) -> Crowd {
     (first, last) = (errand.first_visitor, errand.last_visitor)
     for visitor in min(first, last)..=max(first, last) {
       crowd.add(rows, hour, "v{visitor}", if errand.is_on_phone { "Safari" } else { "Firefox" })
-      crowd.attempts.push(Attempt { visitor, link, goal, ending: errand.route.ending })
+      crowd.attempts.push(Attempt { visitor, hour, link, goal, ending: errand.route.ending })
     }
 
     probe = errand.probe else continue
@@ -170,11 +170,28 @@ fn Crowd.conclusion(
   match @latest_status(goal) else 0 {
     200 if link == :form and is_reached_by_id =>
       (2, "(a redirect could loop, as hunts end at this path with a query)")
+    200 if link == :form and @was_form_in_use() =>
+      (2, "(a redirect could replace pages that work at this path with a query)")
     200 => (0, "-> {goal}")
     301 => (2, "(its destination now redirects)")
     404 | 410 => (2, "(its destination is now missing too)")
     else => (2, "(its destination isn't known to work for everyone)")
   }
+}
+
+// Whether /form?id=1 works, and was served in or after the hour of a vote for /form.
+fn Crowd.was_form_in_use(self) -> Bool {
+  var vote_hours = Map<Int, Int>()
+  for attempt in @attempts {
+    if attempt.link == :form and attempt.ending == :succeeded {
+      vote_hours[attempt.visitor] = attempt.hour
+    }
+  }
+
+  by_id = Spot.form_by_id.address
+  @latest_status(by_id) == 200 and @answers.any(((of, second, status)) => {
+    of == by_id and status == 200 and vote_hours.any((_, hour) => hour * 3600 <= second)
+  })
 }
 
 fn tally(attempts: [Attempt]) -> Text {

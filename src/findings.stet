@@ -15,6 +15,7 @@ pub type Verdict =
   | nothing_found
   | bad_destination(state: State?)  // They agree on a page that isn't known to work.
   | could_loop                      // The link is a destination's path, without its query.
+  | could_replace                   // The link is the path of pages that work, with a query.
   | no_longer_missing
 
 pub data Finding {
@@ -72,6 +73,7 @@ pub fn weigh(all_hunts: [Hunt], site: Site, quorum: Quorum) -> List<Finding> {
       if agree_on(to, finding.votes, quorum)
           and site.state(finding.link) == :missing
           and site.state(to) == :working
+          and not was_in_use(finding.link, finding.votes, site)
           and not is_reached_with_query(finding.link, all_hunts) {
         finding.verdict == :redirect(to)
       }
@@ -88,12 +90,22 @@ pub fn weigh(all_hunts: [Hunt], site: Site, quorum: Quorum) -> List<Finding> {
   }
 
   paths = destination_paths(all_hunts)
+  paths_in_use = site.paths_in_use()
   var findings = List<Finding>()
   for link, hunts in all_hunts.group_by(hunt => hunt.link) {
+    invariant every finding in findings {
+      if finding.verdict is :redirect(to) {
+        not paths.has(finding.link) and (to.without_query() == to or paths.has(to.without_query()))
+      }
+    }
+
     votes = votes_in(hunts)
+
+    // What was only served before the hunts may have gone when the link did.
+    is_in_use = paths_in_use.get(link) is some(served) and votes.any(vote => vote.began <= served)
     findings.push(Finding {
       link,
-      verdict: decide(link, votes, site, paths, quorum),
+      verdict: decide(link, votes, site, paths, is_in_use, quorum),
       votes,
       hunt_count: hunts.size,
       gave_up_count: hunts.count(hunt => hunt.outcome is :gave_up),
@@ -148,6 +160,7 @@ fn decide(
   votes: [Hunt],
   site: Site,
   reached_paths: Set<Address>,
+  is_in_use: Bool,
   quorum: Quorum,
 ) -> Verdict {
   claim if result is :redirect(to) {
@@ -156,6 +169,7 @@ fn decide(
       and site.state(link) == :missing
       and site.state(to) == :working
       and not reached_paths.has(link)
+      and not is_in_use
   }
 
   claim (result is :divided) == (site.state(link) == :missing and are_divided(votes, quorum))
@@ -163,7 +177,8 @@ fn decide(
     if agree_on(to, votes, quorum)
         and site.state(link) == :missing
         and site.state(to) == :working
-        and not reached_paths.has(link) {
+        and not reached_paths.has(link)
+        and not is_in_use {
       result == :redirect(to)
     }
   }
@@ -177,6 +192,7 @@ fn decide(
 
   // Most servers apply a rule for /form to /form?id=1 as well.
   if reached_paths.has(link) { return :could_loop }
+  if is_in_use { return :could_replace }
   :redirect(favorite)
 }
 

@@ -85,6 +85,41 @@ pub fn Site.state(self, address: Address) -> State? {
   @answers.get(address)?.state
 }
 
+// Returns the paths of the addresses that work, each with when one of them was last served.
+pub fn Site.paths_in_use(self) -> Map<Address, Moment> {
+  claim every path: Address {
+    every since: Moment {
+      (result.get(path) is some(served) and served >= since)
+        == is_path_in_use(@observed, path, since)
+    }
+  }
+
+  var paths = Map<Address, Moment>()
+  for address, answer in @answers {
+    invariant every path, time in paths {
+      any used, kept in @answers {
+        used.without_query() == path and kept.state == :working and kept.time == time
+      }
+    }
+
+    invariant every used, kept in @answers {
+      if not _rest.has(used) and kept.state == :working {
+        paths.get(used.without_query()) is some(time) and time >= kept.time
+      }
+    }
+
+    if answer.state != :working { continue }
+    edit latest = paths.get_or_insert(address.without_query(), answer.time)
+    latest = max(latest, answer.time)
+  }
+
+  prove every used: Address {
+    (@answers.get(used)?.state == :working) == works_in(@observed, used)
+  }
+
+  paths
+}
+
 // Requests may come in any order.
 pub fn Site.observe(edit self, request: Request) {
   spec previous = (old @answers).get(request.address)
