@@ -134,6 +134,13 @@ test "options change what counts" with scenarios {
   with_tool(() => { expect run(log, arguments).stdout.contains(line) })
 }
 
+test "a logo in a folder of downloads isn't what visitors were looking for" with scenarios {
+  log = three_visitors("0 /old 404; 0 /media/logo.png 200 /old; 9 /media/41 200 /old")
+  with_tool(() => {
+    expect run(log, "--download /media/*").stdout.contains("/old -> /media/41\n")
+  })
+}
+
 test "a robot's later 404 stops a redirect to that page" with scenarios {
   log = three_visitors(calendar_hunt) + log_of("99 /bins.pdf 404", "crawler", "Googlebot/2.1")
   with_tool(() => {
