@@ -20,3 +20,14 @@ test "the team's patterns overrule the guesses" {
   expect patterns.kind_of(Address("/media/41/get")) == :download
   expect patterns.kind_of(Address("/finder")) == :page
 }
+
+test "a page's own files stay in the background, unless a pattern names their extension" {
+  extension = each(background_extensions.keys())
+  file = Address("/media/a.{each(extension, extension.upper_ascii())}?v=2")
+  wide = each("*", "/media/*", "/*/a*")
+  expect Patterns { download: [wide] }.kind_of(file) == :background
+  expect Patterns { search: [wide] }.kind_of(file) == :background
+
+  named = Patterns { download: [wide, "/media/*.{extension}"] }
+  expect named.kind_of(Address("/media/a.{extension}")) == :download
+}
