@@ -33,6 +33,8 @@ Addresses
 - Documents, spreadsheets, calendars and archives are downloads. Styles, scripts, pictures and paths
   such as `/api/` are ignored. A path with a part named `search`, or a parameter such as `q`, is a
   search. src/kinds.stet has the lists.
+- A `--download` or `--search` pattern only takes in a style, a script or a picture if it names the
+  extension, as `'/calendars/*.jpg'` does.
 
 Hunts
 - A trail belongs to one visitor id and one browser name. Votes go by the id alone.

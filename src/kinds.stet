@@ -26,18 +26,24 @@ fn words(text: Str) -> Set<Text> { Set.of(text.words().map(word => Text(word))) 
 
 pub fn Patterns.kind_of(self, address: Address) -> Kind {
   path = Text(address.without_query())
-  if matches_any(@background, path) { return :background }
-  if matches_any(@search, path) { return :search }
-  if matches_any(@download, path) { return :download }
+  if @background.any(pattern => glob.matches_wildcard(pattern, path)) { return :background }
+  if @search.any(pattern => picks(pattern, path)) { return :search }
+  if @download.any(pattern => picks(pattern, path)) { return :download }
   guess(path.lower_ascii(), address.query().lower_ascii())
 }
 
-fn matches_any(patterns: [Text], path: Str) -> Bool {
-  patterns.any(pattern => glob.matches_wildcard(pattern, path))
+// A folder of documents often holds the site's logo too. So a pattern only takes in a style, a
+// script or a picture if it names that extension.
+fn picks(pattern: Str, path: Str) -> Bool {
+  if not glob.matches_wildcard(pattern, path) { return false }
+  extension = extension_of(path)
+  not background_extensions.has(extension) or pattern.lower_ascii().contains(".{extension}")
 }
 
+fn extension_of(path: Str) -> Text { (path.cut_last('.').1 else "").lower_ascii() }
+
 fn guess(path: Str, query: Str) -> Kind {
-  extension = path.cut_last('.').1 else ""
+  extension = extension_of(path)
   if download_extensions.has(extension) { return :download }
   if background_extensions.has(extension) or has_name(path, background_names) { return :background }
   has_terms = query.split('&').any(pair => search_parameters.has(pair.cut('=').0))
