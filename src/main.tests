@@ -141,6 +141,13 @@ test "a logo in a folder of downloads isn't what visitors were looking for" with
   })
 }
 
+test "a pattern may be written as the address bar shows it" with scenarios {
+  log = three_visitors("0 /old 404; 9 /M%C4%81ori/41 200 /old")
+  with_tool(() => {
+    expect run(log, "--download /Māori/*").stdout.contains("/old -> /M%C4%81ori/41\n")
+  })
+}
+
 test "a robot's later 404 stops a redirect to that page" with scenarios {
   log = three_visitors(calendar_hunt) + log_of("99 /bins.pdf 404", "crawler", "Googlebot/2.1")
   with_tool(() => {
