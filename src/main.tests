@@ -148,6 +148,20 @@ test "a pattern may be written as the address bar shows it" with scenarios {
   })
 }
 
+test "any path that's copied from the log works as a pattern" (name: List<u8>) with scenarios {
+  path = "/a" + name.map(byte => "%{Int(byte).hex(2)}").join("")
+  (option, rows) = each(
+    ("--download", "9 {path} 200 /old"),
+    ("--search", "5 / 200 /old; 30 POST {path} 200 /; 40 /bins.pdf 200 /"),
+    ("--ignore", "5 / 200 /old; 30 POST {path} 200 /; 40 /bins.pdf 200 /"),
+  )
+  log = three_visitors("0 /old 404; {rows}")
+  with_tool(() => {
+    report = run(log, "{option} {path}").stdout
+    expect report.contains("/old -> ") and report.count(" (downloaded)\n") == 3
+  })
+}
+
 test "a robot's later 404 stops a redirect to that page" with scenarios {
   log = three_visitors(calendar_hunt) + log_of("99 /bins.pdf 404", "crawler", "Googlebot/2.1")
   with_tool(() => {
