@@ -33,6 +33,7 @@ Addresses
 - Documents, spreadsheets, calendars and archives are downloads. Styles, scripts, pictures and paths
   such as `/api/` are ignored. A path with a part named `search`, or a parameter such as `q`, is a
   search. src/kinds.stet has the lists.
+- A pattern is matched with the whole path, without its query. `*` is any text, and `?` one character.
 - A `--download` or `--search` pattern only takes in a style, a script or a picture if it names the
   extension, as `'/calendars/*.jpg'` does.
 

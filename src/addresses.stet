@@ -74,7 +74,8 @@ fn merge_slashes(path: Str) -> Text {
   merged
 }
 
-fn normalize_escapes(raw: [u8]) -> Text {
+// Escapes just the bytes that an Address does.
+pub fn normalize_escapes(raw: [u8]) -> Text {
   var text = "", at = 0
   while at < raw.size {
     escaped = if raw[at] == '%' { hex_byte(raw, at + 1) } else { none }

@@ -12,6 +12,15 @@ pub data Patterns {
   download: List<Text> = [],
 }
 
+// Spells each pattern as addresses are, so that it can be copied from a log or an address bar.
+pub fn Patterns.new(background: [Text], search: [Text], download: [Text]) -> Patterns {
+  Patterns { background: respell(background), search: respell(search), download: respell(download) }
+}
+
+fn respell(patterns: [Text]) -> List<Text> {
+  patterns.map(pattern => addresses.normalize_escapes(pattern))
+}
+
 const download_extensions = words("pdf doc docx odt rtf xls xlsx ods csv ppt pptx ics zip epub kml")
 
 const background_extensions = words(

@@ -41,12 +41,8 @@ const damaged_lines_shown = 5
 
 // Returns the traffic, and the number of damaged lines that were left out.
 fn read_logs(options: Options) -> (Traffic, Int) {
-  patterns = Patterns {
-    background: options.ignore,
-    search: options.search,
-    download: options.download,
-  }
-
+  patterns =
+    Patterns(background: options.ignore, search: options.search, download: options.download)
   var traffic = Traffic.new(), damaged = 0
   paths: List<Path?> = if options.logs.is_empty() {
     [none]
