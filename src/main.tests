@@ -194,6 +194,15 @@ test "a damaged line is reported, and the rest is still used" with scenarios {
   })
 }
 
+test "a log whose lines start with the site's name isn't taken for one visitor's" with scenarios {
+  lines = three_visitors(calendar_hunt).lines().map(line => "council.example:443 {line}")
+  with_tool(() => {
+    outcome = run(lines.join("\n"))
+    expect outcome.exit_code == 1 and outcome.stdout == "Found 0 hunts from 0 dead links.\n"
+    expect outcome.stderr.contains("line 1: it starts with the site's name, and not a visitor id")
+  })
+}
+
 test "a line that isn't about a page changes nothing" with scenarios {
   log = three_visitors(calendar_hunt)
   with_tool(() => {
