@@ -37,6 +37,18 @@ test "damage is named" {
   expect parsed(sample.replace("404", each("4040", "-", "OK"))) fails :bad_status
 }
 
+test "whatever else comes before the time, a line that's read belongs to its own visitor" {
+  start = each(
+    "v81 - Ann Lee",
+    "v81 10.0.0.2 - -",
+    "council.example v81 - -",
+    "WWW.Council.example:443 v81 - -",
+    "council.example:80 v81 - ann",
+  )
+  entry = parsed(sample.replace("v81 - -", start)) catch _ { none }
+  expect entry?.visitor == if start.starts_with("v81") { "v81" } else { none }
+}
+
 test "a line that's cut short is damaged" {
   expect parsed(sample.first_bytes(each(0..sample.size - " 0.003".size))) fails :bad_layout
 }
