@@ -3,6 +3,7 @@
 ## Open questions
 - **What do the anonymized requests look like?** The spec doesn't say. The command reads the
   combined log format of Apache and nginx, with any stable id in place of the client's address.
+  A line that has the site's name before the id, as in Apache's `vhost_combined`, is damaged.
 - **How many hunts are enough?** Three visitors, who make up at least 70% of those who found
   anything. Both numbers are options. Visitors who gave up don't count against a destination.
 - **Is the page that held the dead link an unrelated tab?** Browsers usually send nothing for the

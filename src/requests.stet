@@ -24,6 +24,7 @@ pub data Entry { visitor: Text, browser: Text, request: Request }
 pub table Damage | message: Str {
   bad_layout     | "it isn't in the combined log format"
   no_visitor     | "it has no visitor id"
+  site_first     | "it starts with the site's name, and not a visitor id"
   bad_time       | "its time isn't like 04/Jan/2027:09:00:00 +1100"
   bad_status     | "its status isn't a number from 0 to 999"
 }
@@ -45,6 +46,9 @@ pub fn parse(line: [u8], hosts: [Host], patterns: Patterns) -> Entry? {
   (browser, _) = next_quoted(after_referrer)
 
   if visitor.is_empty() or visitor == "-" { fail Damage.no_visitor }
+
+  // Apache's vhost_combined format has the site first, and would make everyone one visitor.
+  if not after_visitor.starts_with("- ") and is_site(visitor, hosts) { fail Damage.site_first }
   written = zone.parse("%d/%b/%Y:%T %z", time_field.utf8_lossy()) else fail Damage.bad_time
   time = written.moment() else fail Damage.bad_time
   number = after_request.trim_start().cut(' ').0.parse_digits(10) else fail Damage.bad_status
@@ -64,6 +68,10 @@ pub fn parse(line: [u8], hosts: [Host], patterns: Patterns) -> Entry? {
   }
 
   Entry { visitor: visitor.utf8_lossy(), browser: browser.utf8_lossy(), request }
+}
+
+fn is_site(field: [u8], hosts: [Host]) -> Bool {
+  Host.read(field.utf8_lossy()) is some(host) and hosts.has(host)
 }
 
 // Returns the next field in quotes, with its \" and \xHH escapes undone, and what follows it.
