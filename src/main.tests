@@ -84,6 +84,16 @@ test "a hunt may span logs, which may come in any order or twice" with scenarios
   })
 }
 
+test "a log that's given twice doesn't get a divided link a redirect" with scenarios {
+  others = ["di", "ed", "flo"].map(
+    visitor => log_of("0 /waste 200; 5 /old 404 /waste; 15 /tip.pdf 200 /waste", visitor)
+  )
+  with_tool(() => {
+    write_file("log", three_visitors(calendar_hunt) + others.join(""))
+    expect run("", "log log").stdout.contains("/old (no destination has a large enough share)")
+  })
+}
+
 test "lines from the same second may come in either order" with scenarios {
   rows = each(
     "0 /old 404; 5 /bins 200 /old; 5 /bins.pdf 200 /bins",
