@@ -94,6 +94,13 @@ test "a log that's given twice doesn't get a divided link a redirect" with scena
   })
 }
 
+test "a line that's twice in one log may still be two tabs" with scenarios {
+  with_tool(() => {
+    write_file("log", three_visitors("0 / 200; 0 / 200; 9 /old 404 /; 20 /rates.pdf 200 /"))
+    expect run("", each("log", "log log")).stdout.contains("3 couldn't be told from other tabs")
+  })
+}
+
 test "lines from the same second may come in either order" with scenarios {
   rows = each(
     "0 /old 404; 5 /bins 200 /old; 5 /bins.pdf 200 /bins",
@@ -277,6 +284,25 @@ test "the report and the CSV agree with a plain model, in any order of lines" (
     expect run(log, "{options} --trails 0") == CommandResult { stdout: expected.report }
     expect run(log, "{options} --csv") == CommandResult { stdout: expected.csv }
     expect run(log, options) == run(crowd.log, options)
+  })
+}
+
+test "logs that overlap give the same report as one log" (errands: Errands, seed: u64)
+    with scenarios {
+  log = Crowd(errands).log
+  var files = List.filled(3, Text("")), rng = random.new(seed)
+  for line in log.lines() {
+    surely_in = rng.below(files.size)
+    for at in 0..files.size {
+      if at == surely_in or rng.chance(0.4) { files[at] += "{line}\n" }
+    }
+  }
+
+  with_tool(() => {
+    write_file("a", files[0])
+    write_file("b", files[1])
+    write_file("c", files[2])
+    expect run("", "a b c") == run(log)
   })
 }
 
