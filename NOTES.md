@@ -42,6 +42,7 @@ Hunts
 - A trail belongs to one visitor id and one browser name. Votes go by the id alone.
 - The order of a log's lines is never used. Within a second, a page is taken to load before any
   click on it, and otherwise forms go first, downloads last, and the rest by address.
+- Logs may overlap: a request counts as often as any one file has it. Standard input is one file.
 - A redirect that comes back to its own address within a second, as from http to https, is left out.
 - Named robots start no hunts. Nor does a visit with more than 50 requests for missing pages.
 - Trying a dead link again during its hunt is the same hunt. Another dead link starts its own, and
@@ -49,7 +50,7 @@ Hunts
 - A click on the page that held the dead link is a back step only if it comes at least 3 seconds
   after the dead link, and after the last click on the pages beyond it.
 - A page that was loaded twice before the dead link may be open in two tabs, so clicks on it aren't
-  counted, nor are those on the pages that led to it. A reload, or a log given twice, looks the same.
+  counted, nor are those on the pages that led to it. A reload looks the same.
 - A page further back joins the trail only once the visitor is seen to return to it.
 - A form is completed by a POST that's answered with 200, 201, 302 or 303, at least 3 seconds after
   its page loaded. Search boxes, and forms on error pages or among search results, don't count. A POST

@@ -50,7 +50,7 @@ fn read_logs(options: Options) -> (Traffic, Int) {
     options.logs.map(log => log.path())
   }
 
-  for path in paths {
+  for log, path in paths {
     reader = io.reader_or_stdin(path)
     name = copy reader.name
     var number = 0
@@ -63,7 +63,7 @@ fn read_logs(options: Options) -> (Traffic, Int) {
         return
       }
 
-      traffic.add(entry else return)
+      traffic.add(entry else return, log)
     })
   }
 
@@ -74,7 +74,7 @@ fn read_logs(options: Options) -> (Traffic, Int) {
   (traffic, damaged)
 }
 
-fn find_hunts(edit traffic: Traffic, longest_pause: Duration) -> List<Hunt> {
+fn find_hunts(traffic: Traffic, longest_pause: Duration) -> List<Hunt> {
   var found = List<Hunt>(), scans = 0, has_referrers = false
   traffic.each_visit(longest_pause, visit => {
     if visit.requests.any(request => request.referrer is not none) { has_referrers = true }
@@ -96,8 +96,8 @@ fn warn(message: Str) { Log.line("deadlink: {system.unquoted_line(message)}") }
 
 fn main() -> u8 {
   options = cli.read<Options>("deadlink") catch e { return cli.report(e) }
-  var (traffic, damaged) = read_logs(options) catch e { return io.report(2, "deadlink: {e}") }
-  found = find_hunts(edit traffic, options.pause)
+  (traffic, damaged) = read_logs(options) catch e { return io.report(2, "deadlink: {e}") }
+  found = find_hunts(traffic, options.pause)
   quorum = Quorum { min_hunts: options.min_hunts, min_share: options.min_share }
   links = findings.weigh(found, traffic.site, quorum)
   output = if options.csv {

@@ -9,8 +9,11 @@ pub data Visit { visitor: Str, requests: [Request] }
 
 pub type Traffic {
   pub readonly site: Site,
-  by_browser: Map<(Text, Text), List<Request>>,  // The key is a visitor's id and a browser's name.
+  by_browser: Map<(Text, Text), Records>,  // The key is a visitor's id and a browser's name.
 }
+
+// One browser's requests, with a list for each log that has any.
+type Records { by_log: List<List<Request>> = [], latest_log: Size? = none }
 
 const robot_marks: List<Text> = [
   "bot/", "bot-", "bot;", "bot)", "crawl", "spider", "+http", "linkcheck", "siteimprove",
@@ -22,20 +25,26 @@ const most_dead_ends = 50
 
 pub fn Traffic.new() -> Traffic { Traffic { site: Site.new(), by_browser: Map() } }
 
-pub fn Traffic.add(edit self, take entry: Entry) {
+// `log` is the number of the log that the entry is from. Each log's entries have to come together.
+pub fn Traffic.add(edit self, take entry: Entry, log: Size) {
   // Even a robot's request shows whether a page is there.
   claim @site.observed == old @site.observed + [old entry.request]
 
   @site.observe(entry.request)
   Entry { visitor, browser, request } = take entry
   if request.kind == :background or request.method == :head or names_a_robot(browser) { return }
-  @by_browser.get_or_insert((visitor, browser), []).push(request)
+  edit records = @by_browser.get_or_insert((visitor, browser), Records {})
+  if records.latest_log != log {
+    records.by_log.push([])
+    records.latest_log = log
+  }
+
+  records.by_log[records.by_log.size - 1].push(request)
 }
 
-pub fn Traffic.each_visit(edit self, longest_pause: Duration, handle: fn(Visit)) {
-  claim @site.observed == old @site.observed
-
-  for (visitor, _), edit history in @by_browser {
+pub fn Traffic.each_visit(self, longest_pause: Duration, handle: fn(Visit)) {
+  for (visitor, _), records in @by_browser {
+    var history = merge(records.by_log)
     ordering.sort(edit history)
     drop_detours(edit history)
     var start = 0
@@ -48,6 +57,23 @@ pub fn Traffic.each_visit(edit self, longest_pause: Duration, handle: fn(Visit))
       start = end
     }
   }
+}
+
+// Logs may overlap, so a request counts as often as any one log has it.
+fn merge(logs: [List<Request>]) -> List<Request> {
+  if logs is [only] { return only }
+  var merged = List<Request>(), kept = Map<Request, Int>()
+  for log in logs {
+    var seen = Map<Request, Int>()
+    for request in log {
+      seen.increment(request)
+      if seen[request] <= (kept.get(request) else 0) { continue }
+      kept.increment(request)
+      merged.push(request)
+    }
+  }
+
+  merged
 }
 
 // A redirect from http to https, or to www, comes back to the same address. That loads one page,

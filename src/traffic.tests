@@ -2,13 +2,13 @@ import ./samples { entries_in, log_of, requests_of }
 
 fn traffic_in(log: Str) -> Traffic {
   var traffic = Traffic.new()
-  for entry in entries_in(log) { traffic.add(entry) }
+  for entry in entries_in(log) { traffic.add(entry, log: 0) }
   traffic
 }
 
 fn visits_in(log: Str) -> List<Text> {
-  var traffic = traffic_in(log), visits = List<Text>()
-  traffic.each_visit(30m, visit => {
+  var visits = List<Text>()
+  traffic_in(log).each_visit(30m, visit => {
     pages = visit.requests.map(request => Text(request.address)).join(" ")
     visits.push("{visit.visitor} {pages}")
   })
