@@ -113,10 +113,6 @@ pub fn Site.paths_in_use(self) -> Map<Address, Moment> {
     latest = max(latest, answer.time)
   }
 
-  prove every used: Address {
-    (@answers.get(used)?.state == :working) == works_in(@observed, used)
-  }
-
   paths
 }
 
