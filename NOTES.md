@@ -14,6 +14,26 @@
   fetched the page again. It counts as one, or such back steps couldn't be followed at all.
 - **Is the first download the right one?** A hunt ends at its first download or completed form, since
   what follows is often another errand. Someone who opens the wrong file first counts for that file.
+- **Should a tab from an earlier visit be remembered?** It isn't. If a home page was left open through
+  a long pause, and a hunt then goes to the home page, clicks in either count. Remembering it would
+  lose most regular visitors' hunts.
+- **Should hunts that can't be told from other tabs count against a redirect?** They don't. So if those
+  who wanted something else all reloaded a page on the way in, or their lines are twice in one file,
+  a divided link can get a redirect. The report counts such hunts, but the CSV doesn't.
+- **Do the site's referrers have their paths?** If its policy cuts them to the host, every click seems
+  to be on the home page, and any tab's download can count. There's no warning.
+- **Are any forms sent to `/api/` or another host, or any files served from one?** Those successes
+  aren't seen, so the hunt gives up or counts a later download. No option makes `/api/` a form.
+- **Does the redirect manager ignore case or a trailing slash?** It's taken not to, so `/Bins.pdf` may
+  be sent to `/bins.pdf`. One that does would loop.
+- **Do download links carry a token, as in `/bins.pdf?t=81`?** Each token makes its own destination,
+  so the link is reported as divided.
+- **Does the server refuse tracking parameters?** A 404 for `/bins?fbclid=1` counts for `/bins`, which
+  can then get a redirect although it works.
+- **Should a robot's 403, or an http request's 301, count?** Each does, if it's an address's latest
+  answer. A blocked robot, or one that doesn't follow on to https, can so hold back a redirect.
+- **Can a picture or a video be a dead link?** A missing picture starts no hunt, even if it's a calendar,
+  unless `--download` names it. A missing video does, even if a page embeds it, unless `--ignore` names it.
 
 ## Rules that must always hold
 1. A redirect is proposed only when enough separate hunts agree on its destination.

@@ -24,9 +24,9 @@ where side branches are set in from the way to the success:
           34s  /services/bins
           49s  /files/bin-calendar-2027.pdf (downloaded)
 
-Logs are in the combined format of Apache and nginx, uncompressed, in any order. The first field can
-be any id that's stable for a visitor, and referrers have to include their paths. A million page
-requests take about 2 seconds and 500 MB.
+Logs are in the combined format of Apache and nginx, uncompressed, in any order. They may overlap,
+if they're given as separate files. The first field can be any id that's stable for a visitor, and
+referrers have to include their paths. A million page requests take about 2 seconds and 500 MB.
 
 | Option | Default | Meaning |
 |-|-|-|
@@ -41,9 +41,10 @@ It exits with 0, with 1 if it had to leave out damaged lines, with 2 for a wrong
 can't be read, and with 3 if the report couldn't be written.
 
 It never contacts the site, so a page "works" if it did when the logs last showed it. A log doesn't
-name tabs either. If it shows a page being loaded both for the hunt and for another tab, clicks on
-that page aren't counted, unless it's the dead link itself or the load looks just like a back step.
-[NOTES.md](NOTES.md) has the finer rules.
+name tabs either. If one visit shows a page being loaded both for the hunt and for another tab,
+clicks on that page aren't counted, unless it's the dead link itself or the load looks just like a
+back step. So read a redirect's trails before you use it. [NOTES.md](NOTES.md) has the finer rules,
+and the cases that can still mislead it.
 
 ## What's proved
 
@@ -58,29 +59,31 @@ The proofs begin with requests that have been read and put in order, and end at 
   redirected in a later second. Only GET and HEAD count, from anyone, robots included.
 - No proposed redirect leads to the start of another, so there's no loop. That still holds with the
   destination's query cut off, though the cutting itself is only tested.
+- A link gets no redirect while its own path is in use with a query: if a hunt ended at such an
+  address, or one works and was served since the first of the counted hunts began.
 - Every dead link in a person's visit starts a hunt, and each hunted link has one finding. A link that's
   still missing is marked as divided exactly when some hunt succeeded and no destination has `--min-share`.
-  It does get its redirect if enough visitors agree on a working address, unless its own path is in
-  use with a query: a hunt ended there, or a page there works and was served since a counted hunt began.
-- A hunt's success is a served download or an accepted form that came after its dead link.
+  It does get its redirect if enough visitors agree on a working address, unless its path is in use.
+- A hunt's success is a served download or an accepted form that came after its dead link. Its
+  destination was served to that hunt by a GET, and isn't the page that held the dead link.
 - That success is never a request from an unrelated tab, even one that shows the same pages as the
   hunt, or the pages that led to the dead link. A tab is unrelated if it never loads the dead link,
   and none of its clicks led there. It may have been opened before the dead link from anywhere, or
   after it from outside the site or from another unrelated tab. This proof leaves out:
   - A tab that comes from outside the site, after the dead link, to the very page where the log's
     way to the dead link began. That looks just like the Back button, and can count as the hunt's.
-  - Pages from the cache. After the dead link, an unrelated tab's referrer has to be a page that such
-    a tab loaded earlier in that visit. And if one loaded a page before the hunt clicked on it on
-    its way to the dead link, the hunt's own copy has to be in the log too.
+  - A page that's open without having been loaded in that visit, as it came from the cache or was left
+    open through a pause longer than `--pause`. If the hunt and another tab show one page, and either
+    copy is like that, the other tab's clicks can count as the hunt's.
 
 ## What's only tested
 
-- Reading logs, spelling addresses, splitting visits, and recognizing robots, searches, downloads and
-  forms.
+- Reading and merging logs, spelling addresses, splitting visits, and recognizing robots, redirects to
+  https, searches, downloads and forms.
 - Putting a visit in order, and that the output is the same for any order of lines. If one browser's
   pages lead to each other in a circle within one second, their real order can't be recovered.
 - That real successes are found. Hunts are compared with a model browser that has tabs, back steps,
-  reloads, forms and several dead links.
+  reloads, forms, scripts and several dead links.
 - Telling a back step from a tab that's still on a page before the dead link, or is opened from one
   afterward. The two can look the same in a log, and such a tab's clicks can count as the hunt's.
 - Passing the options and hunts from one stage to the next, and writing the report and the CSV. Drawn
