@@ -10,9 +10,13 @@ fn run(log: Str, arguments: Str = "") -> CommandResult {
   run_command("--site council.example {arguments}", input: log)
 }
 
-fn three_visitors(rows: Str) -> Text {
-  ["ann", "bo", "cy"].map(visitor => log_of(rows, visitor)).join("")
+fn visitors(names: Str, rows: Str) -> Text {
+  names.words().map(visitor => log_of(rows, visitor)).join("")
 }
+
+fn three_visitors(rows: Str) -> Text { visitors("ann bo cy", rows) }
+
+const csv_header = "from,to,agreeing_visitors,successful_visitors\n"
 
 const calendar_hunt = "0 /old 404; 5 /bins 200 /old; 9 /bins.pdf 200 /bins"
 
@@ -196,6 +200,41 @@ test "a link gets no redirect while its path serves pages with a query" with sce
   )
   with_tool(() => {
     expect run(log + log_of(rows, "di"), "--csv").stdout.count("/page.aspx,") == redirects
+  })
+}
+
+// The page that holds the link is reloaded, so a later click on it may be in another tab.
+fn unclear_hunt(start: Int) -> Text {
+  "{start} /news 200; {start + 4} /news 200; {start + 10} /old 404 /news;"
+    + "{start + 20} /dogs.pdf 200 /news"
+}
+
+test "a link gets no redirect if its unclear visitors could outvote the rest" with scenarios {
+  log = three_visitors("0 /old 404; 5 /bins.pdf 200 /old")
+    + visitors("di ed flo gus", unclear_hunt(0))
+  expected = """
+    Found 7 hunts from 1 dead link.
+
+    == Other dead links (1) ==
+
+    /old (too many hunts couldn't be told from other tabs)
+      7 hunts: 3 succeeded, 4 couldn't be told from other tabs
+      3 visitors ended at /bins.pdf
+
+    """
+  with_tool(() => {
+    expect run(log, "--trails 0") == CommandResult { stdout: expected }
+  })
+}
+
+test "a visitor is unclear only once, and not if they ever succeeded" with scenarios {
+  log = three_visitors("0 /old 404; 5 /bins.pdf 200 /old")
+    + visitors("di", unclear_hunt(0))
+    + visitors("ann di", unclear_hunt(7200))
+    + visitors("ed", "0 /old 404")
+  (share, rows) = each((75, "/old,/bins.pdf,3,3\n"), (76, ""))
+  with_tool(() => {
+    expect run(log, "--csv --min-share {share}") == CommandResult { stdout: csv_header + rows }
   })
 }
 
