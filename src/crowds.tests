@@ -22,6 +22,7 @@ pub table Route | ending: Ending | rows: Str {
   back_step     | :succeeded     | "0 /news 200; 2 LINK 404 /news; 9 GOAL 200 /news"
   busy_tab      | :succeeded     | "0 /rates 200; 0 LINK 404; 3 /rates.pdf 200 /rates; 9 GOAL 200 LINK"
   other_tab     | :gave_up       | "0 /rates 200; 1 LINK 404; 9 GOAL 200 /rates"
+  reloaded      | :unclear       | "0 /news 200; 1 /news 200; 2 LINK 404 /news; 9 GOAL 200 /news"
   two_home_tabs | :unclear       | "0 / 200; 1 / 200; 2 LINK 404 /; 5 / 200 LINK; 9 GOAL 200 /"
 }
 
@@ -108,6 +109,12 @@ pub fn Crowd.votes(self, link: Str) -> List<Text> {
   votes.values()
 }
 
+// How many visitors found something from this link, or may have.
+pub fn Crowd.possible_voters(self, link: Str) -> Int {
+  hopeful = @attempts.filter(attempt => attempt.link.address == link and attempt.ending != :gave_up)
+  Set.of(hopeful.map(attempt => attempt.visitor)).size
+}
+
 pub data Printout { report: Text, csv: Text }
 
 const sections: List<Text> = [
@@ -172,6 +179,8 @@ fn Crowd.conclusion(
       (2, "(a redirect could loop, as hunts end at this path with a query)")
     200 if link == :form and @was_form_in_use() =>
       (2, "(a redirect could replace pages that work at this path with a query)")
+    200 if support * 100 / @possible_voters(link.address) < min_share =>
+      (2, "(too many hunts couldn't be told from other tabs)")
     200 => (0, "-> {goal}")
     301 => (2, "(its destination now redirects)")
     404 | 410 => (2, "(its destination is now missing too)")

@@ -46,6 +46,13 @@ pub fn weigh(all_hunts: [Hunt], site: Site, quorum: Quorum) -> List<Finding> {
     }
   }
 
+  // It would keep its share had every unclear visitor wanted something else.
+  claim every finding in result {
+    if finding.verdict is :redirect(to) {
+      keeps_share(to, finding.votes, unclear_for(finding.link, all_hunts), quorum)
+    }
+  }
+
   // By the logs themselves, it never replaces a page that works, nor points at one that's missing.
   claim every finding in result {
     if finding.verdict is :redirect(to) {
@@ -139,6 +146,25 @@ spec fn are_divided(votes: [Hunt], quorum: Quorum) -> Bool {
 
 spec fn has_share(to: Address, votes: [Hunt], quorum: Quorum) -> Bool {
   100 * votes_for(to, votes) >= quorum.min_share * votes.size
+}
+
+spec fn keeps_share(to: Address, votes: [Hunt], more_against: Int, quorum: Quorum) -> Bool {
+  100 * votes_for(to, votes) >= quorum.min_share * (votes.size + more_against)
+}
+
+// How many visitors are unclear for this link.
+spec fn unclear_for(link: Address, hunts: [Hunt]) -> Int {
+  unclear_among(hunts.filter(hunt => hunt.link == link)).size()
+}
+
+// The visitors with a hunt that couldn't be told from other tabs, and none that succeeded.
+spec fn unclear_among(hunts: [Hunt]) -> SpecSet<Text> {
+  opaque
+
+  SpecSet.of(hunts.map(hunt => hunt.visitor)).filter(visitor => {
+    hunts.any(hunt => hunt.visitor == visitor and hunt.outcome is :unclear)
+      and hunts.all(hunt => hunt.visitor != visitor or hunt.outcome is :gave_up | :unclear)
+  })
 }
 
 spec fn votes_for(to: Address, votes: [Hunt]) -> Int {

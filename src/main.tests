@@ -379,7 +379,7 @@ test "printed redirects do no harm, and their trails lead where they say" (
       [from, to, ..] = row else panic("a row has two addresses")
       votes = crowd.votes(from)
       agreeing = votes.count(vote => vote == to)
-      expect agreeing >= 3 and 10 * agreeing >= 7 * votes.size
+      expect agreeing >= 3 and 10 * agreeing >= 7 * crowd.possible_voters(from)
       expect crowd.latest_status(from) is some(404 | 410) and crowd.latest_status(to) == 200
       expect not redirects.any(other => other[0] == to or other[0] == to.cut('?').0)
     }
