@@ -17,9 +17,6 @@
 - **Should a tab from an earlier visit be remembered?** It isn't. If a home page was left open through
   a long pause, and a hunt then goes to the home page, clicks in either count. Remembering it would
   lose most regular visitors' hunts.
-- **Should hunts that can't be told from other tabs count against a redirect?** They don't. So if those
-  who wanted something else all reloaded a page on the way in, or their lines are twice in one file,
-  a divided link can get a redirect. The report counts such hunts, but the CSV doesn't.
 - **Do the site's referrers have their paths?** If its policy cuts them to the host, every click seems
   to be on the home page, and any tab's download can count. There's no warning.
 - **Are any forms sent to `/api/` or another host, or any files served from one?** Those successes
@@ -42,6 +39,7 @@
 4. Proposed redirects never form a loop.
 5. A proposed redirect never points at a missing page, and never replaces a page that works.
 6. A link whose visitors wanted different things is reported as that, and gets no redirect.
+7. A redirect is proposed only if it would keep its share had every unclear visitor wanted something else.
 
 ## Other rules
 Addresses
@@ -84,6 +82,7 @@ Redirects
 - A visitor's vote is their latest successful hunt for that link. Of two that began in one second,
   the choice is arbitrary, but the same on every run.
 - A link is divided whenever its leading destination is short of `--min-share`, even at one all.
+  Unclear visitors can hold a redirect back, but don't make a link divided or count in the CSV.
 - A link that now works, redirects or asks for a sign-in is left alone.
 - `/form` gets no redirect if any hunt ended at `/form?…`, as many servers would then loop. Nor does
   it if a `/form?…` works and was served since the first of the counted hunts began.

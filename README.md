@@ -32,7 +32,7 @@ referrers have to include their paths. A million page requests take about 2 seco
 |-|-|-|
 | `--site HOST` | required | The site's host name. Repeat it for aliases. |
 | `--min-hunts N` | 3 | How many visitors have to agree. |
-| `--min-share PERCENT` | 70 | Their share of the visitors who found anything. |
+| `--min-share PERCENT` | 70 | Their share of the visitors who found anything, or may have. |
 | `--pause TIME` | 30m | A longer pause ends a hunt. |
 | `--trails N` | 3 | How many of the latest trails to show for each destination. |
 | `--search`, `--download`, `--ignore` | | Paths such as `'/media/*'` that it would otherwise misjudge. Ignore any analytics path that pages post to, or it can look like a form. |
@@ -46,6 +46,13 @@ clicks on that page aren't counted, unless it's the dead link itself or the load
 back step. So read a redirect's trails before you use it. [NOTES.md](NOTES.md) has the finer rules,
 and the cases that can still mislead it.
 
+Where a log can't settle something, a simple rule does, and each has a limit:
+
+- **Unclear visitors.** A visitor is unclear if none of their hunts for a link succeeded, and at least
+  one couldn't be told from other tabs. A redirect needs `--min-share` of the successful and unclear
+  visitors together. They may really have agreed, so a good redirect can be held back. And someone
+  whose success left no trace in the log seems to have given up, and doesn't count against it.
+
 ## What's proved
 
 The proofs begin with requests that have been read and put in order, and end at the findings.
@@ -53,6 +60,7 @@ The proofs begin with requests that have been read and put in order, and end at 
 - Every proposed redirect has at least `--min-hunts` hunts by different visitor ids that ended at its
   destination, and they are at least `--min-share` of the visitors whose hunts for that link succeeded.
   Each of those visitors counts once, for their latest success.
+- It would keep that share had every unclear visitor wanted something else.
 - Every proposed redirect leads from a missing address to a working one, whatever order the requests
   came in. Missing means that it answered 404 or 410, and wasn't later served, redirected or
   restricted. Working means that it was served later than every 404, 410, 401 and 403, and wasn't
@@ -63,7 +71,8 @@ The proofs begin with requests that have been read and put in order, and end at 
   address, or one works and was served since the first of the counted hunts began.
 - Every dead link in a person's visit starts a hunt, and each hunted link has one finding. A link that's
   still missing is marked as divided exactly when some hunt succeeded and no destination has `--min-share`.
-  It does get its redirect if enough visitors agree on a working address, unless its path is in use.
+  It does get its redirect if enough visitors agree on a working address, unless its path is in use
+  or too many visitors are unclear.
 - A hunt's success is a served download or an accepted form that came after its dead link. Its
   destination was served to that hunt by a GET, and isn't the page that held the dead link.
 - That success is never a request from an unrelated tab, even one that shows the same pages as the

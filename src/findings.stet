@@ -16,6 +16,7 @@ pub type Verdict =
   | bad_destination(state: State?)  // They agree on a page that isn't known to work.
   | could_loop                      // The link is a destination's path, without its query.
   | could_replace                   // The link is the path of pages that work, with a query.
+  | too_unclear                     // The unclear visitors could make it a divided link.
   | no_longer_missing
 
 pub data Finding {
@@ -78,6 +79,7 @@ pub fn weigh(all_hunts: [Hunt], site: Site, quorum: Quorum) -> List<Finding> {
   claim every finding in result {
     every to: Address {
       if agree_on(to, finding.votes, quorum)
+          and keeps_share(to, finding.votes, unclear_for(finding.link, all_hunts), quorum)
           and site.state(finding.link) == :missing
           and site.state(to) == :working
           and not was_in_use(finding.link, finding.votes, site)
@@ -107,12 +109,13 @@ pub fn weigh(all_hunts: [Hunt], site: Site, quorum: Quorum) -> List<Finding> {
     }
 
     votes = votes_in(hunts)
+    unclear_visitors = count_unclear_visitors(hunts)
 
     // What was only served before the hunts may have gone when the link did.
     is_in_use = paths_in_use.get(link) is some(served) and votes.any(vote => vote.began <= served)
     findings.push(Finding {
       link,
-      verdict: decide(link, votes, site, paths, is_in_use, quorum),
+      verdict: decide(link, votes, unclear_visitors, site, paths, is_in_use, quorum),
       votes,
       hunt_count: hunts.size,
       gave_up_count: hunts.count(hunt => hunt.outcome is :gave_up),
@@ -184,6 +187,7 @@ spec fn is_reached_with_query(path: Address, hunts: [Hunt]) -> Bool {
 fn decide(
   link: Address,
   votes: [Hunt],
+  unclear_visitors: Size,
   site: Site,
   reached_paths: Set<Address>,
   is_in_use: Bool,
@@ -191,6 +195,7 @@ fn decide(
 ) -> Verdict {
   claim if result is :redirect(to) {
     agree_on(to, votes, quorum)
+      and keeps_share(to, votes, unclear_visitors, quorum)
       and votes.any(vote => vote.destination() == to)
       and site.state(link) == :missing
       and site.state(to) == :working
@@ -201,6 +206,7 @@ fn decide(
   claim (result is :divided) == (site.state(link) == :missing and are_divided(votes, quorum))
   claim every to: Address {
     if agree_on(to, votes, quorum)
+        and keeps_share(to, votes, unclear_visitors, quorum)
         and site.state(link) == :missing
         and site.state(to) == :working
         and not reached_paths.has(link)
@@ -219,6 +225,7 @@ fn decide(
   // Most servers apply a rule for /form to /form?id=1 as well.
   if reached_paths.has(link) { return :could_loop }
   if is_in_use { return :could_replace }
+  if support * 100 < (votes.size + unclear_visitors) * quorum.min_share { return :too_unclear }
   :redirect(favorite)
 }
 
@@ -248,6 +255,31 @@ fn votes_in(hunts: [Hunt]) -> List<Hunt> {
   }
 
   latest.values()
+}
+
+fn count_unclear_visitors(hunts: [Hunt]) -> Size {
+  claim result == unclear_among(hunts).size()
+
+  var unclear = Set<Text>(), successful = Set<Text>()
+  for at, hunt in hunts {
+    invariant every visitor: Text {
+      unclear.has(visitor)
+        == hunts[..at].any(seen => seen.visitor == visitor and seen.outcome is :unclear)
+    }
+
+    invariant every visitor: Text {
+      successful.has(visitor)
+        == hunts[..at].any(seen => seen.visitor == visitor and seen.destination() is not none)
+    }
+
+    if hunt.outcome is :unclear { unclear.add(hunt.visitor) }
+    if hunt.destination() is not none { successful.add(hunt.visitor) }
+  }
+
+  visitors = unclear.difference(successful)
+  prove every visitor: Text { visitors.has(visitor) == unclear_among(hunts).has(visitor) }
+  prove SpecSet.of(visitors.keys()) == unclear_among(hunts)
+  visitors.size
 }
 
 // Two browsers' hunts may begin in the same second, and the order of the logs mustn't decide then.

@@ -15,7 +15,7 @@ data Options {
   logs: List<cli.FileOrDash>,   // logs in the combined format, in any order, or standard input
   hosts: Hosts,                 // the site's host name, as its referrers have it
   min_hunts: HuntCount = 3,     // how many visitors have to agree
-  min_share: Percent = 70,      // their share of the visitors who found anything
+  min_share: Percent = 70,      // their share of the visitors who found anything, or may have
   pause: Pause = 30m,           // a longer pause than this ends a hunt
   trails: Size = 3,             // how many trails to show for each destination
   csv: Bool,                    // print only the proposed redirects, as CSV
