@@ -10,20 +10,26 @@ pub table Spot | address: Str | is_file: Bool {
   permit       | "/tree.pdf"  | true
 }
 
+fn Spot.target(self, is_tracked: Bool) -> Text {
+  if not is_tracked { return @address }
+  "{@address}{if @address.has('?') { "&" } else { "?" }}fbclid=1"
+}
+
 pub table Ending | label: Str {
   succeeded      | "succeeded"
   gave_up        | "gave up"
   unclear        | "couldn't be told from other tabs"
 }
 
-pub table Route | ending: Ending | rows: Str {
-  direct        | :succeeded     | "0 LINK 404; 9 GOAL 200 LINK"
-  quick_search  | :succeeded     | "0 LINK 410; 9 /search 200 LINK; 9 GOAL 200 /search"
-  back_step     | :succeeded     | "0 /news 200; 2 LINK 404 /news; 9 GOAL 200 /news"
-  busy_tab      | :succeeded     | "0 /rates 200; 0 LINK 404; 3 /rates.pdf 200 /rates; 9 GOAL 200 LINK"
-  other_tab     | :gave_up       | "0 /rates 200; 1 LINK 404; 9 GOAL 200 /rates"
-  reloaded      | :unclear       | "0 /news 200; 1 /news 200; 2 LINK 404 /news; 9 GOAL 200 /news"
-  two_home_tabs | :unclear       | "0 / 200; 1 / 200; 2 LINK 404 /; 5 / 200 LINK; 9 GOAL 200 /"
+// `start` is the second of the dead link.
+pub table Route | ending: Ending | start: Int | rows: Str {
+  direct        | :succeeded     | 0          | "0 LINK 404; 9 GOAL 200 LINK"
+  quick_search  | :succeeded     | 0          | "0 LINK 410; 9 /search 200 LINK; 9 GOAL 200 /search"
+  back_step     | :succeeded     | 2          | "0 /news 200; 2 LINK 404 /news; 9 GOAL 200 /news"
+  busy_tab      | :succeeded     | 0          | "0 /rates 200; 0 LINK 404; 3 /rates.pdf 200 /rates; 9 GOAL 200 LINK"
+  other_tab     | :gave_up       | 1          | "0 /rates 200; 1 LINK 404; 9 GOAL 200 /rates"
+  reloaded      | :unclear       | 2          | "0 /news 200; 1 /news 200; 2 LINK 404 /news; 9 GOAL 200 /news"
+  two_home_tabs | :unclear       | 2          | "0 / 200; 1 / 200; 2 LINK 404 /; 5 / 200 LINK; 9 GOAL 200 /"
 }
 
 pub type Visitor = Int where 0 <= it <= 5
@@ -36,10 +42,11 @@ pub data Errand {
   first_visitor: Visitor,
   last_visitor: Visitor,
   is_on_phone: Bool,
+  is_link_tracked: Bool,
   probe: Probe?,
 }
 
-pub data Probe { is_of_goal: Bool, is_in_same_second: Bool, reply: Reply }
+pub data Probe { is_of_goal: Bool, is_in_same_second: Bool, is_tracked: Bool, reply: Reply }
 
 pub table Reply | status: Int {
   gone          | 404
@@ -52,12 +59,13 @@ pub table Reply | status: Int {
 // Each errand has an hour of one day to itself.
 pub type Errands = List<Errand> where it.size <= 24
 
-data Attempt { visitor: Int, hour: Int, link: Spot, goal: Spot, ending: Ending }
+data Attempt { visitor: Int, began: Int, link: Spot, goal: Spot, ending: Ending }
+data Answer { address: Text, is_tracked: Bool, second: Int, status: Int }
 
 pub type Crowd {
   pub readonly log: Text = "",
   attempts: List<Attempt> = [],
-  answers: List<(Text, Int, Int)> = [],  // Each has an address, a second and a status.
+  answers: List<Answer> = [],
 }
 
 pub fn Crowd.new(errands: Errands) -> Crowd {
@@ -65,18 +73,21 @@ pub fn Crowd.new(errands: Errands) -> Crowd {
   for hour, errand in errands {
     link = errand.link
     goal = if errand.goal != link { errand.goal } else { Spot.all[(Int(link) + 1) % Spot.all.size] }
-    var rows = errand.route.rows.replace("LINK", link.address).replace("GOAL", goal.address)
+    target = link.target(errand.is_link_tracked)
+    var rows = errand.route.rows.replace("LINK", target).replace("GOAL", goal.address)
     if not goal.is_file { rows += "; 60 POST /submit 303 {goal.address}" }
     (first, last) = (errand.first_visitor, errand.last_visitor)
+    began = hour * 3600 + errand.route.start
     for visitor in min(first, last)..=max(first, last) {
       crowd.add(rows, hour, "v{visitor}", if errand.is_on_phone { "Safari" } else { "Firefox" })
-      crowd.attempts.push(Attempt { visitor, hour, link, goal, ending: errand.route.ending })
+      crowd.attempts.push(Attempt { visitor, began, link, goal, ending: errand.route.ending })
     }
 
     probe = errand.probe else continue
     (spot, second) = if probe.is_of_goal { (goal, 9) } else { (link, 0) }
     delay = if probe.is_in_same_second { 0 } else { 99 }
-    crowd.add("{second + delay} {spot.address} {probe.reply.status}", hour, "bot", "Googlebot/2.1")
+    row = "{second + delay} {spot.target(probe.is_tracked)} {probe.reply.status}"
+    crowd.add(row, hour, "bot", "Googlebot/2.1")
   }
 
   crowd
@@ -87,14 +98,16 @@ fn Crowd.add(edit self, rows: Str, hour: Int, visitor: Str, browser: Str) {
     cells = row.words().list()
     second = hour * 3600 + (cells[0].to_int() else panic("a row starts with its second"))
     @log += log_of("{second} {cells[1..].join(" ")}", visitor, browser)
-    if cells[2].to_int() is some(status) { @answers.push((cells[1], second, status)) }
+    status = cells[2].to_int() else continue
+    address = cells[1].trim_suffix("?fbclid=1").trim_suffix("&fbclid=1")
+    @answers.push(Answer { address, is_tracked: address != cells[1], second, status })
   }
 }
 
 // Of two answers in one second the higher status is believed, unless it's a redirect.
 pub fn Crowd.latest_status(self, address: Str) -> Int? {
-  answers = @answers.filter(((of, _, status)) => of == address and status != 500)
-  answers.map(((_, second, status)) => (second, status != 301, status)).max()?.2
+  answers = @answers.filter(answer => answer.address == address and answer.status != 500)
+  answers.map(answer => (answer.second, answer.status != 301, answer.status)).max()?.2
 }
 
 // Where each visitor last ended up from this link.
@@ -174,10 +187,15 @@ fn Crowd.conclusion(
   if support < min_hunts { return (2, "(too few hunts agree)") }
   is_reached_by_id =
     @attempts.any(attempt => attempt.goal == :form_by_id and attempt.ending == :succeeded)
+  by_id = Spot.form_by_id.address
   match @latest_status(goal) else 0 {
     200 if link == :form and is_reached_by_id =>
       (2, "(a redirect could loop, as hunts end at this path with a query)")
-    200 if link == :form and @was_form_in_use() =>
+    200 if link == :form and @was_in_use(by_id, link.address) =>
+      (2, "(a redirect could replace pages that work at this path with a query)")
+    200 if @was_in_use_untracked(link.address, link.address) =>
+      (2, "(it works without tracking parameters)")
+    200 if link == :form and @was_in_use_untracked(by_id, link.address) =>
       (2, "(a redirect could replace pages that work at this path with a query)")
     200 if support * 100 / @possible_voters(link.address) < min_share =>
       (2, "(too many hunts couldn't be told from other tabs)")
@@ -188,19 +206,24 @@ fn Crowd.conclusion(
   }
 }
 
-// Whether /form?id=1 works, and was served in or after the hour of a vote for /form.
-fn Crowd.was_form_in_use(self) -> Bool {
-  var vote_hours = Map<Int, Int>()
+// Whether the page works, and was served at or after the start of a vote for the link.
+fn Crowd.was_in_use(self, page: Str, link: Str) -> Bool {
+  var starts = Map<Int, Int>()
   for attempt in @attempts {
-    if attempt.link == :form and attempt.ending == :succeeded {
-      vote_hours[attempt.visitor] = attempt.hour
+    if attempt.link.address == link and attempt.ending == :succeeded {
+      starts[attempt.visitor] = attempt.began
     }
   }
 
-  by_id = Spot.form_by_id.address
-  @latest_status(by_id) == 200 and @answers.any(((of, second, status)) => {
-    of == by_id and status == 200 and vote_hours.any((_, hour) => hour * 3600 <= second)
+  @latest_status(page) == 200 and @answers.any(answer => {
+    answer.address == page
+      and answer.status == 200
+      and starts.any((_, began) => began <= answer.second)
   })
+}
+
+pub fn Crowd.was_in_use_untracked(self, page: Str, link: Str) -> Bool {
+  Crowd { ..self, answers: @answers.filter(answer => not answer.is_tracked) }.was_in_use(page, link)
 }
 
 fn tally(attempts: [Attempt]) -> Text {

@@ -401,12 +401,14 @@ test "logs that overlap give the same report as one log" (errands: Errands, seed
 // A server error is left alone, since the redirect would then be all that's known of the page.
 fn with_detours(log: Str, seed: u64) -> Text {
   var detours = "", rng = random.new(seed)
-  for entry in entries_in(log) {
+  for line in log.lines() {
+    entry = entries_in(line)[0]
     request = entry.request
     if request.method != :get or request.status == 500 or rng.chance(0.5) { continue }
     second = max((request.time - requests_of("0 / 200")[0].time).seconds() - rng.below(2), 0)
     referrer = request.referrer.map(page => Text(page)) else ""
-    detours += log_of("{second} {request.address} 301 {referrer}", entry.visitor, entry.browser)
+    target = line.words().get(6) else panic("a line has a target")
+    detours += log_of("{second} {target} 301 {referrer}", entry.visitor, entry.browser)
   }
 
   detours + log
@@ -434,6 +436,8 @@ test "printed redirects do no harm, and their trails lead where they say" (
       expect agreeing >= 3 and 10 * agreeing >= 7 * crowd.possible_voters(from)
       expect crowd.latest_status(from) is some(404 | 410) and crowd.latest_status(to) == 200
       expect not redirects.any(other => other[0] == to or other[0] == to.cut('?').0)
+      expect not crowd.was_in_use_untracked(from, from)
+      expect not crowd.was_in_use_untracked("{from}?id=1", from)
     }
 
     report = run(log).stdout
