@@ -25,8 +25,6 @@
   be sent to `/bins.pdf`. One that does would loop.
 - **Do download links carry a token, as in `/bins.pdf?t=81`?** Each token makes its own destination,
   so the link is reported as divided.
-- **Does the server refuse tracking parameters?** A 404 for `/bins?fbclid=1` counts for `/bins`, which
-  can then get a redirect although it works.
 - **Should a robot's 403, or an http request's 301, count?** Each does, if it's an address's latest
   answer. A blocked robot, or one that doesn't follow on to https, can so hold back a redirect.
 - **Can a picture or a video be a dead link?** A missing picture starts no hunt, even if it's a calendar,
@@ -40,6 +38,7 @@
 5. A proposed redirect never points at a missing page, and never replaces a page that works.
 6. A link whose visitors wanted different things is reported as that, and gets no redirect.
 7. A redirect is proposed only if it would keep its share had every unclear visitor wanted something else.
+8. A page that kept working without tracking parameters during the hunts is never replaced.
 
 ## Other rules
 Addresses
@@ -85,4 +84,7 @@ Redirects
   Unclear visitors can hold a redirect back, but don't make a link divided or count in the CSV.
 - A link that now works, redirects or asks for a sign-in is left alone.
 - `/form` gets no redirect if any hunt ended at `/form?…`, as many servers would then loop. Nor does
-  it if a `/form?…` works and was served since the first of the counted hunts began.
+  it if a `/form?…` works and was served since the first of the counted hunts began, either by all
+  requests or by just those with no tracking parameter. The counted hunts are the visitors' votes.
+- A link is given one reason for having no redirect. Reasons that go by just the requests with no
+  tracking parameter come after the others, and too many unclear visitors comes last.

@@ -52,6 +52,9 @@ Where a log can't settle something, a simple rule does, and each has a limit:
   one couldn't be told from other tabs. A redirect needs `--min-share` of the successful and unclear
   visitors together. They may really have agreed, so a good redirect can be held back. And someone
   whose success left no trace in the log seems to have given up, and doesn't count against it.
+- **Refused tracking parameters.** A 404 for `/bins?fbclid=1` counts for `/bins`. But there's no redirect
+  if, by just the requests with no tracking parameter, `/bins` works and was served at or after the start
+  of the first counted hunt. If nobody asked for it that way in that time, it can still be replaced.
 
 ## What's proved
 
@@ -69,10 +72,12 @@ The proofs begin with requests that have been read and put in order, and end at 
   destination's query cut off, though the cutting itself is only tested.
 - A link gets no redirect while its own path is in use with a query: if a hunt ended at such an
   address, or one works and was served since the first of the counted hunts began.
+- Nor does it if, by just the requests with no tracking parameter, it or such an address works and was
+  served since then. Spotting those parameters is only tested.
 - Every dead link in a person's visit starts a hunt, and each hunted link has one finding. A link that's
   still missing is marked as divided exactly when some hunt succeeded and no destination has `--min-share`.
-  It does get its redirect if enough visitors agree on a working address, unless its path is in use
-  or too many visitors are unclear.
+  It does get its redirect if enough visitors agree on a working address, unless a rule above
+  holds it back.
 - A hunt's success is a served download or an accepted form that came after its dead link. Its
   destination was served to that hunt by a GET, and isn't the page that held the dead link.
 - That success is never a request from an unrelated tab, even one that shows the same pages as the

@@ -59,6 +59,12 @@ pub Host is FromText {
   }
 }
 
+// Whether this target or whole URL has a tracking parameter, which its Address leaves out.
+pub fn has_tracking(target: [u8]) -> Bool {
+  query = target.cut('#').0.cut('?').1 else return false
+  normalize_escapes(query).split('&').any(pair => is_tracking(pair))
+}
+
 fn is_tracking(pair: Str) -> Bool {
   name = pair.cut('=').0
   name.starts_with("utm_") or tracking_names.has(name)

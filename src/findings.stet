@@ -1,7 +1,7 @@
 // Weighs all the hunts for each dead link, and decides whether to propose a redirect.
 import ./addresses { Address }
 import ./hunts { Hunt }
-import ./site { Site, State, is_missing_in, is_path_in_use, works_in }
+import ./site { Site, State, is_in_use, is_missing_in, is_path_in_use, works_in }
 
 pub type HuntCount = Int where it >= 2
 pub type Percent = Int where 51 <= it <= 100  // A majority, so that two destinations can't tie.
@@ -15,9 +15,12 @@ pub type Verdict =
   | nothing_found
   | bad_destination(state: State?)  // They agree on a page that isn't known to work.
   | could_loop                      // The link is a destination's path, without its query.
-  | could_replace                   // The link is the path of pages that work, with a query.
+  | could_replace(Usage)            // A redirect could catch requests that are being served.
   | too_unclear                     // The unclear visitors could make it a divided link.
   | no_longer_missing
+
+// How a missing link is still in use.
+pub type Usage = with_query | without_tracking
 
 pub data Finding {
   link: Address,
@@ -28,8 +31,9 @@ pub data Finding {
   unclear_count: Int,
 }
 
-// Returns one finding for each dead link.
-pub fn weigh(all_hunts: [Hunt], site: Site, quorum: Quorum) -> List<Finding> {
+// Returns one finding for each dead link. `untracked` has seen just the requests that had no
+// tracking parameter.
+pub fn weigh(all_hunts: [Hunt], site: Site, untracked: Site, quorum: Quorum) -> List<Finding> {
   claim result.all_distinct(finding => finding.link)
   claim every hunt in all_hunts {
     any finding in result { finding.link == hunt.link }
@@ -69,6 +73,14 @@ pub fn weigh(all_hunts: [Hunt], site: Site, quorum: Quorum) -> List<Finding> {
     if finding.verdict is :redirect(_) { not was_in_use(finding.link, finding.votes, site) }
   }
 
+  // Nor is a page replaced that kept working without tracking parameters during the hunts.
+  claim every finding in result {
+    if finding.verdict is :redirect(_) {
+      not kept_working(finding.link, finding.votes, untracked)
+        and not was_in_use(finding.link, finding.votes, untracked)
+    }
+  }
+
   // A link that's missing is listed as divided exactly when its visitors wanted different things.
   claim every finding in result {
     (finding.verdict is :divided)
@@ -83,6 +95,8 @@ pub fn weigh(all_hunts: [Hunt], site: Site, quorum: Quorum) -> List<Finding> {
           and site.state(finding.link) == :missing
           and site.state(to) == :working
           and not was_in_use(finding.link, finding.votes, site)
+          and not kept_working(finding.link, finding.votes, untracked)
+          and not was_in_use(finding.link, finding.votes, untracked)
           and not is_reached_with_query(finding.link, all_hunts) {
         finding.verdict == :redirect(to)
       }
@@ -100,8 +114,10 @@ pub fn weigh(all_hunts: [Hunt], site: Site, quorum: Quorum) -> List<Finding> {
 
   paths = destination_paths(all_hunts)
   paths_in_use = site.paths_in_use()
+  untracked_paths = untracked.paths_in_use()
   var findings = List<Finding>()
   for link, hunts in all_hunts.group_by(hunt => hunt.link) {
+    invariant findings.all_distinct(finding => finding.link)
     invariant every finding in findings {
       if finding.verdict is :redirect(to) {
         not paths.has(finding.link) and (to.without_query() == to or paths.has(to.without_query()))
@@ -110,12 +126,19 @@ pub fn weigh(all_hunts: [Hunt], site: Site, quorum: Quorum) -> List<Finding> {
 
     votes = votes_in(hunts)
     unclear_visitors = count_unclear_visitors(hunts)
+    usage: Usage? = if is_during_hunts(paths_in_use.get(link), votes) {
+      :with_query
+    } else if is_during_hunts(untracked.last_served(link), votes) {
+      :without_tracking
+    } else if is_during_hunts(untracked_paths.get(link), votes) {
+      :with_query
+    } else {
+      none
+    }
 
-    // What was only served before the hunts may have gone when the link did.
-    is_in_use = paths_in_use.get(link) is some(served) and votes.any(vote => vote.began <= served)
     findings.push(Finding {
       link,
-      verdict: decide(link, votes, unclear_visitors, site, paths, is_in_use, quorum),
+      verdict: decide(link, votes, unclear_visitors, site, paths, usage, quorum),
       votes,
       hunt_count: hunts.size,
       gave_up_count: hunts.count(hunt => hunt.outcome is :gave_up),
@@ -178,6 +201,10 @@ spec fn was_in_use(path: Address, votes: [Hunt], site: Site) -> Bool {
   any vote in votes { is_path_in_use(site.observed, path, since: vote.began) }
 }
 
+spec fn kept_working(link: Address, votes: [Hunt], site: Site) -> Bool {
+  any vote in votes { is_in_use(site.observed, link, since: vote.began) }
+}
+
 spec fn is_reached_with_query(path: Address, hunts: [Hunt]) -> Bool {
   any hunt in hunts {
     hunt.destination() is some(to) and to != path and to.without_query() == path
@@ -190,7 +217,7 @@ fn decide(
   unclear_visitors: Size,
   site: Site,
   reached_paths: Set<Address>,
-  is_in_use: Bool,
+  usage: Usage?,
   quorum: Quorum,
 ) -> Verdict {
   claim if result is :redirect(to) {
@@ -200,7 +227,7 @@ fn decide(
       and site.state(link) == :missing
       and site.state(to) == :working
       and not reached_paths.has(link)
-      and not is_in_use
+      and usage is none
   }
 
   claim (result is :divided) == (site.state(link) == :missing and are_divided(votes, quorum))
@@ -210,7 +237,7 @@ fn decide(
         and site.state(link) == :missing
         and site.state(to) == :working
         and not reached_paths.has(link)
-        and not is_in_use {
+        and usage is none {
       result == :redirect(to)
     }
   }
@@ -224,9 +251,14 @@ fn decide(
 
   // Most servers apply a rule for /form to /form?id=1 as well.
   if reached_paths.has(link) { return :could_loop }
-  if is_in_use { return :could_replace }
+  if usage is some(how) { return :could_replace(how) }
   if support * 100 < (votes.size + unclear_visitors) * quorum.min_share { return :too_unclear }
   :redirect(favorite)
+}
+
+// What was only served before the hunts may have gone when the link did.
+fn is_during_hunts(served: Moment?, votes: [Hunt]) -> Bool {
+  served is some(time) and votes.any(vote => vote.began <= time)
 }
 
 fn votes_in(hunts: [Hunt]) -> List<Hunt> {

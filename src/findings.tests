@@ -25,7 +25,7 @@ fn verdicts(rows: [Text], later_answers: Str = "") -> List<Verdict> {
     site.observe(request)
   }
 
-  weigh(hunts_of(rows), site, usual).map(finding => finding.verdict)
+  weigh(hunts_of(rows), site, untracked: site, quorum: usual).map(finding => finding.verdict)
 }
 
 test "a redirect takes enough hunts, whoever else gave up" {

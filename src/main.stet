@@ -99,7 +99,7 @@ fn main() -> u8 {
   (traffic, damaged) = read_logs(options) catch e { return io.report(2, "deadlink: {e}") }
   found = find_hunts(traffic, options.pause)
   quorum = Quorum { min_hunts: options.min_hunts, min_share: options.min_share }
-  links = findings.weigh(found, traffic.site, quorum)
+  links = findings.weigh(found, traffic.site, traffic.untracked, quorum)
   output = if options.csv {
     report.redirects_csv(links)
   } else {

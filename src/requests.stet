@@ -19,7 +19,12 @@ pub data Request {
 
 pub type Status = Int where 0 <= it <= 999
 
-pub data Entry { visitor: Text, browser: Text, request: Request }
+pub data Entry {
+  visitor: Text,
+  browser: Text,
+  request: Request,
+  is_tracked: Bool,  // Whether the request had a tracking parameter.
+}
 
 pub table Damage | message: Str {
   bad_layout     | "it isn't in the combined log format"
@@ -67,7 +72,8 @@ pub fn parse(line: [u8], hosts: [Host], patterns: Patterns) -> Entry? {
     referrer: addresses.on_site(referrer, hosts),
   }
 
-  Entry { visitor: visitor.utf8_lossy(), browser: browser.utf8_lossy(), request }
+  is_tracked = addresses.has_tracking(target)
+  Entry { visitor: visitor.utf8_lossy(), browser: browser.utf8_lossy(), request, is_tracked }
 }
 
 fn is_site(field: [u8], hosts: [Host]) -> Bool {

@@ -25,6 +25,22 @@ test "a target may have the log's escapes, or be a whole URL" {
   expect parsed(line)?.request.address == Address("/caf%C3%A9")
 }
 
+test "a request is tracked if a tracking parameter was left out of its address" {
+  (rest, is_tracked) = each(
+    ("?fbclid=1", true),
+    ("?zone=2&utm_source=news#top", true),
+    ("?%67clid", true),
+    ("", false),
+    ("?", false),
+    ("?zone=fbclid&my_gl=1", false),
+    ("?zone=2%26fbclid=1", false),
+    ("%3Ffbclid=1", false),
+    ("#top?fbclid=1", false),
+  )
+  line = sample.replace("/bins?zone=2", "{each("", "http://council.example")}/bins{rest}")
+  expect parsed(line)?.is_tracked == is_tracked
+}
+
 test "a line that isn't about a page is left out, and isn't damage" {
   request_line = each("-", "", `\x16\x03\x01`, "OPTIONS * HTTP/1.1", "GET http://a.test/ HTTP/1.1")
   expect parsed(sample.replace("GET /bins?zone=2 HTTP/1.1", request_line)) is none

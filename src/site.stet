@@ -46,6 +46,12 @@ pub spec fn works_in(log: [Request], address: Address) -> Bool {
   }
 }
 
+// Whether the address works, and was served at or after that time.
+pub spec fn is_in_use(log: [Request], address: Address, since: Moment) -> Bool {
+  works_in(log, address)
+    and any served in log { shows(served, address, :working) and served.time >= since }
+}
+
 // Whether an address with this path, and any query, works and was served at or after that time.
 pub spec fn is_path_in_use(log: [Request], path: Address, since: Moment) -> Bool {
   any served in log {
@@ -83,6 +89,16 @@ pub fn Site.state(self, address: Address) -> State? {
   claim (result == :working) == works_in(@observed, address)
 
   @answers.get(address)?.state
+}
+
+// Returns none unless the address works.
+pub fn Site.last_served(self, address: Address) -> Moment? {
+  claim every since: Moment {
+    (result is some(served) and served >= since) == is_in_use(@observed, address, since)
+  }
+
+  answer = try @answers.get(address)
+  if answer.state == :working { answer.time } else { none }
 }
 
 // Returns the paths of the addresses that work, each with when one of them was last served.

@@ -9,6 +9,7 @@ pub data Visit { visitor: Str, requests: [Request] }
 
 pub type Traffic {
   pub readonly site: Site,
+  pub readonly untracked: Site,  // The site by just the requests with no tracking parameter.
   by_browser: Map<(Text, Text), Records>,  // The key is a visitor's id and a browser's name.
 }
 
@@ -23,15 +24,24 @@ const robot_marks: List<Text> = [
 // No resident meets more missing pages than this in one visit.
 const most_dead_ends = 50
 
-pub fn Traffic.new() -> Traffic { Traffic { site: Site.new(), by_browser: Map() } }
+pub fn Traffic.new() -> Traffic {
+  Traffic { site: Site.new(), untracked: Site.new(), by_browser: Map() }
+}
 
 // `log` is the number of the log that the entry is from. Each log's entries have to come together.
 pub fn Traffic.add(edit self, take entry: Entry, log: Size) {
   // Even a robot's request shows whether a page is there.
   claim @site.observed == old @site.observed + [old entry.request]
+  claim @untracked.observed
+    == if old entry.is_tracked {
+      old @untracked.observed
+    } else {
+      old @untracked.observed + [old entry.request]
+    }
 
-  @site.observe(entry.request)
-  Entry { visitor, browser, request } = take entry
+  Entry { visitor, browser, request, is_tracked } = take entry
+  @site.observe(request)
+  if not is_tracked { @untracked.observe(request) }
   if request.kind == :background or request.method == :head or names_a_robot(browser) { return }
   edit records = @by_browser.get_or_insert((visitor, browser), Records {})
   if records.latest_log != log {
