@@ -16,6 +16,7 @@ fn visitors(names: Str, rows: Str) -> Text {
 
 fn three_visitors(rows: Str) -> Text { visitors("ann bo cy", rows) }
 
+const robot = "Mozilla/5.0 (compatible; ExampleBot/1.0)"
 const csv_header = "from,to,agreeing_visitors,successful_visitors\n"
 
 const calendar_hunt = "0 /old 404; 5 /bins 200 /old; 9 /bins.pdf 200 /bins"
@@ -287,6 +288,30 @@ test "a refused tracking parameter doesn't hide that a path serves pages with a 
     + log_of("250 /page.aspx?id=7 200; 260 /page.aspx?id=7&fbclid=1 404", "x")
   with_tool(() => {
     expect run(log).stdout.contains("/page.aspx (a redirect could replace pages that work")
+  })
+}
+
+const cut_referrers =
+  "deadlink: the referrers seem to be cut to the host, so trails can't be rebuilt\n"
+
+test "a log whose referrers are cut to the host is refused" with scenarios {
+  log = three_visitors("0 / 200; 5 /rates 200 /; 10 /old 404 /; 30 /rates.pdf 200 /")
+    + visitors(
+      "d e f g h",
+      "0 /news 200; 1 /font.woff2 200 /site.css; 9 /pool 200 /; 20 /library 200 /",
+    )
+    + log_of("0 /guide.pdf 200; 30 /pool 200 /guide.pdf", "i")
+    + log_of("50 /pool 200 /news", "r", robot)
+  with_tool(() => {
+    expect run(log, each("", "--csv")) == CommandResult { exit_code: 2, stderr: cut_referrers }
+  })
+}
+
+test "19 clicks on the home page are too few to seem cut" with scenarios {
+  log = three_visitors("0 / 200; 10 /old 404 /; 30 /bins.pdf 200 /")
+    + visitors("d e f g h i j k l m n o p", "9 /pool 200 /")
+  with_tool(() => {
+    expect run(log, "--csv") == CommandResult { stdout: csv_header + "/old,/bins.pdf,3,3\n" }
   })
 }
 
