@@ -445,6 +445,48 @@ test "redirects to https change nothing in the report" (errands: Errands, seed: 
   with_tool(() => { expect run(with_detours(log, seed)) == run(log) })
 }
 
+// These requests name a page of the site, but none is in a person's visit.
+fn clicks_by_no_person(referrer: Str) -> Text {
+  log_of("0 /pool 200 {referrer};".repeat(20), "r", robot)
+    + log_of("0 /admin 404 {referrer};".repeat(51), "scanner")
+    + log_of("0 /logo.png 200 {referrer}; 0 /track 200 {referrer};".repeat(20))
+}
+
+type FewClicks = Int where 0 <= it <= 6
+
+test "a crowd's log is refused just when nearly all of 20 or more referrers are cut" (
+  errands: Errands,
+  whole: FewClicks,
+  are_others_cut: Bool,
+) with scenarios {
+  var log = log_of("0 /pool 200 /?page=2;".repeat(whole), "di"), cut = 0
+  for line in Crowd(errands).log.lines() {
+    (start, path_onward) = line.cut_text("https://council.example/")
+    log += start
+    if path_onward is some(rest) {
+      log += "https://council.example/{rest[rest.find_or_end('"')..]}"
+      cut += 1
+    }
+
+    log += "\n"
+  }
+
+  is_refused = cut + whole >= 20 and cut >= 19 * whole
+  with_tool(() => {
+    write_file("log", log + clicks_by_no_person(if are_others_cut { "/" } else { "/news" }))
+    outcome = run("", "--ignore /track log log")
+    expect outcome.exit_code == if is_refused { 2 } else { 0 }
+    expect outcome.stdout.is_empty() == is_refused
+    expect outcome.stderr.ends_with(cut_referrers) == is_refused
+  })
+}
+
+test "referrers seem cut from exactly 20 clicks and 95%, even with damaged lines" with scenarios {
+  (cut, whole, exit_code) = each((19, 0, 1), (20, 0, 2), (19, 1, 2), (37, 2, 1), (38, 2, 2))
+  log = log_of("0 /pool 200 /;".repeat(cut) + "0 /pool 200 /news;".repeat(whole)) + "rubbish"
+  with_tool(() => { expect run(log).exit_code == exit_code })
+}
+
 test "printed redirects do no harm, and their trails lead where they say" (
   errands: Errands,
   seed: u64,
