@@ -17,8 +17,6 @@
 - **Should a tab from an earlier visit be remembered?** It isn't. If a home page was left open through
   a long pause, and a hunt then goes to the home page, clicks in either count. Remembering it would
   lose most regular visitors' hunts.
-- **Do the site's referrers have their paths?** If its policy cuts them to the host, every click seems
-  to be on the home page, and any tab's download can count. There's no warning.
 - **Are any forms sent to `/api/` or another host, or any files served from one?** Those successes
   aren't seen, so the hunt gives up or counts a later download. No option makes `/api/` a form.
 - **Does the redirect manager ignore case or a trailing slash?** It's taken not to, so `/Bins.pdf` may
@@ -62,6 +60,8 @@ Hunts
 - Logs may overlap: a request counts as often as any one file has it. Standard input is one file.
 - A redirect that comes back to its own address within a second, as from http to https, is left out.
 - Named robots start no hunts. Nor does a visit with more than 50 requests for missing pages.
+- In the check for cut referrers, `/?utm_source=x` is `/` and `/?page=2` isn't, as with any address.
+  HEAD requests and redirects to https are in no visit, so they aren't counted.
 - Trying a dead link again during its hunt is the same hunt. Another dead link starts its own, and
   the first carries on through it.
 - A click on the page that held the dead link is a back step only if it comes at least 3 seconds

@@ -37,8 +37,8 @@ referrers have to include their paths. A million page requests take about 2 seco
 | `--trails N` | 3 | How many of the latest trails to show for each destination. |
 | `--search`, `--download`, `--ignore` | | Paths such as `'/media/*'` that it would otherwise misjudge. Ignore any analytics path that pages post to, or it can look like a form. |
 
-It exits with 0, with 1 if it had to leave out damaged lines, with 2 for a wrong option or a log that
-can't be read, and with 3 if the report couldn't be written.
+It exits with 0, with 1 if it had to leave out damaged lines, with 2 for a wrong option, a log that
+can't be read or referrers that seem cut, and with 3 if the report couldn't be written.
 
 It never contacts the site, so a page "works" if it did when the logs last showed it. A log doesn't
 name tabs either. If one visit shows a page being loaded both for the hunt and for another tab,
@@ -55,6 +55,10 @@ Where a log can't settle something, a simple rule does, and each has a limit:
 - **Refused tracking parameters.** A 404 for `/bins?fbclid=1` counts for `/bins`. But there's no redirect
   if, by just the requests with no tracking parameter, `/bins` works and was served at or after the start
   of the first counted hunt. If nobody asked for it that way in that time, it can still be replaced.
+- **Referrers cut to the host.** If at least 20 requests in people's visits have a referrer on the site,
+  and at least 95% of those name just `/`, it prints no report or CSV, and exits with 2. A smaller log,
+  or one that's only partly cut, gets through, and another tab's download can then count. A site whose
+  clicks really are nearly all on its home page is refused.
 
 ## What's proved
 
@@ -93,7 +97,7 @@ The proofs begin with requests that have been read and put in order, and end at 
 ## What's only tested
 
 - Reading and merging logs, spelling addresses, splitting visits, and recognizing robots, redirects to
-  https, searches, downloads and forms.
+  https, cut referrers, searches, downloads and forms.
 - Putting a visit in order, and that the output is the same for any order of lines. If one browser's
   pages lead to each other in a circle within one second, their real order can't be recovered.
 - That real successes are found. Hunts are compared with a model browser that has tabs, back steps,

@@ -6,6 +6,7 @@ import ./addresses { Host }
 import ./findings { HuntCount, Percent, Quorum }
 import ./hunts { Hunt }
 import ./kinds { Patterns }
+import ./referrers { Clicks }
 import ./report
 import ./requests
 import ./traffic { Traffic }
@@ -74,11 +75,18 @@ fn read_logs(options: Options) -> (Traffic, Int) {
   (traffic, damaged)
 }
 
+type CutReferrers {}
+
 fn find_hunts(traffic: Traffic, longest_pause: Duration) -> List<Hunt> {
-  var found = List<Hunt>(), scans = 0, has_referrers = false
+  var found = List<Hunt>(), scans = 0, has_referrers = false, clicks = Clicks {}
   traffic.each_visit(longest_pause, visit => {
     if visit.requests.any(request => request.referrer is not none) { has_referrers = true }
-    if visit.is_scan() { scans += 1 } else { found.append(hunts.hunts_in(visit, longest_pause)) }
+    if visit.is_scan() {
+      scans += 1
+    } else {
+      clicks.add(visit)
+      found.append(hunts.hunts_in(visit, longest_pause))
+    }
   })
 
   if scans > 0 {
@@ -89,6 +97,7 @@ fn find_hunts(traffic: Traffic, longest_pause: Duration) -> List<Hunt> {
     warn("no request came from a page on the site, so check --site")
   }
 
+  if clicks.seem_cut() { fail CutReferrers {} }
   found
 }
 
@@ -97,7 +106,11 @@ fn warn(message: Str) { Log.line("deadlink: {system.unquoted_line(message)}") }
 fn main() -> u8 {
   options = cli.read<Options>("deadlink") catch e { return cli.report(e) }
   (traffic, damaged) = read_logs(options) catch e { return io.report(2, "deadlink: {e}") }
-  found = find_hunts(traffic, options.pause)
+  found = find_hunts(traffic, options.pause) catch CutReferrers(_) {
+    warn("the referrers seem to be cut to the host, so trails can't be rebuilt")
+    return 2
+  }
+
   quorum = Quorum { min_hunts: options.min_hunts, min_share: options.min_share }
   links = findings.weigh(found, traffic.site, traffic.untracked, quorum)
   output = if options.csv {
