@@ -315,6 +315,37 @@ test "19 clicks on the home page are too few to seem cut" with scenarios {
   })
 }
 
+test "a blocked robot says nothing about a link or its destination" with scenarios {
+  log = visitors("a b c", "0 /old-bins 404; 5 /bins.pdf 200 /old-bins")
+    + visitors("d e f", "0 /old-dogs 404; 5 /dogs.pdf 200 /old-dogs")
+    + visitors("g h i", "0 /old-rates 404; 5 /rates.pdf 200 /old-rates")
+    + log_of("97 /old-bins 403; 98 /bins.pdf 401; 99 /dogs.pdf 404; 100 /dogs.pdf 403", "r", robot)
+    + log_of("99 /rates.pdf 403", "z")
+  expected = """
+    Found 9 hunts from 3 dead links.
+
+    == Proposed redirects (1) ==
+
+    /old-bins -> /bins.pdf
+      3 hunts: 3 succeeded
+      3 visitors ended at /bins.pdf
+
+    == Other dead links (2) ==
+
+    /old-dogs (its destination is now missing too)
+      3 hunts: 3 succeeded
+      3 visitors ended at /dogs.pdf
+
+    /old-rates (its destination isn't known to work for everyone)
+      3 hunts: 3 succeeded
+      3 visitors ended at /rates.pdf
+
+    """
+  with_tool(() => {
+    expect run(log, "--trails 0") == CommandResult { stdout: expected }
+  })
+}
+
 test "a damaged line is reported, and the rest is still used" with scenarios {
   with_tool(() => {
     write_file("log", "\nrubbish\n" + three_visitors(calendar_hunt))
