@@ -1,7 +1,7 @@
 // These tests run the real main on a simulated machine.
 import random
 import server/scenarios { CommandResult, run_command, write_file }
-import ./crowds { Crowd, Errands }
+import ./crowds { Crowd, Errands, Spot }
 import ./samples { entries_in, log_of, requests_of }
 
 fn with_tool(scene: fn()) { scenarios.run(main, autostart: false, scene) }
@@ -474,6 +474,27 @@ test "redirects to https change nothing in the report" (errands: Errands, seed: 
     with scenarios {
   log = Crowd(errands).log
   with_tool(() => { expect run(with_detours(log, seed)) == run(log) })
+}
+
+type Second = Int where 0 <= it < 86400
+data Refusal { spot: Spot, second: Second, is_head: Bool, asks_for_sign_in: Bool }
+
+test "refusing robots changes nothing in the report or the CSV" (
+  errands: Errands,
+  refusals: List<Refusal>,
+) with scenarios {
+  log = Crowd(errands).log
+  rows = refusals.map(refusal => {
+    method = if refusal.is_head { "HEAD" } else { "GET" }
+    status = if refusal.asks_for_sign_in { 401 } else { 403 }
+    "{refusal.second} {method} {refusal.spot.address} {status} /"
+  })
+
+  blocked = log_of(rows.join(";"), "v0", robot)
+  with_tool(() => {
+    expect run(blocked + log) == run(log)
+    expect run(log + blocked, "--csv") == run(log, "--csv")
+  })
 }
 
 // These requests name a page of the site, but none is in a person's visit.

@@ -30,6 +30,11 @@ pub fn Traffic.new() -> Traffic {
 
 // `log` is the number of the log that the entry is from. Each log's entries have to come together.
 pub fn Traffic.add(edit self, take entry: Entry, log: Size) {
+  // Firewalls refuse robots all day, and that leaves no trace.
+  claim if names_a_robot(old entry.browser) and old entry.request.status is 401 | 403 {
+    identical(self, old self)
+  }
+
   // Even a robot's request shows whether a page is there.
   claim @site.observed == old @site.observed + [old entry.request]
   claim @untracked.observed
