@@ -23,8 +23,6 @@
   be sent to `/bins.pdf`. One that does would loop.
 - **Do download links carry a token, as in `/bins.pdf?t=81`?** Each token makes its own destination,
   so the link is reported as divided.
-- **Should a robot's 403, or an http request's 301, count?** Each does, if it's an address's latest
-  answer. A blocked robot, or one that doesn't follow on to https, can so hold back a redirect.
 - **Can a picture or a video be a dead link?** A missing picture starts no hunt, even if it's a calendar,
   unless `--download` names it. A missing video does, even if a page embeds it, unless `--ignore` names it.
 
@@ -37,6 +35,7 @@
 6. A link whose visitors wanted different things is reported as that, and gets no redirect.
 7. A redirect is proposed only if it would keep its share had every unclear visitor wanted something else.
 8. A page that kept working without tracking parameters during the hunts is never replaced.
+9. A named robot's 401 or 403 never changes the report or the CSV.
 
 ## Other rules
 Addresses
@@ -44,8 +43,9 @@ Addresses
   such as `utm_source`, repeated slashes, dot segments and needless escapes don't.
 - A host's case, port and `www.` are ignored. All the `--site` hosts are taken to be one site.
 - An address's state is its latest answer to a GET or HEAD from anyone, robots included. Server
-  errors don't change it, and of two answers in one second the worse is believed, except that
-  being served outweighs a redirect.
+  errors don't change it, nor does a named robot's 401 or 403. Of two answers in one second the worse
+  is believed, except that being served outweighs a redirect.
+- So a robot that's sent on to https, and is blocked there or doesn't follow, can hold back a redirect.
 - Documents, spreadsheets, calendars and archives are downloads. Styles, scripts, pictures and paths
   such as `/api/` are ignored. A path with a part named `search`, or a parameter such as `q`, is a
   search. src/kinds.stet has the lists.

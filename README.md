@@ -72,6 +72,7 @@ The proofs begin with requests that have been read and put in order, and end at 
   came in. Missing means that it answered 404 or 410, and wasn't later served, redirected or
   restricted. Working means that it was served later than every 404, 410, 401 and 403, and wasn't
   redirected in a later second. Only GET and HEAD count, from anyone, robots included.
+- A named robot's 401 or 403 is left out of that, and of all else that the findings are made from.
 - No proposed redirect leads to the start of another, so there's no loop. That still holds with the
   destination's query cut off, though the cutting itself is only tested.
 - A link gets no redirect while its own path is in use with a query: if a hunt ended at such an

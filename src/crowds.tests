@@ -1,6 +1,6 @@
 // Crowds whose errands are known, with their log and a plain model of what should be printed for
 // it. The model uses none of the program's code.
-import ./samples { log_of }
+import ./samples { log_of, robot }
 
 // Each of these may be a dead link at one time, and a destination at another.
 pub table Spot | address: Str | is_file: Bool {
@@ -34,7 +34,7 @@ pub table Route | ending: Ending | start: Int | rows: Str {
 
 pub type Visitor = Int where 0 <= it <= 5
 
-// Several visitors take one route at the same time. A robot may then look at the link or the goal.
+// Several visitors take one route at the same time. Someone may then look at the link or the goal.
 pub data Errand {
   link: Spot,
   goal: Spot,
@@ -48,12 +48,13 @@ pub data Errand {
 
 pub data Probe { is_of_goal: Bool, is_in_same_second: Bool, is_tracked: Bool, reply: Reply }
 
-pub table Reply | status: Int {
-  gone          | 404
-  served        | 200
-  moved         | 301
-  forbidden     | 403
-  broken        | 500
+pub table Reply | status: Int | is_to_robot: Bool {
+  gone          | 404         | true
+  served        | 200         | true
+  moved         | 301         | true
+  forbidden     | 403         | false
+  blocked       | 403         | true
+  broken        | 500         | true
 }
 
 // Each errand has an hour of one day to itself.
@@ -87,7 +88,7 @@ pub fn Crowd.new(errands: Errands) -> Crowd {
     (spot, second) = if probe.is_of_goal { (goal, 9) } else { (link, 0) }
     delay = if probe.is_in_same_second { 0 } else { 99 }
     row = "{second + delay} {spot.target(probe.is_tracked)} {probe.reply.status}"
-    crowd.add(row, hour, "bot", "Googlebot/2.1")
+    crowd.add(row, hour, "prober", if probe.reply.is_to_robot { robot } else { "Firefox" })
   }
 
   crowd
@@ -99,6 +100,7 @@ fn Crowd.add(edit self, rows: Str, hour: Int, visitor: Str, browser: Str) {
     second = hour * 3600 + (cells[0].to_int() else panic("a row starts with its second"))
     @log += log_of("{second} {cells[1..].join(" ")}", visitor, browser)
     status = cells[2].to_int() else continue
+    if browser == robot and status == 403 { continue }
     address = cells[1].trim_suffix("?fbclid=1").trim_suffix("&fbclid=1")
     @answers.push(Answer { address, is_tracked: address != cells[1], second, status })
   }

@@ -2,7 +2,7 @@
 import random
 import server/scenarios { CommandResult, run_command, write_file }
 import ./crowds { Crowd, Errands, Spot }
-import ./samples { entries_in, log_of, requests_of }
+import ./samples { entries_in, log_of, requests_of, robot }
 
 fn with_tool(scene: fn()) { scenarios.run(main, autostart: false, scene) }
 
@@ -16,7 +16,6 @@ fn visitors(names: Str, rows: Str) -> Text {
 
 fn three_visitors(rows: Str) -> Text { visitors("ann bo cy", rows) }
 
-const robot = "Mozilla/5.0 (compatible; ExampleBot/1.0)"
 const csv_header = "from,to,agreeing_visitors,successful_visitors\n"
 
 const calendar_hunt = "0 /old 404; 5 /bins 200 /old; 9 /bins.pdf 200 /bins"
@@ -346,6 +345,11 @@ test "a blocked robot says nothing about a link or its destination" with scenari
   })
 }
 
+test "a robot's redirect counts, even if the robot is then blocked" with scenarios {
+  log = three_visitors(calendar_hunt) + log_of("99 /old 301; 99 /old 403", "r", robot)
+  with_tool(() => { expect run(log).stdout.contains("/old (no longer missing)") })
+}
+
 test "a damaged line is reported, and the rest is still used" with scenarios {
   with_tool(() => {
     write_file("log", "\nrubbish\n" + three_visitors(calendar_hunt))
@@ -454,13 +458,15 @@ test "logs that overlap give the same report as one log" (errands: Errands, seed
 }
 
 // Has some of the GETs come by http, and be redirected to https in that second or the one before.
-// A server error is left alone, since the redirect would then be all that's known of the page.
+// A server error or a robot's 403 is left alone, since the redirect would then be all that's known
+// of the page.
 fn with_detours(log: Str, seed: u64) -> Text {
   var detours = "", rng = random.new(seed)
   for line in log.lines() {
     entry = entries_in(line)[0]
     request = entry.request
     if request.method != :get or request.status == 500 or rng.chance(0.5) { continue }
+    if entry.browser == robot and request.status == 403 { continue }
     second = max((request.time - requests_of("0 / 200")[0].time).seconds() - rng.below(2), 0)
     referrer = request.referrer.map(page => Text(page)) else ""
     target = line.words().get(6) else panic("a line has a target")

@@ -4,6 +4,8 @@ import ./addresses { Host }
 import ./kinds { Patterns }
 import ./requests { Entry, Request }
 
+pub const robot = "Mozilla/5.0 (compatible; ExampleBot/1.0)"
+
 const row_ends = ascii_set(";\n")
 
 pub fn log_of(rows: Str, visitor: Str = "ann", browser: Str = "Firefox") -> Text {

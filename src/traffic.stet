@@ -30,21 +30,22 @@ pub fn Traffic.new() -> Traffic {
 
 // `log` is the number of the log that the entry is from. Each log's entries have to come together.
 pub fn Traffic.add(edit self, take entry: Entry, log: Size) {
-  // Firewalls refuse robots all day, and that leaves no trace.
-  claim if names_a_robot(old entry.browser) and old entry.request.status is 401 | 403 {
-    identical(self, old self)
-  }
+  spec is_blocked_robot = names_a_robot(old entry.browser) and old entry.request.status is 401 | 403
 
-  // Even a robot's request shows whether a page is there.
-  claim @site.observed == old @site.observed + [old entry.request]
+  // Firewalls refuse robots all day, and that leaves no trace.
+  claim if is_blocked_robot { identical(self, old self) }
+
+  // Otherwise, even a robot's request shows whether a page is there.
+  claim is_blocked_robot or @site.observed == old @site.observed + [old entry.request]
   claim @untracked.observed
-    == if old entry.is_tracked {
+    == if is_blocked_robot or old entry.is_tracked {
       old @untracked.observed
     } else {
       old @untracked.observed + [old entry.request]
     }
 
   Entry { visitor, browser, request, is_tracked } = take entry
+  if request.status is 401 | 403 and names_a_robot(browser) { return }
   @site.observe(request)
   if not is_tracked { @untracked.observe(request) }
   if request.kind == :background or request.method == :head or names_a_robot(browser) { return }
