@@ -350,6 +350,39 @@ test "a robot's redirect counts, even if the robot is then blocked" with scenari
   with_tool(() => { expect run(log).stdout.contains("/old (no longer missing)") })
 }
 
+test "--form finds a form that's sent to /api/" with scenarios {
+  log = three_visitors(
+    "0 /old 404; 5 /pets 200 /old; 15 POST /api/track 200 /pets; 20 /dogs 200 /pets;"
+      + "21 /api/forms/draft 404 /dogs; 80 POST /api/forms/dogs.json 201 /dogs;"
+      + "110 /rates.pdf 200 /dogs"
+  )
+  with_tool(() => {
+    expect run(log, "--csv --form /api/forms/*")
+      == CommandResult { stdout: csv_header + "/old,/dogs,3,3\n" }
+  })
+}
+
+test "--form doesn't take in a script, a refused form or an ignored path" with scenarios {
+  log = three_visitors(
+    "0 /old 404; 5 /bins 200 /old; 6 /api/draft 404 /bins; 7 POST /api/session 200 /bins;"
+      + "15 POST /api/track 200 /bins; 30 POST /api/forms/bins 422 /bins; 50 /bins.pdf 200 /bins"
+  )
+  expected = """
+    Found 3 hunts from 1 dead link.
+
+    == Proposed redirects (1) ==
+
+    /old -> /bins.pdf
+      3 hunts: 3 succeeded
+      3 visitors ended at /bins.pdf
+
+    """
+  with_tool(() => {
+    expect run(log, "--trails 0 --form /api/* --ignore /api/track")
+      == CommandResult { stdout: expected }
+  })
+}
+
 test "a damaged line is reported, and the rest is still used" with scenarios {
   with_tool(() => {
     write_file("log", "\nrubbish\n" + three_visitors(calendar_hunt))
