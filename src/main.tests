@@ -169,8 +169,10 @@ test "a pattern may be written as the address bar shows it" with scenarios {
   })
 }
 
+fn escaped(name: [u8]) -> Text { name.map(byte => "%{Int(byte).hex(2)}").join("") }
+
 test "any path that's copied from the log works as a pattern" (name: List<u8>) with scenarios {
-  path = "/a" + name.map(byte => "%{Int(byte).hex(2)}").join("")
+  path = "/a" + escaped(name)
   (option, rows) = each(
     ("--download", "9 {path} 200 /old"),
     ("--search", "5 / 200 /old; 30 POST {path} 200 /; 40 /bins.pdf 200 /"),
@@ -513,6 +515,30 @@ test "redirects to https change nothing in the report" (errands: Errands, seed: 
     with scenarios {
   log = Crowd(errands).log
   with_tool(() => { expect run(with_detours(log, seed)) == run(log) })
+}
+
+table FormPath | shape: Str {
+  api          | "/api/*"
+  ajax         | "/*/admin-ajax.php"
+  json         | "/*.JSON"
+  search       | "/search/*"
+  document     | "/*.pdf"
+}
+
+test "with --form, it doesn't matter where a crowd's forms are sent" (
+  errands: Errands,
+  name: List<u8>,
+  path: FormPath,
+) with scenarios {
+  log = Crowd(errands).log
+  target = path.shape.replace("*", "a" + escaped(name))
+  moved = log.replace("POST /submit ", "POST {target} ")
+  with_tool(() => {
+    expected = run(log, "--trails 0")
+    for pattern in [target[..], path.shape, "*"] {
+      expect run(moved, "--trails 0 --form /other --form {pattern}") == expected
+    }
+  })
 }
 
 type Second = Int where 0 <= it < 86400
