@@ -17,8 +17,6 @@
 - **Should a tab from an earlier visit be remembered?** It isn't. If a home page was left open through
   a long pause, and a hunt then goes to the home page, clicks in either count. Remembering it would
   lose most regular visitors' hunts.
-- **Are any forms sent to `/api/` or another host, or any files served from one?** Those successes
-  aren't seen, so the hunt gives up or counts a later download. No option makes `/api/` a form.
 - **Does the redirect manager ignore case or a trailing slash?** It's taken not to, so `/Bins.pdf` may
   be sent to `/bins.pdf`. One that does would loop.
 - **Do download links carry a token, as in `/bins.pdf?t=81`?** Each token makes its own destination,
@@ -52,6 +50,7 @@ Addresses
 - A pattern is matched with the whole path, without its query. `*` is any text, and `?` one character.
 - A `--download` or `--search` pattern only takes in a style, a script or a picture if it names the
   extension, as `'/calendars/*.jpg'` does.
+- `--form` has no effect on a path that an `--ignore` or `--search` pattern matches, whatever its extension.
 
 Hunts
 - A trail belongs to one visitor id and one browser name. Votes go by the id alone.
@@ -76,6 +75,8 @@ Hunts
   address, or the form answered with a file.
 - Completing the form that held the dead link ends the hunt as a surrender. Fetching the document that
   held it doesn't end the hunt.
+- A form that's sent to another host, or a file that's served from one, isn't seen. So the hunt gives
+  up, or counts a later download.
 
 Redirects
 - A visitor's vote is their latest successful hunt for that link. Of two that began in one second,

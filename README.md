@@ -36,6 +36,7 @@ referrers have to include their paths. A million page requests take about 2 seco
 | `--pause TIME` | 30m | A longer pause ends a hunt. |
 | `--trails N` | 3 | How many of the latest trails to show for each destination. |
 | `--search`, `--download`, `--ignore` | | Paths such as `'/media/*'` that it would otherwise misjudge. Ignore any analytics path that pages post to, or it can look like a form. |
+| `--form PATTERN` | | Paths that forms are sent to, such as `'/api/forms/*'`. Without it, a form that's sent to `/api/` is missed, and a later download can count. A POST to such a path is judged as any form is, whatever its name or extension. `--ignore` and `--search` outrank it. Each of the four can be repeated. |
 
 It exits with 0, with 1 if it had to leave out damaged lines, with 2 for a wrong option, a log that
 can't be read or referrers that seem cut, and with 3 if the report couldn't be written.

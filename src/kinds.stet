@@ -10,11 +10,22 @@ pub data Patterns {
   background: List<Text> = [],
   search: List<Text> = [],
   download: List<Text> = [],
+  form: List<Text> = [],
 }
 
 // Spells each pattern as addresses are, so that it can be copied from a log or an address bar.
-pub fn Patterns.new(background: [Text], search: [Text], download: [Text]) -> Patterns {
-  Patterns { background: respell(background), search: respell(search), download: respell(download) }
+pub fn Patterns.new(
+  background: [Text],
+  search: [Text],
+  download: [Text],
+  form: [Text],
+) -> Patterns {
+  Patterns {
+    background: respell(background),
+    search: respell(search),
+    download: respell(download),
+    form: respell(form),
+  }
 }
 
 fn respell(patterns: [Text]) -> List<Text> {
@@ -33,12 +44,22 @@ const search_parameters = words("q s query search keywords")
 
 fn words(text: Str) -> Set<Text> { Set.of(text.words().map(word => Text(word))) }
 
-pub fn Patterns.kind_of(self, address: Address) -> Kind {
+pub fn Patterns.kind_of(self, address: Address, is_post: Bool = false) -> Kind {
   path = Text(address.without_query())
-  if @background.any(pattern => glob.matches_wildcard(pattern, path)) { return :background }
+  if any_matches(@background, path) { return :background }
   if @search.any(pattern => picks(pattern, path)) { return :search }
+  if is_post and @names_form(path) { return :page }
   if @download.any(pattern => picks(pattern, path)) { return :download }
   guess(path.lower_ascii(), address.query().lower_ascii())
+}
+
+// A search pattern outranks a form pattern, even for an extension that it doesn't take in.
+fn Patterns.names_form(self, path: Str) -> Bool {
+  any_matches(@form, path) and not any_matches(@search, path)
+}
+
+fn any_matches(patterns: [Text], path: Str) -> Bool {
+  patterns.any(pattern => glob.matches_wildcard(pattern, path))
 }
 
 // A folder of documents often holds the site's logo too. So a pattern only takes in a style, a

@@ -31,3 +31,17 @@ test "a page's own files stay in the background, unless a pattern names their ex
   named = Patterns { download: [wide, "/media/*.{extension}"] }
   expect named.kind_of(Address("/media/a.{extension}")) == :download
 }
+
+test "a form pattern makes any POST a page's, and leaves other methods alone" {
+  address = Address(each("/api/dogs", "/dogs.json", "/search/apply", "/dogs?s=2", "/bins.pdf"))
+  patterns = Patterns { form: ["*"] }
+  expect patterns.kind_of(address, is_post: true) == :page
+  expect patterns.kind_of(address) == Patterns {}.kind_of(address)
+}
+
+test "a form pattern changes nothing where an ignore or a search pattern matches" {
+  address = Address(each("/api/find", "/api/find.json"))
+  others = each(Patterns { background: ["/api/*"] }, Patterns { search: ["/api/*"] })
+  expect Patterns { ..others, form: ["*"] }.kind_of(address, is_post: true)
+    == others.kind_of(address)
+}

@@ -22,6 +22,7 @@ data Options {
   csv: Bool,                    // print only the proposed redirects, as CSV
   search: List<PathPattern>,    // paths that are site searches, such as /find
   download: List<PathPattern>,  // paths that are downloads, such as '/media/*'
+  form: List<PathPattern>,      // paths that forms are sent to, such as '/api/forms/*'
   ignore: List<PathPattern>,    // paths that pages fetch by themselves, such as '/track/*'
 }
 
@@ -35,6 +36,7 @@ Options is cli.Cli {
   min_share as "--min-share PERCENT"
   search as "--search PATTERN"
   download as "--download PATTERN"
+  form as "--form PATTERN"
   ignore as "--ignore PATTERN"
 }
 
@@ -42,8 +44,12 @@ const damaged_lines_shown = 5
 
 // Returns the traffic, and the number of damaged lines that were left out.
 fn read_logs(options: Options) -> (Traffic, Int) {
-  patterns =
-    Patterns(background: options.ignore, search: options.search, download: options.download)
+  patterns = Patterns(
+    background: options.ignore,
+    search: options.search,
+    download: options.download,
+    form: options.form,
+  )
   var traffic = Traffic.new(), damaged = 0
   paths: List<Path?> = if options.logs.is_empty() {
     [none]

@@ -59,15 +59,16 @@ pub fn parse(line: [u8], hosts: [Host], patterns: Patterns) -> Entry? {
   number = after_request.trim_start().cut(' ').0.parse_digits(10) else fail Damage.bad_status
   status = Status.of(number) else fail Damage.bad_status
 
-  (method, after_method) = request_line.cut(' ')
+  (method_name, after_method) = request_line.cut(' ')
   target = (try after_method).cut_last(' ').0
   address = try (Address.read(target) else addresses.on_site(target, hosts))
+  method = try Method.from_name(method_name.utf8_lossy().lower_ascii())
   request = Request {
     time,
     local_time: written.local_time(),
-    method: try Method.from_name(method.utf8_lossy().lower_ascii()),
+    method,
     address,
-    kind: patterns.kind_of(address),
+    kind: patterns.kind_of(address, is_post: method == :post),
     status,
     referrer: addresses.on_site(referrer, hosts),
   }
