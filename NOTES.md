@@ -1,33 +1,13 @@
 # Notes
 
 ## Open questions
-- **What do the anonymized requests look like?** The spec doesn't say. The command reads the
-  combined log format of Apache and nginx, with any stable id in place of the client's address.
-  A line that has the site's name before the id, as in Apache's `vhost_combined`, is damaged.
-- **How many hunts are enough?** Three visitors, who make up at least 70% of those who found
-  anything. Both numbers are options. Visitors who gave up don't count against a destination.
-- **Is the page that held the dead link an unrelated tab?** Browsers usually send nothing for the
-  Back button, so going back to that page looks just like having kept it open. It counts as part of
-  the hunt. Tabs that were opened from it before the dead link don't.
-- **Is a new tab on the page where the visitor came in an unrelated tab?** If it's opened after the
-  dead link, and the trail has got back to the page after that one, it looks like a back step that
-  fetched the page again. It counts as one, or such back steps couldn't be followed at all.
-- **Is the first download the right one?** A hunt ends at its first download or completed form, since
-  what follows is often another errand. Someone who opens the wrong file first counts for that file.
-- **Should a tab from an earlier visit be remembered?** It isn't. If a home page was left open through
-  a long pause, and a hunt then goes to the home page, clicks in either count. Remembering it would
-  lose most regular visitors' hunts.
-- **Does the redirect manager ignore case or a trailing slash?** It's taken not to, so `/Bins.pdf` may
-  be sent to `/bins.pdf`. One that does would loop.
-- **Do download links carry a token, as in `/bins.pdf?t=81`?** Each token makes its own destination,
-  so the link is reported as divided.
-- **Can a picture or a video be a dead link?** A missing picture starts no hunt, even if it's a calendar,
-  unless `--download` names it. A missing video does, even if a page embeds it, unless `--ignore` names it.
+None.
 
 ## Rules that must always hold
 1. A redirect is proposed only when enough separate hunts agree on its destination.
 2. One visitor can't get a redirect proposed by trying again and again.
-3. What someone does in an unrelated tab never counts as a hunt's success.
+3. What someone does in an unrelated tab never counts as a hunt's success. "Tabs" below says which
+   tabs a log can't tell from the hunt's.
 4. Proposed redirects never form a loop.
 5. A proposed redirect never points at a missing page, and never replaces a page that works.
 6. A link whose visitors wanted different things is reported as that, and gets no redirect.
@@ -36,9 +16,15 @@
 9. A named robot's 401 or 403 never changes the report or the CSV.
 
 ## Other rules
+Logs
+- A line is in the combined format of Apache and nginx, with any stable id in place of the client's
+  address. One that has the site's name before the id, as in Apache's `vhost_combined`, is damaged.
+
 Addresses
 - Case, a trailing slash and the query all make a different address. Fragments, tracking parameters
   such as `utm_source`, repeated slashes, dot segments and needless escapes don't.
+- So `/Bins.pdf` may be sent to `/bins.pdf`, and each token, as in `/bins.pdf?t=81`, makes its own
+  destination, which can make a link divided.
 - A host's case, port and `www.` are ignored. All the `--site` hosts are taken to be one site.
 - An address's state is its latest answer to a GET or HEAD from anyone, robots included. Server
   errors don't change it, nor does a named robot's 401 or 403. Of two answers in one second the worse
@@ -61,13 +47,12 @@ Hunts
 - Named robots start no hunts. Nor does a visit with more than 50 requests for missing pages.
 - In the check for cut referrers, `/?utm_source=x` is `/` and `/?page=2` isn't, as with any address.
   HEAD requests and redirects to https are in no visit, so they aren't counted.
+- A missing picture starts no hunt, even if it's a calendar, unless `--download` names it. A missing
+  video does, even if a page embeds it, unless `--ignore` names it.
+- A hunt ends at its first download or completed form, since what follows is often another errand.
+  Someone who opens the wrong file first counts for that file.
 - Trying a dead link again during its hunt is the same hunt. Another dead link starts its own, and
   the first carries on through it.
-- A click on the page that held the dead link is a back step only if it comes at least 3 seconds
-  after the dead link, and after the last click on the pages beyond it.
-- A page that was loaded twice before the dead link may be open in two tabs, so clicks on it aren't
-  counted, nor are those on the pages that led to it. A reload looks the same.
-- A page further back joins the trail only once the visitor is seen to return to it.
 - A form is completed by a POST that's answered with 200, 201, 302 or 303, at least 3 seconds after
   its page loaded. Search boxes, and forms on error pages or among search results, don't count. A POST
   is taken for a search box if any search follows it in under 3 seconds.
@@ -78,7 +63,21 @@ Hunts
 - A form that's sent to another host, or a file that's served from one, isn't seen. So the hunt gives
   up, or counts a later download.
 
+Tabs
+- The page that held the dead link is part of the hunt, since going back to it looks just like having
+  kept it open. Tabs that were opened from it before the dead link aren't.
+- A click on the page that held the dead link is a back step only if it comes at least 3 seconds
+  after the dead link, and after the last click on the pages beyond it.
+- A page that was loaded twice before the dead link may be open in two tabs, so clicks on it aren't
+  counted, nor are those on the pages that led to it. A reload looks the same.
+- A page further back joins the trail only once the visitor is seen to return to it.
+- A new tab on the page where the visitor came in counts as a back step, if it's opened after the dead
+  link and the trail has got back to the page after that one.
+- A tab from an earlier visit isn't remembered. If a page was left open through a long pause, and a hunt
+  then goes to the same page, clicks in either count.
+
 Redirects
+- By default three visitors have to agree, with a share of 70%. Those who gave up don't count against them.
 - A visitor's vote is their latest successful hunt for that link. Of two that began in one second,
   the choice is arbitrary, but the same on every run.
 - A link is divided whenever its leading destination is short of `--min-share`, even at one all.

@@ -47,6 +47,9 @@ clicks on that page aren't counted, unless it's the dead link itself or the load
 back step. So read a redirect's trails before you use it. [NOTES.md](NOTES.md) has the finer rules,
 and the cases that can still mislead it.
 
+Case and a trailing slash make different addresses. A redirect manager that ignores either can loop on
+a redirect such as `/Bins.pdf -> /bins.pdf`, so take those out of the CSV before you load it there.
+
 Where a log can't settle something, a simple rule does, and each has a limit:
 
 - **Unclear visitors.** A visitor is unclear if none of their hunts for a link succeeded, and at least
