@@ -292,6 +292,22 @@ test "a refused tracking parameter doesn't hide that a path serves pages with a 
   })
 }
 
+test "the older reasons come first, then tracking parameters, then unclear visitors"
+    with scenarios {
+  log = hunts_in_turn("a b c", "/old?fbclid=1", "/bins.pdf") + visitors("d e", unclear_hunt(0))
+  (rows, reason) = each(
+    ("99 /old 200", "too many hunts couldn't be told from other tabs"),
+    ("100 /old 200", "it works without tracking parameters"),
+    ("100 /old 200; 101 /old 403", "it works without tracking parameters"),
+    ("100 /old 200; 100 /old?id=7 200", "a redirect could replace pages that work"),
+    ("100 /old 200; 400 /bins.pdf 404", "its destination is now missing too"),
+    ("400 /old 200", "no longer missing"),
+  )
+  with_tool(() => {
+    expect run(log + log_of(rows, "r", robot)).stdout.contains("/old ({reason}")
+  })
+}
+
 const cut_referrers =
   "deadlink: the referrers seem to be cut to the host, so trails can't be rebuilt\n"
 
