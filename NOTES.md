@@ -1,7 +1,8 @@
 # Notes
 
 ## Open questions
-None.
+- **Does rule 8 cover a page at the link's path with a query?** It's taken to. If `/page?id=7` is served
+  and only `/page?id=7&fbclid=1` is refused, `/page` gets no redirect, since that could catch both.
 
 ## Rules that must always hold
 1. A redirect is proposed only when enough separate hunts agree on its destination.

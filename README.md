@@ -58,7 +58,8 @@ Where a log can't settle something, a simple rule does, and each has a limit:
   whose success left no trace in the log seems to have given up, and doesn't count against it.
 - **Refused tracking parameters.** A 404 for `/bins?fbclid=1` counts for `/bins`. But there's no redirect
   if, by just the requests with no tracking parameter, `/bins` works and was served at or after the start
-  of the first counted hunt. If nobody asked for it that way in that time, it can still be replaced.
+  of the first counted hunt. The counted hunts are each visitor's latest success. If nobody has asked
+  for plain `/bins` since then, it can still be replaced.
 - **Referrers cut to the host.** If at least 20 requests in people's visits have a referrer on the site,
   and at least 95% of those name just `/`, it prints no report or CSV, and exits with 2. A smaller log,
   or one that's only partly cut, gets through, and another tab's download can then count. A site whose
@@ -77,12 +78,13 @@ The proofs begin with requests that have been read and put in order, and end at 
   restricted. Working means that it was served later than every 404, 410, 401 and 403, and wasn't
   redirected in a later second. Only GET and HEAD count, from anyone, robots included.
 - A named robot's 401 or 403 is left out of that, and of all else that the findings are made from.
+  Recognizing a robot's name is only tested.
 - No proposed redirect leads to the start of another, so there's no loop. That still holds with the
   destination's query cut off, though the cutting itself is only tested.
 - A link gets no redirect while its own path is in use with a query: if a hunt ended at such an
   address, or one works and was served since the first of the counted hunts began.
-- Nor does it if, by just the requests with no tracking parameter, it or such an address works and was
-  served since then. Spotting those parameters is only tested.
+- Nor does it get one if, by just the requests with no tracking parameter, it or such an address works
+  and was served since then. Spotting those parameters is only tested.
 - Every dead link in a person's visit starts a hunt, and each hunted link has one finding. A link that's
   still missing is marked as divided exactly when some hunt succeeded and no destination has `--min-share`.
   It does get its redirect if enough visitors agree on a working address, unless a rule above
