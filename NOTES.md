@@ -1,8 +1,10 @@
 # Notes
 
 ## Open questions
-- **Does rule 8 cover a page at the link's path with a query?** It's taken to. If `/page?id=7` is served
-  and only `/page?id=7&fbclid=1` is refused, `/page` gets no redirect, since that could catch both.
+- **What if `--not-answer` matches only the middle of a form with several steps?** Say `/rates` posts to
+  a matching `/login`, whose answer posts to `/verify`. If the first POST was accepted, the second is
+  taken for a new form that `/login` first showed, and doesn't end the hunt. If it was refused, the
+  second is another try of the form on `/rates`, and completes it.
 
 ## Rules that must always hold
 1. A redirect is proposed only when enough separate hunts agree on its destination.
@@ -13,8 +15,12 @@
 5. A proposed redirect never points at a missing page, and never replaces a page that works.
 6. A link whose visitors wanted different things is reported as that, and gets no redirect.
 7. A redirect is proposed only if it would keep its share had every unclear visitor wanted something else.
-8. A page that kept working without tracking parameters during the hunts is never replaced.
+8. A page that kept working without tracking parameters during the hunts is never replaced. That covers
+   a page at the link's path with a query.
 9. A named robot's 401 or 403 never changes the report or the CSV.
+10. `--answer` never changes a hunt that ends at a download or a completed form, nor takes its vote away.
+11. Nothing that `--not-answer` matches is ever a destination.
+12. A page that's read in an unrelated tab never counts as a hunt's success.
 
 ## Other rules
 Logs
@@ -38,6 +44,7 @@ Addresses
 - A `--download` or `--search` pattern only takes in a style, a script or a picture if it names the
   extension, as `'/calendars/*.jpg'` does.
 - `--form` has no effect on a path that an `--ignore` or `--search` pattern matches, whatever its extension.
+- `--not-answer` needn't name an extension, so `'/calendars/*'` covers a picture that `--download` took in.
 
 Hunts
 - A trail belongs to one visitor id and one browser name. Votes go by the id alone.
@@ -51,7 +58,7 @@ Hunts
 - A missing picture starts no hunt, even if it's a calendar, unless `--download` names it. A missing
   video does, even if a page embeds it, unless `--ignore` names it.
 - A hunt ends at its first download or completed form, since what follows is often another errand.
-  Someone who opens the wrong file first counts for that file.
+  Someone who opens the wrong file first counts for that file, unless `--not-answer` matches it.
 - Trying a dead link again during its hunt is the same hunt. Another dead link starts its own, and
   the first carries on through it.
 - A form is completed by a POST that's answered with 200, 201, 302 or 303, at least 3 seconds after
@@ -59,10 +66,19 @@ Hunts
   is taken for a search box if any search follows it in under 3 seconds.
 - A completed form leads to the page that first showed it, even if a refused try came back at another
   address, or the form answered with a file.
-- Completing the form that held the dead link ends the hunt as a surrender. Fetching the document that
-  held it doesn't end the hunt.
+- Completing the form that held the dead link ends the hunt as a surrender, unless `--not-answer` rules
+  that form out. Fetching the document that held it doesn't end the hunt.
 - A form that's sent to another host, or a file that's served from one, isn't seen. So the hunt gives
-  up, or counts a later download.
+  up, counts a later download, or reads the page that led there.
+- What `--not-answer` matches still shows whether an address works, and a matching dead link is still
+  hunted. Neither it nor `--answer` brings in anything that's ignored.
+
+Readings
+- Only one request can be a hunt's reading: the last on its trail, passing over redirected GETs, and
+  POSTs that aren't searches. If that's an error, or something that `--not-answer` matches, it gives up.
+- There, a POST is a search only by its own address. A search in another tab doesn't make it one.
+- `/` is never read, but `/?page=2` can be. And `/pool?day=2` can be, though `/pool` came before the hunt.
+- A reading's trail ends at its page, so the requests that were passed over aren't drawn.
 
 Tabs
 - The page that held the dead link is part of the hunt, since going back to it looks just like having
@@ -79,8 +95,10 @@ Tabs
 
 Redirects
 - By default three visitors have to agree, with a share of 70%. Those who gave up don't count against them.
-- A visitor's vote is their latest successful hunt for that link. Of two that began in one second,
-  the choice is arbitrary, but the same on every run.
+- A visitor's vote is their latest download or completed form for that link or, if they have none, their
+  latest reading. Of two that began in one second, the choice is arbitrary, but the same on every run.
+- Votes for one address add up, whatever their kind. A page and a file on it are different destinations.
+  A reading is a success in every other rule, and in the CSV.
 - A link is divided whenever its leading destination is short of `--min-share`, even at one all.
   Unclear visitors can hold a redirect back, but don't make a link divided or count in the CSV.
 - A link that now works, redirects or asks for a sign-in is left alone.
