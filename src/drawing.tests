@@ -1,9 +1,10 @@
+import ./kinds { Patterns }
 import ./samples { requests_of }
 import ./traffic { Visit }
 
 fn drawing_of(rows: Str) -> Text {
   visit = Visit { visitor: "ann", requests: requests_of(rows) }
-  lines(hunts.hunts_in(visit, 30m)[0]).join("\n")
+  lines(hunts.hunts_in(visit, 30m, Patterns {})[0]).join("\n")
 }
 
 test "the way to the success stays on the left, even if a side branch is longer" {

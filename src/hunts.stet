@@ -1,5 +1,6 @@
 // Follows each trail from its dead link to a download, a completed form or surrender.
 import ./addresses { Address }
+import ./kinds { Patterns, is_named }
 import ./requests { Request }
 import ./traffic { Visit }
 import ./trails { Place, reaction_time }
@@ -70,7 +71,7 @@ spec fn sends(visit: [Request], at: Int, form: Address) -> Bool {
     })
 }
 
-pub fn hunts_in(visit: Visit, longest_pause: Duration) -> List<Hunt> {
+pub fn hunts_in(visit: Visit, longest_pause: Duration, patterns: Patterns) -> List<Hunt> {
   // No dead link is passed over, and no hunt is put down to someone else.
   claim every request in visit.requests {
     if request.method == :get and request.status is 404 | 410 {
@@ -94,6 +95,11 @@ pub fn hunts_in(visit: Visit, longest_pause: Duration) -> List<Hunt> {
     }
   }
 
+  // Nothing that --not-answer matches is ever a destination.
+  claim every hunt in result {
+    if hunt.destination() is some(to) { not is_named(to, patterns.not_answer) }
+  }
+
   var hunts = List<Hunt>(), hunted_until = Map<Address, Size>()
   for start, dead in visit.requests {
     if dead.method != :get or not dead.is_missing() { continue }
@@ -101,7 +107,7 @@ pub fn hunts_in(visit: Visit, longest_pause: Duration) -> List<Hunt> {
     // Trying the link again is part of the hunt that's under way.
     if hunted_until.get(dead.address) is some(previous_end) and start <= previous_end { continue }
     places = trails.rebuild(visit.requests, start, longest_pause)
-    (end, outcome) = ending(visit.requests, places, start)
+    (end, outcome) = ending(visit.requests, places, start, patterns.not_answer)
     hunted_until[dead.address] = end
 
     var hunt = Hunt { link: dead.address, visitor: visit.visitor, began: dead.time, outcome }
@@ -116,10 +122,13 @@ pub fn hunts_in(visit: Visit, longest_pause: Duration) -> List<Hunt> {
 }
 
 // Returns the position of the hunt's last request, and how it ended.
-fn ending(visit: [Request], places: [Place], start: Size) -> (Size, Outcome) {
+fn ending(visit: [Request], places: [Place], start: Size, not_answers: [Text]) -> (Size, Outcome) {
   require start < visit.size and places.size == visit.size
   claim result.0 < visit.size and places[result.0].is_on_trail()
-  claim if result.1 is :downloaded(to) | :completed_form(to) { to != visit[start].referrer }
+  claim if result.1 is :downloaded(to) | :completed_form(to) {
+    to != visit[start].referrer and not is_named(to, not_answers)
+  }
+
   claim result.1 is :gave_up | :unclear
     or (achieves(visit, result.0, result.1)
       and places[result.0] != :dead_link
@@ -143,15 +152,16 @@ fn ending(visit: [Request], places: [Place], start: Size) -> (Size, Outcome) {
     }
 
     if not places[at].is_on_trail() { continue }
-    sent_form = form_sent_by(request, forms)
+    sent_form = form_sent_by(request, forms, not_answers)
     if shows_page(request) { note_page(edit forms, request, sent_form) }
     if places[at] is not :click(_) | :back_and_click { continue }
     if is_download(request) and request.address != dead.referrer {
+      if is_named(request.address, not_answers) { continue }
       return (at, :downloaded(request.address))
     }
 
     form = sent_form else continue
-    if not is_accepted(request) { continue }
+    if not is_accepted(request) or is_named(form, not_answers) { continue }
 
     // Some search boxes post to the page that they're on, which redirects to the results. Other
     // tabs' requests may come between the two.
@@ -183,8 +193,11 @@ fn is_accepted(post: Request) -> Bool {
 
 // `forms` has the trail's pages whose forms count, each with the address that shows its form to
 // anyone. The two differ when a refused form comes back at the address that it was posted to.
-fn form_sent_by(request: Request, forms: Map<Address, Address>) -> Address? {
+fn form_sent_by(request: Request, forms: Map<Address, Address>, not_answers: [Text]) -> Address? {
   if request.method != :post { return none }
+
+  // Once a sign-in box is accepted, neither it nor a form in its answer counts for the box's page.
+  if is_accepted(request) and is_named(request.address, not_answers) { return none }
   forms.get(try request.referrer)
 }
 

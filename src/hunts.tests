@@ -2,11 +2,13 @@ import random
 import ./browser { Browser, Fetch, Move }
 import ./samples { requests_of }
 
-fn hunts_of(rows: Str) -> List<Hunt> {
-  hunts_in(Visit { visitor: "ann", requests: requests_of(rows) }, 30m)
+fn hunts_of(rows: Str, patterns: Patterns = Patterns {}) -> List<Hunt> {
+  hunts_in(Visit { visitor: "ann", requests: requests_of(rows) }, 30m, patterns)
 }
 
-fn outcomes(rows: Str) -> List<Outcome> { hunts_of(rows).map(hunt => hunt.outcome) }
+fn outcomes(rows: Str, patterns: Patterns = Patterns {}) -> List<Outcome> {
+  hunts_of(rows, patterns).map(hunt => hunt.outcome)
+}
 
 test "a hunt ends at its first download, and keeps its trail as far as that" {
   rows = "0 /old 404; 3 /news 200; 5 / 200 /old; 9 /a.pdf 200 /; 20 /b.pdf 200 /"
@@ -112,6 +114,40 @@ test "a second dead link has its own hunt, which only its own branch can end" {
   expect outcomes(start + "20 /x.pdf 200 /b") == [:downloaded("/x.pdf"), :gave_up]
 }
 
+test "a hunt carries on through a download or a form that's no answer" {
+  detour = each(
+    "5 /no/news.pdf?v=2 200 /old",
+    "5 /no/login?next=a 200 /old; 20 POST /session 302 /no/login?next=a",
+    "5 /no/login 200 /old; 20 POST /session 401 /no/login; 30 POST /session 302 /session",
+    "5 /waste 200 /old; 20 POST /no/feedback?page=7 200 /waste",
+  )
+  rows = "0 /old 404; {detour};"
+  patterns = Patterns { not_answer: ["/other", "/no/*"] }
+  expect outcomes(rows) != [:gave_up]
+  expect outcomes(rows, patterns) == [:gave_up]
+  expect outcomes(rows + "50 /old 404; 60 /a.pdf 200 /old", patterns) == [:downloaded("/a.pdf")]
+}
+
+test "a form that's no answer isn't a surrender, even if its page came from the cache" {
+  rows = "{each("", "0 /news 200;")} 9 /old 404 /news; 20 POST /send 200 /news; 30 /a.pdf 200 /news"
+  expect outcomes(rows) == [:gave_up]
+  expect outcomes(rows, Patterns { not_answer: [each("/news", "/send")] })
+    == [:downloaded("/a.pdf")]
+}
+
+test "a page's own form still counts after its feedback box" {
+  rows = "0 /old 404; 5 /dogs 200 /old; 20 POST /feedback 200 /dogs; 60 POST /dogs 303 /dogs"
+  [hunt] =
+    hunts_of(rows, Patterns { not_answer: ["/feedback"] }) else panic("there's one dead link")
+  expect hunt.outcome == :completed_form("/dogs") and hunt.trail.size == 4
+}
+
+test "a sign-in's second step is no answer, but a refused form's next try is judged afresh" {
+  (status, outcome) = each((200, Outcome.gave_up), (422, Outcome.completed_form("/rates")))
+  rows = "0 /old 404; 5 /rates 200 /old; 20 POST /login {status} /rates; 40 POST /verify 302 /login"
+  expect outcomes(rows, Patterns { not_answer: ["/login"] }) == [outcome]
+}
+
 // A model of a browser, which knows what a log doesn't: the tab that each request is from.
 type Page = home | bins | rates
 type Action = click(Page) | open_tab(Page) | type_in(Page) | go_back | download
@@ -187,7 +223,9 @@ fn check_hunts(moves: [Move], do_pages_repeat: Bool, has_scripts: Bool) {
   model = browser.browse(moves, do_pages_repeat, has_scripts)
   rows = model.rows()
   visit = Visit { visitor: "ann", requests: requests_of(rows) }
-  found = hunts_in(visit, 24h)  // The model's visitor never tires. trails.tests tries the pause.
+
+  // The model's visitor never tires. trails.tests tries the pause.
+  found = hunts_in(visit, 24h, Patterns {})
   opened = visit.requests[0].time
   for load in model.loads {
     if load.content == :error { expect found.any(hunt => hunt.link == Address(load.address)) }

@@ -11,6 +11,7 @@ pub data Patterns {
   search: List<Text> = [],
   download: List<Text> = [],
   form: List<Text> = [],
+  not_answer: List<Text> = [],
 }
 
 // Spells each pattern as addresses are, so that it can be copied from a log or an address bar.
@@ -19,12 +20,14 @@ pub fn Patterns.new(
   search: [Text],
   download: [Text],
   form: [Text],
+  not_answer: [Text],
 ) -> Patterns {
   Patterns {
     background: respell(background),
     search: respell(search),
     download: respell(download),
     form: respell(form),
+    not_answer: respell(not_answer),
   }
 }
 
@@ -56,6 +59,10 @@ pub fn Patterns.kind_of(self, address: Address, is_post: Bool = false) -> Kind {
 // A search pattern outranks a form pattern, even for an extension that it doesn't take in.
 fn Patterns.names_form(self, path: Str) -> Bool {
   any_matches(@form, path) and not any_matches(@search, path)
+}
+
+pub fn is_named(address: Address, patterns: [Text]) -> Bool {
+  any_matches(patterns, Text(address.without_query()))
 }
 
 fn any_matches(patterns: [Text], path: Str) -> Bool {

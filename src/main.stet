@@ -13,17 +13,18 @@ import ./traffic { Traffic }
 
 // Rebuilds the hunts that follow dead links, and proposes redirects to where visitors ended up.
 data Options {
-  logs: List<cli.FileOrDash>,   // logs in the combined format, in any order, or standard input
-  hosts: Hosts,                 // the site's host name, as its referrers have it
-  min_hunts: HuntCount = 3,     // how many visitors have to agree
-  min_share: Percent = 70,      // their share of the visitors who found anything, or may have
-  pause: Pause = 30m,           // a longer pause than this ends a hunt
-  trails: Size = 3,             // how many trails to show for each destination
-  csv: Bool,                    // print only the proposed redirects, as CSV
-  search: List<PathPattern>,    // paths that are site searches, such as /find
-  download: List<PathPattern>,  // paths that are downloads, such as '/media/*'
-  form: List<PathPattern>,      // paths that forms are sent to, such as '/api/forms/*'
-  ignore: List<PathPattern>,    // paths that pages fetch by themselves, such as '/track/*'
+  logs: List<cli.FileOrDash>,     // logs in the combined format, in any order, or standard input
+  hosts: Hosts,                   // the site's host name, as its referrers have it
+  min_hunts: HuntCount = 3,       // how many visitors have to agree
+  min_share: Percent = 70,        // their share of the visitors who found anything, or may have
+  pause: Pause = 30m,             // a longer pause than this ends a hunt
+  trails: Size = 3,               // how many trails to show for each destination
+  csv: Bool,                      // print only the proposed redirects, as CSV
+  search: List<PathPattern>,      // paths that are site searches, such as /find
+  download: List<PathPattern>,    // paths that are downloads, such as '/media/*'
+  form: List<PathPattern>,        // paths that forms are sent to, such as '/api/forms/*'
+  ignore: List<PathPattern>,      // paths that pages fetch by themselves, such as '/track/*'
+  not_answer: List<PathPattern>,  // pages, files and forms that nobody hunts for, such as /login
 }
 
 type Hosts = List<Host> where it.size > 0
@@ -38,18 +39,24 @@ Options is cli.Cli {
   download as "--download PATTERN"
   form as "--form PATTERN"
   ignore as "--ignore PATTERN"
+  not_answer as "--not-answer PATTERN"
+}
+
+fn Options.patterns(self) -> Patterns {
+  Patterns(
+    background: @ignore,
+    search: @search,
+    download: @download,
+    form: @form,
+    not_answer: @not_answer,
+  )
 }
 
 const damaged_lines_shown = 5
 
 // Returns the traffic, and the number of damaged lines that were left out.
 fn read_logs(options: Options) -> (Traffic, Int) {
-  patterns = Patterns(
-    background: options.ignore,
-    search: options.search,
-    download: options.download,
-    form: options.form,
-  )
+  patterns = options.patterns()
   var traffic = Traffic.new(), damaged = 0
   paths: List<Path?> = if options.logs.is_empty() {
     [none]
@@ -83,7 +90,7 @@ fn read_logs(options: Options) -> (Traffic, Int) {
 
 type CutReferrers {}
 
-fn find_hunts(traffic: Traffic, longest_pause: Duration) -> List<Hunt> {
+fn find_hunts(traffic: Traffic, longest_pause: Duration, patterns: Patterns) -> List<Hunt> {
   var found = List<Hunt>(), scans = 0, has_referrers = false, clicks = Clicks {}
   traffic.each_visit(longest_pause, visit => {
     if visit.requests.any(request => request.referrer is not none) { has_referrers = true }
@@ -91,7 +98,7 @@ fn find_hunts(traffic: Traffic, longest_pause: Duration) -> List<Hunt> {
       scans += 1
     } else {
       clicks.add(visit)
-      found.append(hunts.hunts_in(visit, longest_pause))
+      found.append(hunts.hunts_in(visit, longest_pause, patterns))
     }
   })
 
@@ -112,7 +119,7 @@ fn warn(message: Str) { Log.line("deadlink: {system.unquoted_line(message)}") }
 fn main() -> u8 {
   options = cli.read<Options>("deadlink") catch e { return cli.report(e) }
   (traffic, damaged) = read_logs(options) catch e { return io.report(2, "deadlink: {e}") }
-  found = find_hunts(traffic, options.pause) catch CutReferrers(_) {
+  found = find_hunts(traffic, options.pause, options.patterns()) catch CutReferrers(_) {
     warn("the referrers seem to be cut to the host, so trails can't be rebuilt")
     return 2
   }

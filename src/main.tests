@@ -401,6 +401,54 @@ test "--form doesn't take in a script, a refused form or an ignored path" with s
   })
 }
 
+test "--not-answer leaves a newsletter and a sign-in on the trail" with scenarios {
+  log = three_visitors(
+    "0 /old 404; 4 /newsletter.pdf 200 /old; 10 /login 200 /old; 20 POST /session 302 /login;"
+      + "21 /rates 200 /login; 30 /rates.pdf 200 /rates"
+  )
+  expected = """
+    Found 3 hunts from 1 dead link.
+
+    == Proposed redirects (1) ==
+
+    /old -> /rates.pdf
+      3 hunts: 3 succeeded
+      3 visitors ended at /rates.pdf
+        Trail from 2027-01-04T00:00:00
+           0s  /old (missing)
+           4s  ├─ /newsletter.pdf
+          10s  /login
+          20s  ├─ POST /session (status 302)
+          21s  /rates
+          30s  /rates.pdf (downloaded)
+
+    """
+  with_tool(() => {
+    expect run(log, "--not-answer /login --not-answer /newsletter.pdf --trails 1")
+      == CommandResult { stdout: expected }
+  })
+}
+
+test "--not-answer outranks --download and --form" with scenarios {
+  (option, pattern, row) = each(
+    ("--download /Māori/*", "/Māori/*", "/M%C4%81ori/41 200"),
+    ("--download /maps/*.jpg", "/maps/*", "/maps/a.jpg 200"),
+    ("--form /api/*", "/api/helpful", "POST /api/helpful 201"),
+  )
+  log = three_visitors("0 /old 404; 5 /bins 200 /old; 20 {row} /bins; 30 /bins.pdf 200 /bins")
+  with_tool(() => {
+    expect not run(log, option).stdout.contains("/old -> /bins.pdf\n")
+    expect run(log, "{option} --not-answer {pattern}").stdout.contains("/old -> /bins.pdf\n")
+  })
+}
+
+test "--not-answer hides no dead link or mended one, and brings in nothing" with scenarios {
+  log = three_visitors("{calendar_hunt}; 6 /logo.png 404 /bins; 8 POST /api/track 200 /bins")
+    + log_of("0 /login 404; 99 /login 200", "di")
+  options = "--not-answer /old --not-answer /log* --not-answer *.png --not-answer /api/*"
+  with_tool(() => { expect run(log, options) == run(log) })
+}
+
 test "a damaged line is reported, and the rest is still used" with scenarios {
   with_tool(() => {
     write_file("log", "\nrubbish\n" + three_visitors(calendar_hunt))
@@ -449,6 +497,7 @@ test "a wrong command line or a missing log exits with 2" with scenarios {
     "--site a --min-share 50",
     "--site a --pause 0s",
     "--site a --search find",
+    "--site a --not-answer login",
     "--site a absent",
   )
   with_tool(() => {
