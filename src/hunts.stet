@@ -138,7 +138,9 @@ fn ending(visit: [Request], places: [Place], start: Size, not_answers: [Text]) -
 
   dead = visit[start]
   var forms = Map<Address, Address>(), next_search = 0
-  if dead.referrer is some(holder) and may_be_form(holder, visit[..start]) {
+  if dead.referrer is some(holder)
+      and may_be_form(holder, visit[..start])
+      and not is_named(first_page_of(holder, visit[..start]), not_answers) {
     forms[holder] = holder
   }
 
@@ -215,6 +217,18 @@ fn may_be_form(page: Address, earlier: [Request]) -> Bool {
   load =
     earlier.last_where(request => request.address == page and shows_page(request)) else return true
   not only_takes_feedback(load)
+}
+
+// The page that first showed the form that's now at this address, before any refused tries.
+fn first_page_of(form: Address, earlier: [Request]) -> Address {
+  var page = form
+  for request in reverse earlier {
+    if request.address != page or not shows_page(request) { continue }
+    if request.method != :post or is_accepted(request) { break }
+    page = request.referrer else break
+  }
+
+  page
 }
 
 // After a redirect or a 204, the browser has nothing to show at the request's address.

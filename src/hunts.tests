@@ -135,6 +135,13 @@ test "a form that's no answer isn't a surrender, even if its page came from the 
     == [:downloaded("/a.pdf")]
 }
 
+test "a sign-in that was refused before the dead link isn't a surrender either" {
+  rows = "0 /home 200; 5 /login 200 /home; 10 POST /session 401 /login;"
+    + "20 /old 404 /session; 30 POST /session 302 /session; 31 /a.pdf 200 /session"
+  expect outcomes(rows, Patterns { not_answer: ["/login"] }) == [:downloaded("/a.pdf")]
+  expect outcomes(rows, Patterns { not_answer: ["/home"] }) == [:gave_up]
+}
+
 test "a page's own form still counts after its feedback box" {
   rows = "0 /old 404; 5 /dogs 200 /old; 20 POST /feedback 200 /dogs; 60 POST /dogs 303 /dogs"
   [hunt] =
