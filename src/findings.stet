@@ -25,7 +25,7 @@ pub type Usage = with_query | without_tracking
 pub data Finding {
   link: Address,
   verdict: Verdict,
-  votes: List<Hunt>,  // Each visitor's latest successful hunt.
+  votes: List<Hunt>,  // Each visitor's latest download or form, or else their latest reading.
   hunt_count: Int,
   gave_up_count: Int,
   unclear_count: Int,
@@ -41,6 +41,19 @@ pub fn weigh(all_hunts: [Hunt], site: Site, untracked: Site, quorum: Quorum) -> 
 
   // The votes are real hunts, by different visitors, and no successful visitor is left out.
   claim every finding in result { are_fair(finding.votes, finding.link, all_hunts) }
+
+  // No reading takes away the vote of someone who downloaded a file or completed a form.
+  claim every finding in result {
+    every hunt in all_hunts {
+      if hunt.link == finding.link and hunt.outcome is :downloaded(_) | :completed_form(_) {
+        any vote in finding.votes {
+          vote.visitor == hunt.visitor
+            and vote.outcome is :downloaded(_) | :completed_form(_)
+            and vote.began >= hunt.began
+        }
+      }
+    }
+  }
 
   // Enough of them agree on a redirect, which leads from a missing page to one that works.
   claim every finding in result {
@@ -156,9 +169,18 @@ spec fn are_fair(votes: [Hunt], link: Address, hunts: [Hunt]) -> Bool {
     })
     and every hunt in hunts {
       if hunt.link == link and hunt.destination() is not none {
-        any vote in votes { vote.visitor == hunt.visitor and vote.began >= hunt.began }
+        any vote in votes { vote.visitor == hunt.visitor and may_stand_for(vote, hunt) }
       }
     }
+}
+
+// Whether a visitor with both of these successes may be counted for `vote`.
+spec fn may_stand_for(vote: Hunt, hunt: Hunt) -> Bool {
+  match (vote.outcome is :read_page(_), hunt.outcome is :read_page(_)) {
+    (false, true) => true
+    (true, false) => false
+    else => vote.began >= hunt.began
+  }
 }
 
 spec fn agree_on(to: Address, votes: [Hunt], quorum: Quorum) -> Bool {
@@ -194,7 +216,11 @@ spec fn unclear_among(hunts: [Hunt]) -> SpecSet<Text> {
 }
 
 spec fn votes_for(to: Address, votes: [Hunt]) -> Int {
-  votes.count(vote => vote.outcome == :downloaded(to) or vote.outcome == :completed_form(to))
+  votes.count(
+    vote => vote.outcome == :downloaded(to)
+      or vote.outcome == :completed_form(to)
+      or vote.outcome == :read_page(to)
+  )
 }
 
 spec fn was_in_use(path: Address, votes: [Hunt], site: Site) -> Bool {
@@ -266,7 +292,7 @@ fn votes_in(hunts: [Hunt]) -> List<Hunt> {
   claim every vote in result { hunts.has(vote) and vote.destination() is not none }
   claim every hunt in hunts {
     if hunt.destination() is not none {
-      any vote in result { vote.visitor == hunt.visitor and vote.began >= hunt.began }
+      any vote in result { vote.visitor == hunt.visitor and may_stand_for(vote, hunt) }
     }
   }
 
@@ -278,7 +304,7 @@ fn votes_in(hunts: [Hunt]) -> List<Hunt> {
 
     invariant every seen in hunts[..at] {
       seen.destination() is none
-        or (latest.get(seen.visitor) is some(vote) and vote.began >= seen.began)
+        or (latest.get(seen.visitor) is some(vote) and may_stand_for(vote, seen))
     }
 
     if hunt.destination() is none { continue }
@@ -314,8 +340,10 @@ fn count_unclear_visitors(hunts: [Hunt]) -> Size {
   visitors.size
 }
 
-// Two browsers' hunts may begin in the same second, and the order of the logs mustn't decide then.
 fn outvotes(hunt: Hunt, other: Hunt) -> Bool {
+  if hunt.is_reading() != other.is_reading() { return other.is_reading() }
+
+  // Two browsers' hunts may begin in the same second, and the order of the logs mustn't decide.
   hunt.began > other.began or (hunt.began == other.began and "{hunt}" > "{other}")
 }
 

@@ -2,7 +2,7 @@ import ./samples { requests_of }
 
 const usual = Quorum { min_hunts: 3, min_share: 70 }
 
-// Each row is "VISITOR LINK [DESTINATION]", and they began in this order.
+// Each row is "VISITOR LINK [DESTINATION [read]]", and they began in this order.
 fn hunts_of(rows: [Text]) -> List<Hunt> {
   List.filled_by(rows.size, at => {
     cells = rows[at].words().list()
@@ -10,7 +10,11 @@ fn hunts_of(rows: [Text]) -> List<Hunt> {
       visitor: cells[0],
       link: Address(cells[1]),
       began: Moment.from_seconds(at),
-      outcome: if cells.get(2) is some(file) { :downloaded(Address(file)) } else { :gave_up },
+      outcome: match cells {
+        [_, _, page, "read"] => :read_page(Address(page))
+        [_, _, file] => :downloaded(Address(file))
+        else => :gave_up
+      },
     }
   })
 }
@@ -38,6 +42,21 @@ test "a visitor counts once, for where they last ended up" {
   expect verdicts(["ann /old /a", "ann /old /a", "ann /old /a", "bo /old /a"]) == [:too_few]
   expect verdicts(crowd(2, "/old /a") + ["ann /old /b", "ann /old /a", "ann /old"])
     == [:redirect("/a")]
+}
+
+test "a visitor's reading counts only if it's their latest, and they have no other success" {
+  others = crowd(2, "/old /a")
+  expect verdicts(others + ["ann /old /b read", "ann /old /a read"]) == [:redirect("/a")]
+  expect verdicts(others + ["ann /old /a read", "ann /old /b read"]) == [:divided]
+  expect verdicts(others + ["ann /old /b read", "ann /old /a", "ann /old /b read"])
+    == [:redirect("/a")]
+}
+
+test "a reading is a success in the other rules for redirects" {
+  expect verdicts(crowd(2, "/old /a read")) == [:too_few]
+  expect verdicts(crowd(3, "/old /a") + crowd(2, "/old /b read")) == [:divided]
+  expect verdicts(crowd(3, "/old /a read"), "9 /a 404") == [:bad_destination(:missing)]
+  expect verdicts(crowd(3, "/old /old?id=1 read"), "9 /old?id=1 200") == [:could_loop]
 }
 
 test "visitors who wanted different things get no redirect" {

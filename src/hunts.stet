@@ -8,6 +8,7 @@ import ./trails { Place, reaction_time }
 pub type Outcome =
   | downloaded(Address)
   | completed_form(Address)  // This is the page that shows the form, and not where it was sent.
+  | read_page(Address)
   | gave_up
   | unclear  // The trail couldn't be told apart from the visitor's other tabs.
 
@@ -26,10 +27,12 @@ pub data Hunt {
 
 pub fn Hunt.destination(self) -> Address? {
   match @outcome {
-    :downloaded(address) | :completed_form(address) => address
+    :downloaded(address) | :completed_form(address) | :read_page(address) => address
     :gave_up | :unclear => none
   }
 }
+
+pub fn Hunt.is_reading(self) -> Bool { @outcome is :read_page(_) }
 
 // Whether the request at `end` is this success, and the same hunt was served its destination by a
 // plain GET, as a redirected visitor will have to be.
@@ -50,7 +53,7 @@ spec fn achieves(visit: [Request], at: Int, outcome: Outcome) -> Bool {
   visit.get(at) is some(request) and match outcome {
     :downloaded(_) => request.kind == :download and serves(request, outcome)
     :completed_form(form) => request.status is 200 | 201 | 302 | 303 and sends(visit, at, form)
-    :gave_up | :unclear => false
+    :read_page(_) | :gave_up | :unclear => false
   }
 }
 
