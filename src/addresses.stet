@@ -5,6 +5,8 @@ import url
 // A path and its query, such as /bins?zone=2. It's all printable ASCII, so it's safe to show.
 pub type Address = distinct Text
 
+pub const home_page = Address("/")
+
 // These say how a visitor came, and not which page they asked for. So does any name with utm_.
 const tracking_names: List<Text> = ["fbclid", "gclid", "msclkid", "mc_cid", "mc_eid", "_ga", "_gl"]
 

@@ -78,7 +78,12 @@ fn label(hunt: Hunt, at: Size) -> Text {
 
   method = if request.method == :post { "POST " } else { "" }
   note: Text = if at == hunt.trail.size - 1 {
-    if hunt.outcome is :downloaded(_) { " (downloaded)" } else { " (form completed)" }
+    match hunt.outcome {
+      :downloaded(_) => " (downloaded)"
+      :completed_form(_) => " (form completed)"
+      :read_page(_) => " (read)"
+      :gave_up | :unclear => panic("only a successful hunt has a trail")
+    }
   } else if request.is_missing() {
     " (missing)"
   } else if request.kind == :search {

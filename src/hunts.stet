@@ -1,5 +1,5 @@
-// Follows each trail from its dead link to a download, a completed form or surrender.
-import ./addresses { Address }
+// Follows each trail from its dead link to a download, a completed form, a reading or surrender.
+import ./addresses { Address, home_page }
 import ./kinds { Patterns, is_named }
 import ./requests { Request }
 import ./traffic { Visit }
@@ -53,12 +53,15 @@ spec fn achieves(visit: [Request], at: Int, outcome: Outcome) -> Bool {
   visit.get(at) is some(request) and match outcome {
     :downloaded(_) => request.kind == :download and serves(request, outcome)
     :completed_form(form) => request.status is 200 | 201 | 302 | 303 and sends(visit, at, form)
-    :read_page(_) | :gave_up | :unclear => false
+    :read_page(_) => request.kind == :page and serves(request, outcome)
+    :gave_up | :unclear => false
   }
 }
 
 spec fn serves(request: Request, outcome: Outcome) -> Bool {
-  (outcome == :downloaded(request.address) or outcome == :completed_form(request.address))
+  (outcome == :downloaded(request.address)
+      or outcome == :completed_form(request.address)
+      or outcome == :read_page(request.address))
     and request.method == :get
     and request.status is 200 | 203 | 206 | 304
 }
@@ -110,7 +113,7 @@ pub fn hunts_in(visit: Visit, longest_pause: Duration, patterns: Patterns) -> Li
     // Trying the link again is part of the hunt that's under way.
     if hunted_until.get(dead.address) is some(previous_end) and start <= previous_end { continue }
     places = trails.rebuild(visit.requests, start, longest_pause)
-    (end, outcome) = ending(visit.requests, places, start, patterns.not_answer)
+    (end, outcome) = ending(visit.requests, places, start, patterns)
     hunted_until[dead.address] = end
 
     var hunt = Hunt { link: dead.address, visitor: visit.visitor, began: dead.time, outcome }
@@ -125,11 +128,11 @@ pub fn hunts_in(visit: Visit, longest_pause: Duration, patterns: Patterns) -> Li
 }
 
 // Returns the position of the hunt's last request, and how it ended.
-fn ending(visit: [Request], places: [Place], start: Size, not_answers: [Text]) -> (Size, Outcome) {
+fn ending(visit: [Request], places: [Place], start: Size, patterns: Patterns) -> (Size, Outcome) {
   require start < visit.size and places.size == visit.size
   claim result.0 < visit.size and places[result.0].is_on_trail()
-  claim if result.1 is :downloaded(to) | :completed_form(to) {
-    to != visit[start].referrer and not is_named(to, not_answers)
+  claim if result.1 is :downloaded(to) | :completed_form(to) | :read_page(to) {
+    to != visit[start].referrer and not is_named(to, patterns.not_answer)
   }
 
   claim result.1 is :gave_up | :unclear
@@ -138,6 +141,29 @@ fn ending(visit: [Request], places: [Place], start: Size, not_answers: [Text]) -
       and any shown in 0..=result.0 {
         places[shown].is_on_trail() and serves(visit[shown], result.1)
       })
+
+  if first_download_or_form(visit, places, start, patterns.not_answer) is some(end) { return end }
+
+  last = places.find_last_where(place => place.is_on_trail())
+    else panic("the dead link is on its own trail")
+  if places.has(:unclear) { return (last, :unclear) }
+  if last_view(visit, places) is some(at)
+      and is_answer(visit[at], patterns)
+      and not mentions(visit[..=start], visit[at].address) {
+    return (at, :read_page(visit[at].address))
+  }
+
+  (last, :gave_up)
+}
+
+// Returns none if no download or completed form ends the hunt.
+fn first_download_or_form(
+  visit: [Request],
+  places: [Place],
+  start: Size,
+  not_answers: [Text],
+) -> (Size, Outcome)? {
+  require start < visit.size and places.size == visit.size
 
   dead = visit[start]
   var forms = Map<Address, Address>(), next_search = 0
@@ -183,9 +209,35 @@ fn ending(visit: [Request], places: [Place], start: Size, not_answers: [Text]) -
     return (at, :completed_form(form))
   }
 
-  last = places.find_last_where(place => place.is_on_trail())
-    else panic("the dead link is on its own trail")
-  (last, if places.has(:unclear) { :unclear } else { :gave_up })
+  none
+}
+
+// The position of the last thing on the trail that the visitor went to look at.
+fn last_view(visit: [Request], places: [Place]) -> Size? {
+  for at, request in reverse visit {
+    is_view = if request.method == :post {
+      request.kind == :search
+    } else {
+      not request.is_redirect()
+    }
+
+    if is_view and places[at].is_on_trail() { return at }
+  }
+
+  none
+}
+
+fn is_answer(request: Request, patterns: Patterns) -> Bool {
+  request.method == :get
+    and request.kind == :page
+    and request.is_served()
+    and request.address != home_page
+    and is_named(request.address, patterns.answer)
+    and not is_named(request.address, patterns.not_answer)
+}
+
+fn mentions(requests: [Request], page: Address) -> Bool {
+  requests.any(request => request.address == page or request.referrer == page)
 }
 
 fn is_download(request: Request) -> Bool {

@@ -155,6 +155,67 @@ test "a sign-in's second step is no answer, but a refused form's next try is jud
   expect outcomes(rows, Patterns { not_answer: ["/login"] }) == [outcome]
 }
 
+const any_page = Patterns { answer: ["*"], not_answer: ["/no/*"] }
+
+test "a hunt reads its last page, and its trail ends there" {
+  rest = each(
+    "",
+    "9 /book 302 /pool",
+    "9 POST /book 422 /pool",
+    "9 POST /book 404 /pool",
+    "6 POST /stats 200 /pool",
+    "9 POST /no/feedback 200 /pool; 10 /search 200",
+    "9 /other-tab 200; 12 /gym 200 /other-tab",
+    "900 /other-tab 200; 1806 /gym 200 /pool",
+  )
+  rows = "0 /old 404; 3 /gym 200 /old; 5 /pool {each(200, 304)} /old; {rest}"
+  expect outcomes(rows, any_page) == [:read_page("/pool")]
+  expect hunts_of(rows, any_page)[0].trail.map(step => step.at) == [0, 1, 2]
+  expect outcomes(rows, Patterns { answer: ["/gym"] }) == [:gave_up]
+}
+
+test "earlier pages aren't tried if the last can't be read" {
+  last = each(
+    "/ 200",
+    "/?utm_source=logo 200",
+    "/search?q=gym 200",
+    "POST /search 200",
+    "POST /search 302",
+    "/gym 500",
+    "/gym 204",
+    "/old 404",
+    "/old 200",
+    "/no/sitemap 200",
+    "/no/news.pdf 200",
+  )
+  expect outcomes("0 /old 404; 5 /pool 200 /old; 9 {last} /pool", any_page) == [:gave_up]
+}
+
+test "a page that the visit had met by the dead link isn't read, though another query is" {
+  start = each(
+    "0 /pool 200; 5 /old 404",
+    "0 /pool 500; 5 /old 404",
+    "0 POST /pool 303; 5 /old 404",
+    "0 /gym 200 /pool; 5 /old 404",
+    "5 /old 404 /pool",
+  )
+  expect outcomes("{start}; 9 /pool 200 /old", any_page) == [:gave_up]
+  page = each("/pool?day=2", "/?page=2")
+  expect outcomes("{start}; 9 {page} 200 /old", any_page) == [:read_page(Address(page))]
+}
+
+test "each hunt goes by what the visit had met when that hunt began" {
+  rows = "0 /old 404; 5 /pool 200 /old; 9 /older 404 /pool; 15 /pool 200 /older"
+  expect outcomes(rows, any_page) == [:read_page("/pool"), :gave_up]
+}
+
+test "an unclear hunt and a surrender at a form read nothing" {
+  expect outcomes("0 / 200; 5 /old 404; 9 / 200 /old; 15 /a 200 /; 20 /pool 200 /old", any_page)
+    == [:unclear]
+  expect outcomes("0 /old 404 /dogs; 30 POST /dogs 303 /dogs; 31 /thanks 200 /dogs", any_page)
+    == [:gave_up]
+}
+
 // A model of a browser, which knows what a log doesn't: the tab that each request is from.
 type Page = home | bins | rates
 type Action = click(Page) | open_tab(Page) | type_in(Page) | go_back | download

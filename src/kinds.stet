@@ -11,6 +11,7 @@ pub data Patterns {
   search: List<Text> = [],
   download: List<Text> = [],
   form: List<Text> = [],
+  answer: List<Text> = [],
   not_answer: List<Text> = [],
 }
 
@@ -20,6 +21,7 @@ pub fn Patterns.new(
   search: [Text],
   download: [Text],
   form: [Text],
+  answer: [Text],
   not_answer: [Text],
 ) -> Patterns {
   Patterns {
@@ -27,6 +29,7 @@ pub fn Patterns.new(
     search: respell(search),
     download: respell(download),
     form: respell(form),
+    answer: respell(answer),
     not_answer: respell(not_answer),
   }
 }

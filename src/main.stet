@@ -24,6 +24,7 @@ data Options {
   download: List<PathPattern>,    // paths that are downloads, such as '/media/*'
   form: List<PathPattern>,        // paths that forms are sent to, such as '/api/forms/*'
   ignore: List<PathPattern>,      // paths that pages fetch by themselves, such as '/track/*'
+  answer: List<PathPattern>,      // pages that are answers in themselves, such as '/leisure/*'
   not_answer: List<PathPattern>,  // pages, files and forms that nobody hunts for, such as /login
 }
 
@@ -39,6 +40,7 @@ Options is cli.Cli {
   download as "--download PATTERN"
   form as "--form PATTERN"
   ignore as "--ignore PATTERN"
+  answer as "--answer PATTERN"
   not_answer as "--not-answer PATTERN"
 }
 
@@ -48,6 +50,7 @@ fn Options.patterns(self) -> Patterns {
     search: @search,
     download: @download,
     form: @form,
+    answer: @answer,
     not_answer: @not_answer,
   )
 }

@@ -449,6 +449,40 @@ test "--not-answer hides no dead link or mended one, and brings in nothing" with
   with_tool(() => { expect run(log, options) == run(log) })
 }
 
+test "--answer counts the page that was read, and not its picture or another tab" with scenarios {
+  log = three_visitors(
+    "0 /old 404; 5 /search?q=pool 200 /old; 9 /leisure/gym 200 /search?q=pool;"
+      + "20 /leisure/pool 200 /search?q=pool; 21 /leisure/pool.jpg 200 /leisure/pool;"
+      + "60 /leisure/library 200"
+  )
+  expected = """
+    Found 3 hunts from 1 dead link.
+
+    == Proposed redirects (1) ==
+
+    /old -> /leisure/pool
+      3 hunts: 3 succeeded
+      3 visitors ended at /leisure/pool (3 only read it)
+        Trail from 2027-01-04T00:00:00
+           0s  /old (missing)
+           5s  /search?q=pool (search)
+           9s  ├─ /leisure/gym
+          20s  /leisure/pool (read)
+
+    """
+  with_tool(() => {
+    expect run(log, "--answer /leisure/* --trails 1") == CommandResult { stdout: expected }
+  })
+}
+
+test "--answer is spelled and matched as the other patterns are" with scenarios {
+  log = three_visitors("0 /old 404; 9 /M%C4%81ori?page=2 200 /old")
+  with_tool(() => {
+    expect run(log, "--answer /Māori").stdout.contains("/old -> /M%C4%81ori?page=2\n")
+    expect run(log, "--answer /M --answer *=2") == run(log)
+  })
+}
+
 test "a damaged line is reported, and the rest is still used" with scenarios {
   with_tool(() => {
     write_file("log", "\nrubbish\n" + three_visitors(calendar_hunt))
@@ -497,6 +531,7 @@ test "a wrong command line or a missing log exits with 2" with scenarios {
     "--site a --min-share 50",
     "--site a --pause 0s",
     "--site a --search find",
+    "--site a --answer pool",
     "--site a --not-answer login",
     "--site a absent",
   )

@@ -1,12 +1,11 @@
 // Spots a site whose policy cuts referrers to the host. Every click then seems to be on the home
 // page, so one tab can't be told from another.
-import ./addresses { Address }
+import ./addresses { home_page }
 import ./traffic { Visit }
 
 // A click is a request whose referrer is on the site.
 pub data Clicks { total: Int = 0, on_home_page: Int = 0 }
 
-const home_page = Address("/")
 const fewest_clicks = 20
 const least_percent = 95
 

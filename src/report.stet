@@ -52,7 +52,9 @@ fn add_finding(edit out: Text, finding: Finding, trail_count: Size) {
   var groups = finding.votes.group_by(vote => destination_of(vote)).into_list()
   groups.sort_by(((destination, votes)) => (-votes.size, destination[..]))
   for (destination, votes) in groups {
-    out += "  {votes.size.with_noun("visitor", "visitors")} ended at {destination}\n"
+    readers = votes.count(vote => vote.is_reading())
+    note: Text = if readers > 0 { " ({readers} only read it)" } else { "" }
+    out += "  {votes.size.with_noun("visitor", "visitors")} ended at {destination}{note}\n"
     for vote in votes.sorted_by(vote => (vote.began, vote.visitor[..])).last_items(trail_count) {
       out += "    Trail from {vote.trail[0].request.local_time}\n"
       for line in drawing.lines(vote) { out += "    {line}\n" }
