@@ -10,6 +10,8 @@ pub table Spot | address: Str | is_file: Bool {
   permit       | "/tree.pdf"  | true
 }
 
+fn Spot.path(self) -> Text { @address.cut('?').0 }
+
 fn Spot.target(self, is_tracked: Bool) -> Text {
   if not is_tracked { return @address }
   "{@address}{if @address.has('?') { "&" } else { "?" }}fbclid=1"
@@ -43,6 +45,7 @@ pub data Errand {
   last_visitor: Visitor,
   is_on_phone: Bool,
   is_link_tracked: Bool,
+  leaves_form_unsent: Bool,
   probe: Probe?,
 }
 
@@ -60,7 +63,21 @@ pub table Reply | status: Int | is_to_robot: Bool {
 // Each errand has an hour of one day to itself.
 pub type Errands = List<Errand> where it.size <= 24
 
-data Attempt { visitor: Int, began: Int, link: Spot, goal: Spot, ending: Ending }
+// What the team says of the spots.
+pub data Advice { answers: List<Spot> = [], not_answer: Spot? = none }
+
+pub fn Advice.options(self) -> Text {
+  var options = @answers.map(spot => "--answer {spot.path()}")
+  if @not_answer is some(spot) { options.push("--not-answer {spot.path()}") }
+  options.join(" ")
+}
+
+fn Advice.counts(self, goal: Spot, is_reading: Bool) -> Bool {
+  if @not_answer is some(spot) and spot.path() == goal.path() { return false }
+  not is_reading or @answers.any(spot => spot.path() == goal.path())
+}
+
+data Attempt { visitor: Int, began: Int, link: Spot, goal: Spot, is_reading: Bool, ending: Ending }
 data Answer { address: Text, is_tracked: Bool, second: Int, status: Int }
 
 pub type Crowd {
@@ -69,19 +86,22 @@ pub type Crowd {
   answers: List<Answer> = [],
 }
 
-pub fn Crowd.new(errands: Errands) -> Crowd {
+pub fn Crowd.new(errands: Errands, advice: Advice = Advice {}) -> Crowd {
   var crowd = Crowd {}
   for hour, errand in errands {
     link = errand.link
     goal = if errand.goal != link { errand.goal } else { Spot.all[(Int(link) + 1) % Spot.all.size] }
     target = link.target(errand.is_link_tracked)
     var rows = errand.route.rows.replace("LINK", target).replace("GOAL", goal.address)
-    if not goal.is_file { rows += "; 60 POST /submit 303 {goal.address}" }
+    is_reading = not goal.is_file and errand.leaves_form_unsent
+    if not goal.is_file and not is_reading { rows += "; 60 POST /submit 303 {goal.address}" }
+    var ending = errand.route.ending
+    if ending == :succeeded and not advice.counts(goal, is_reading) { ending = :gave_up }
     (first, last) = (errand.first_visitor, errand.last_visitor)
     began = hour * 3600 + errand.route.start
     for visitor in min(first, last)..=max(first, last) {
       crowd.add(rows, hour, "v{visitor}", if errand.is_on_phone { "Safari" } else { "Firefox" })
-      crowd.attempts.push(Attempt { visitor, began, link, goal, ending: errand.route.ending })
+      crowd.attempts.push(Attempt { visitor, began, link, goal, is_reading, ending })
     }
 
     probe = errand.probe else continue
@@ -112,16 +132,20 @@ pub fn Crowd.latest_status(self, address: Str) -> Int? {
   answers.map(answer => (answer.second, answer.status != 301, answer.status)).max()?.2
 }
 
-// Where each visitor last ended up from this link.
-pub fn Crowd.votes(self, link: Str) -> List<Text> {
-  var votes = Map<Int, Text>()
-  for attempt in @attempts {
-    if attempt.link.address == link and attempt.ending == :succeeded {
-      votes[attempt.visitor] = attempt.goal.address
-    }
+// Each visitor's latest file or form from this link, or else their latest reading.
+fn Crowd.counted(self, link: Str) -> List<Attempt> {
+  successes =
+    @attempts.filter(attempt => attempt.link.address == link and attempt.ending == :succeeded)
+  var counted = Map<Int, Attempt>()
+  for attempt in successes.sorted_by(attempt => (not attempt.is_reading, attempt.began)) {
+    counted[attempt.visitor] = attempt
   }
 
-  votes.values()
+  counted.values()
+}
+
+pub fn Crowd.votes(self, link: Str) -> List<Text> {
+  @counted(link).map(attempt => Text(attempt.goal.address))
 }
 
 // How many visitors found something from this link, or may have.
@@ -155,7 +179,11 @@ pub fn Crowd.printout(self, min_hunts: Int, min_share: Int) -> Printout {
 
     var entry = "\n{link.address} {conclusion}\n  {tally(attempts)}\n"
     for (minus_count, address) in ranking {
-      entry += "  {(-minus_count).with_noun("visitor", "visitors")} ended at {address}\n"
+      entry += "  {(-minus_count).with_noun("visitor", "visitors")} ended at {address}"
+      readers =
+        @counted(link.address).count(vote => vote.goal.address == address and vote.is_reading)
+      if readers > 0 { entry += " ({readers} only read it)" }
+      entry += "\n"
     }
 
     enattempts[section].push(entry)
@@ -210,17 +238,11 @@ fn Crowd.conclusion(
 
 // Whether the page works, and was served at or after the start of a vote for the link.
 fn Crowd.was_in_use(self, page: Str, link: Str) -> Bool {
-  var starts = Map<Int, Int>()
-  for attempt in @attempts {
-    if attempt.link.address == link and attempt.ending == :succeeded {
-      starts[attempt.visitor] = attempt.began
-    }
-  }
-
+  votes = @counted(link)
   @latest_status(page) == 200 and @answers.any(answer => {
     answer.address == page
       and answer.status == 200
-      and starts.any((_, began) => began <= answer.second)
+      and votes.any(vote => vote.began <= answer.second)
   })
 }
 

@@ -1,7 +1,7 @@
 // These tests run the real main on a simulated machine.
 import random
 import server/scenarios { CommandResult, run_command, write_file }
-import ./crowds { Crowd, Errands, Spot }
+import ./crowds { Advice, Crowd, Errands, Spot }
 import ./samples { entries_in, log_of, requests_of, robot }
 
 fn with_tool(scene: fn()) { scenarios.run(main, autostart: false, scene) }
@@ -668,11 +668,13 @@ test "the report and the CSV agree with a plain model, in any order of lines" (
   errands: Errands,
   min_hunts: FewHunts,
   share: Share,
+  drawn_advice: Advice,
   seed: u64,
 ) with scenarios {
-  crowd = Crowd(errands)
+  advice = each(Advice {}, drawn_advice)
+  crowd = Crowd(errands, advice)
   log = shuffled(crowd.log, seed)
-  options = "--min-hunts {min_hunts} --min-share {share.percent}"
+  options = "--min-hunts {min_hunts} --min-share {share.percent} {advice.options()}"
   expected = crowd.printout(min_hunts, share.percent)
   with_tool(() => {
     expect run(log, "{options} --trails 0") == CommandResult { stdout: expected.report }
@@ -814,12 +816,14 @@ test "referrers seem cut from exactly 20 clicks and 95%, even with damaged lines
 
 test "printed redirects do no harm, and their trails lead where they say" (
   errands: Errands,
+  drawn_advice: Advice,
   seed: u64,
 ) with scenarios {
-  crowd = Crowd(errands)
+  advice = each(Advice {}, drawn_advice)
+  crowd = Crowd(errands, advice)
   log = shuffled(crowd.log, seed)
   with_tool(() => {
-    csv = run(log, "--csv").stdout
+    csv = run(log, "--csv {advice.options()}").stdout
     redirects = csv.lines()[1..].map(row => row.split(',').list())
     for row in redirects {
       [from, to, ..] = row else panic("a row has two addresses")
@@ -832,7 +836,7 @@ test "printed redirects do no harm, and their trails lead where they say" (
       expect not crowd.was_in_use_untracked("{from}?id=1", from)
     }
 
-    report = run(log).stdout
+    report = run(log, advice.options()).stdout
     expect report.lines().filter(line => line.contains(" -> ")).map(line => copy line)
       == redirects.map(row => "{row[0]} -> {row[1]}")
     for entry in report.split_text("\n\n") { check_trails(entry) }
@@ -843,12 +847,13 @@ test "printed redirects do no harm, and their trails lead where they say" (
 fn check_trails(entry: Str) {
   link = entry.cut(' ').0
   for group in entry.split_text(" ended at ").list()[1..] {
-    destination = group.cut('\n').0
+    destination = group.cut('\n').0.cut(' ').0
     trails = group.split_text("Trail from ").list()[1..]
     expect 1 <= trails.size <= 3
     for trail in trails {
       expect trail.lines()[1].trim() == "0s  {link} (missing)"
       expect trail.contains("{destination} (downloaded)")
+        or trail.contains("{destination} (read)")
         or (trail.contains("{destination}\n") and trail.contains("(form completed)"))
     }
   }
