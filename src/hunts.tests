@@ -285,47 +285,76 @@ test "hunts agree with a browser that wanders for longer" (
 }
 
 type FalseSuccess { story: Text }
+type FalseReading { page: Address, story: Text }
 type WrongEnding { story: Text }
 
 fn check_hunts(moves: [Move], do_pages_repeat: Bool, has_scripts: Bool) {
   model = browser.browse(moves, do_pages_repeat, has_scripts)
+  check_endings(model, do_pages_repeat, ruled_out: [])
+  check_endings(model, do_pages_repeat, ruled_out: ["/rates", "/submit/1", "/4", "/7", "/12"])
+}
+
+// An address is no answer if it begins with one of `ruled_out`.
+fn check_endings(model: Browser, do_pages_repeat: Bool, ruled_out: [Text]) {
+  patterns = Patterns { not_answer: ruled_out.map(prefix => "{prefix}*") }
   rows = model.rows()
   visit = Visit { visitor: "ann", requests: requests_of(rows) }
 
   // The model's visitor never tires. trails.tests tries the pause.
-  found = hunts_in(visit, 24h, Patterns {})
+  found = hunts_in(visit, 24h, patterns)
+  with_readings = hunts_in(visit, 24h, Patterns { ..patterns, answer: ["*"] })
+  expect with_readings.size == found.size
   opened = visit.requests[0].time
   for load in model.loads {
     if load.content == :error { expect found.any(hunt => hunt.link == Address(load.address)) }
   }
 
-  for hunt in found {
+  for at, hunt in found {
     dead = model.fetches.first_where(fetch => fetch.second == (hunt.began - opened).seconds())
       else panic("a hunt begins at a request")
     endings = model.fetches.map(fetch => fetch.load).filter(load => {
       model.loads[load].second > dead.second
-        and ending_at(model, load, dead) is not none
+        and ending_at(model, load, dead, ruled_out) is not none
         and may_be_hunting(model, load, dead)
     })
 
     story = "the hunt from second {dead.second} ended as {hunt.outcome} in {rows}"
-    is_real = endings.any(load => ending_at(model, load, dead) == hunt.outcome)
+    is_real = endings.any(load => ending_at(model, load, dead, ruled_out) == hunt.outcome)
     if hunt.destination() is not none and not is_real { fail FalseSuccess { story } }
+
+    if with_readings[at].outcome is :read_page(page) {
+      expect hunt.outcome == :gave_up and not begins_with_any(Text(page), ruled_out)
+      if not may_have_read(model, page, dead) { fail FalseReading { page, story } }
+    } else {
+      expect with_readings[at] == hunt
+    }
 
     first = endings.first() else continue
     if not do_pages_repeat and is_plain_to_see(model, first, dead) {
-      if hunt.outcome != ending_at(model, first, dead) { fail WrongEnding { story } }
+      if hunt.outcome != ending_at(model, first, dead, ruled_out) { fail WrongEnding { story } }
     }
   }
 }
 
+fn begins_with_any(address: Str, prefixes: [Text]) -> Bool {
+  prefixes.any(prefix => address.starts_with(prefix))
+}
+
+// Whether the hunt loaded this page, and no tab had before the dead link.
+fn may_have_read(model: Browser, page: Address, dead: Fetch) -> Bool {
+  fetches = model.fetches.filter(fetch => Address(model.loads[fetch.load].address) == page)
+  fetches.all(fetch => fetch.second > dead.second and model.loads[fetch.load].content == :page)
+    and fetches.any(fetch => may_be_hunting(model, fetch.load, dead))
+}
+
 // How the hunt would end if this load were its own.
-fn ending_at(model: Browser, at: Size, dead: Fetch) -> Outcome? {
+fn ending_at(model: Browser, at: Size, dead: Fetch, ruled_out: [Text]) -> Outcome? {
   load = model.loads[at]
+  if begins_with_any(load.address, ruled_out) { return none }
   if load.content == :file { return :downloaded(Address(load.address)) }
   if load.content != :sent_form { return none }
   form = model.loads[try load.parent]
-  if form.content != :page { return none }
+  if form.content != :page or begins_with_any(form.address, ruled_out) { return none }
   holder = model.loads[try model.loads[dead.load].parent]
   if form.address == holder.address { :gave_up } else { :completed_form(Address(form.address)) }
 }
