@@ -77,6 +77,12 @@ spec fn sends(visit: [Request], at: Int, form: Address) -> Bool {
     })
 }
 
+spec fn is_new(page: Address, visit: [Request], start: Int) -> Bool {
+  every at, request in visit {
+    at > start or (request.address != page and request.referrer != page)
+  }
+}
+
 pub fn hunts_in(visit: Visit, longest_pause: Duration, patterns: Patterns) -> List<Hunt> {
   // No dead link is passed over, and no hunt is put down to someone else.
   claim every request in visit.requests {
@@ -98,12 +104,18 @@ pub fn hunts_in(visit: Visit, longest_pause: Duration, patterns: Patterns) -> Li
         and any last in first + 1..visit.requests.size {
           is_own_success(hunt.outcome, visit.requests, first, last)
         }
+        and if hunt.outcome is :read_page(page) { is_new(page, visit.requests, first) }
     }
   }
 
   // Nothing that --not-answer matches is ever a destination.
   claim every hunt in result {
     if hunt.destination() is some(to) { not is_named(to, patterns.not_answer) }
+  }
+
+  // Only a page that --answer matches is read, and never the home page.
+  claim every hunt in result {
+    if hunt.outcome is :read_page(page) { is_named(page, patterns.answer) and page != Address("/") }
   }
 
   var hunts = List<Hunt>(), hunted_until = Map<Address, Size>()
@@ -135,9 +147,13 @@ fn ending(visit: [Request], places: [Place], start: Size, patterns: Patterns) ->
     to != visit[start].referrer and not is_named(to, patterns.not_answer)
   }
 
+  claim if result.1 is :read_page(page) {
+    is_named(page, patterns.answer) and page != home_page and is_new(page, visit, start)
+  }
+
   claim result.1 is :gave_up | :unclear
     or (achieves(visit, result.0, result.1)
-      and places[result.0] != :dead_link
+      and (places[result.0] != :dead_link or result.0 > start)
       and any shown in 0..=result.0 {
         places[shown].is_on_trail() and serves(visit[shown], result.1)
       })
@@ -154,6 +170,23 @@ fn ending(visit: [Request], places: [Place], start: Size, patterns: Patterns) ->
   }
 
   (last, :gave_up)
+}
+
+// This is only here to prove that --answer changes how a trail ends only from giving up to a
+// reading.
+pub fn answers_only_add_readings(
+  visit: [Request],
+  places: [Place],
+  start: Size,
+  patterns: Patterns,
+) -> Bool {
+  require start < visit.size and places.size == visit.size
+
+  claim result
+
+  without = ending(visit, places, start, Patterns { ..patterns, answer: [] })
+  with_answers = ending(visit, places, start, patterns)
+  with_answers == without or (without.1 is :gave_up and with_answers.1 is :read_page(_))
 }
 
 // Returns none if no download or completed form ends the hunt.
