@@ -9,7 +9,10 @@ logger='function request(visitor, second, page, status, referrer) {
 }'
 
 redirects_for() {
-  awk "$logger BEGIN { $1 }" | sed '\|GET /submit |s|GET|POST|' | "$PROGRAM" --site council.example --csv > out
+  requests=$1
+  shift
+  awk "$logger BEGIN { $requests }" | sed '\|GET /submit |s|GET|POST|' |
+    "$PROGRAM" --site council.example --csv "$@" > out
 }
 
 # Each of 200,000 visitors finds a calendar, while another tab downloads something else.
@@ -51,6 +54,24 @@ redirects_for 'for (v = 0; v < 3; v++) {
   request(v, 9, "/end.pdf", 200, "/old")
 }'
 grep -qx '/old,/end\.pdf,3,3' out
+
+# Each of 200,000 visitors passes a newsletter and reads a page, while another tab shows a different one.
+redirects_for 'for (v = 0; v < 200000; v++) {
+  t = v % 80000; n = v % 1000
+  request(v, t, "/old/" n, 404, "")
+  request(v, t + 5, "/newsletter.pdf", 200, "/old/" n)
+  request(v, t + 10, "/new/" n, 200, "/old/" n)
+  request(v, t + 15, "/submit", 200, "/new/" n)
+  request(v, t + 20, "/new/rates", 200, "")
+}' --answer '/new/*' --not-answer /newsletter.pdf --not-answer /submit
+[ "$(grep -c '^/old/\([0-9]*\),/new/\1,200,200$' out)" = 1000 ]
+
+# Three visitors each meet 50 dead links, and then send one page's feedback box 20,000 times.
+redirects_for 'for (v = 0; v < 3; v++) {
+  for (n = 1; n <= 51; n++) request(v, n, "/" n, n <= 50 ? 404 : 200, "/" (n - 1))
+  for (n = 0; n < 20000; n++) request(v, 60 + n, "/submit", 200, "/51")
+}' --answer '*' --not-answer /submit
+[ "$(grep -c ',/51,3,3$' out)" = 50 ]
 
 # A scanner tries 200,000 missing pages.
 redirects_for 'for (n = 0; n < 200000; n++) request(0, n / 10, "/" n, 404, "/")'
