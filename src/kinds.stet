@@ -65,7 +65,7 @@ fn Patterns.names_form(self, path: Str) -> Bool {
 }
 
 pub fn is_named(address: Address, patterns: [Text]) -> Bool {
-  any_matches(patterns, Text(address.without_query()))
+  not patterns.is_empty() and any_matches(patterns, Text(address.without_query()))
 }
 
 fn any_matches(patterns: [Text], path: Str) -> Bool {
