@@ -1,9 +1,9 @@
 # After the Dead Link
 
 `deadlink` reads a website's anonymized requests and rebuilds the hunt that followed each missing
-page (404 or 410), through extra tabs, back steps and site searches, to a download, a completed form
-or surrender. It proposes redirects with the trails that support them, and lists the links whose
-visitors wanted different things.
+page (404 or 410), through extra tabs, back steps and site searches, to a download, a completed form,
+a page that you've named as an answer, or surrender. It proposes redirects with the trails that
+support them, and lists the links whose visitors wanted different things.
 
 ## Running it
 
@@ -36,7 +36,11 @@ referrers have to include their paths. A million page requests take about 2 seco
 | `--pause TIME` | 30m | A longer pause ends a hunt. |
 | `--trails N` | 3 | How many of the latest trails to show for each destination. |
 | `--search`, `--download`, `--ignore` | | Paths such as `'/media/*'` that it would otherwise misjudge. Ignore any analytics path that pages post to, or it can look like a form. |
-| `--form PATTERN` | | Paths that forms are sent to, such as `'/api/forms/*'`. Without it, a form that's sent to `/api/` is missed, and a later download can count. A POST to such a path is judged as any form is, whatever its name or extension. `--ignore` and `--search` outrank it. Each of the four can be repeated. |
+| `--form PATTERN` | | Paths that forms are sent to, such as `'/api/forms/*'`. Without it, a form that's sent to `/api/` is missed, and a later download can count. A POST to such a path is judged as any form is, whatever its name or extension. `--ignore` and `--search` outrank it. |
+| `--answer PATTERN` | | Pages that are answers in themselves, such as `'/leisure/*'`. |
+| `--not-answer PATTERN` | | Pages, files and forms that nobody was hunting for, such as `/login`. It outranks `--answer`, `--download` and `--form`. |
+
+Each option that takes a pattern can be repeated.
 
 It exits with 0, with 1 if it had to leave out damaged lines, with 2 for a wrong option, a log that
 can't be read or referrers that seem cut, and with 3 if the report couldn't be written.
@@ -58,12 +62,39 @@ Where a log can't settle something, a simple rule does, and each has a limit:
   whose success left no trace in the log seems to have given up, and doesn't count against it.
 - **Refused tracking parameters.** A 404 for `/bins?fbclid=1` counts for `/bins`. But there's no redirect
   if, by just the requests with no tracking parameter, `/bins` works and was served at or after the start
-  of the first counted hunt. The counted hunts are each visitor's latest success. If nobody has asked
+  of the first counted hunt. The counted hunts are the visitors' votes. If nobody has asked
   for plain `/bins` since then, it can still be replaced.
 - **Referrers cut to the host.** If at least 20 requests in people's visits have a referrer on the site,
   and at least 95% of those name just `/`, it prints no report or CSV, and exits with 2. A smaller log,
   or one that's only partly cut, gets through, and another tab's download can then count. A site whose
   clicks really are nearly all on its home page is refused.
+
+## Saying which pages are answers
+
+    tmp/deadlink --site council.example --answer '/leisure/*' \
+      --not-answer /login --not-answer /feedback --not-answer '/contact*' sample/access.log
+
+With `--answer`, a hunt that would have given up succeeds if the last page on its trail matches.
+Redirects, and POSTs that aren't searches, are passed over. It never reads `/`, a search, a download,
+or an address that the visit had asked for or come from by the time of the dead link. A visitor's vote
+is their latest download or completed form for the link or, if they have none, their latest reading.
+The report shows readings like this:
+
+    /old -> /leisure/pool
+      3 hunts: 3 succeeded
+      3 visitors ended at /leisure/pool (3 only read it)
+        Trail from 2027-01-04T09:00:00
+           0s  /old (missing)
+           5s  /search?q=pool (search)
+           9s  ├─ /leisure/gym
+          20s  /leisure/pool (read)
+
+With `--not-answer`, a matching page is never read, and a matching download doesn't end a hunt. Nor
+does a form, if the pattern matches the page that first showed it or the path that it's sent to. Unlike
+with `--ignore`, those requests stay on the trail, and the hunt carries on through them.
+
+**A log can't tell reading a page from giving up on it,** nor which of the hunt's tabs was read last.
+So name answers narrowly, or list menus under `--not-answer`.
 
 ## What's proved
 
@@ -71,7 +102,8 @@ The proofs begin with requests that have been read and put in order, and end at 
 
 - Every proposed redirect has at least `--min-hunts` hunts by different visitor ids that ended at its
   destination, and they are at least `--min-share` of the visitors whose hunts for that link succeeded.
-  Each of those visitors counts once, for their latest success.
+  Each of those visitors counts once, for their latest download or completed form or, if they have none,
+  their latest reading.
 - It would keep that share had every unclear visitor wanted something else.
 - Every proposed redirect leads from a missing address to a working one, whatever order the requests
   came in. Missing means that it answered 404 or 410, and wasn't later served, redirected or
@@ -89,8 +121,13 @@ The proofs begin with requests that have been read and put in order, and end at 
   still missing is marked as divided exactly when some hunt succeeded and no destination has `--min-share`.
   It does get its redirect if enough visitors agree on a working address, unless a rule above
   holds it back.
-- A hunt's success is a served download or an accepted form that came after its dead link. Its
-  destination was served to that hunt by a GET, and isn't the page that held the dead link.
+- Nothing that `--not-answer` matches is a destination. A page is read only if `--answer` matches it,
+  it isn't `/`, and the visit hadn't asked for it or come from it by the dead link. Matching a pattern
+  is only tested.
+- Given a trail, `--answer` can only change its ending from giving up to a reading. That the same hunts
+  begin with and without it is only tested.
+- A hunt's success is a served download, an accepted form or a served page that came after its dead link.
+  Its destination was served to that hunt by a GET, and isn't the page that held the dead link.
 - That success is never a request from an unrelated tab, even one that shows the same pages as the
   hunt, or the pages that led to the dead link. A tab is unrelated if it never loads the dead link,
   and none of its clicks led there. It may have been opened before the dead link from anywhere, or
@@ -109,6 +146,8 @@ The proofs begin with requests that have been read and put in order, and end at 
   pages lead to each other in a circle within one second, their real order can't be recovered.
 - That real successes are found. Hunts are compared with a model browser that has tabs, back steps,
   reloads, forms, scripts and several dead links.
+- That a reading is the trail's last page, that a surrender at a form reads nothing, and that a hunt
+  carries on through what `--not-answer` matches, including the path that a form is sent to.
 - Telling a back step from a tab that's still on a page before the dead link, or is opened from one
   afterward. The two can look the same in a log, and such a tab's clicks can count as the hunt's.
 - Passing the options and hunts from one stage to the next, and writing the report and the CSV. Drawn
