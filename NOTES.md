@@ -1,10 +1,9 @@
 # Notes
 
 ## Open questions
-- **What if `--not-answer` matches only the middle of a form with several steps?** Say `/rates` posts to
-  a matching `/login`, whose answer posts to `/verify`. If the first POST was accepted, the second is
-  taken for a new form that `/login` first showed, and doesn't end the hunt. If it was refused, the
-  second is another try of the form on `/rates`, and completes it.
+- **Should a destination have to be seen working without its dropped parameters?** The ticket wants
+  `/old -> /dogs` from a log that only has `/dogs?sid=…`, so it needn't. A file that needs its token can
+  then be proposed, unless the logs show it being refused without one.
 
 ## Rules that must always hold
 1. A redirect is proposed only when enough separate hunts agree on its destination.
@@ -21,6 +20,8 @@
 10. `--answer` never changes a hunt that ends at a download or a completed form, nor takes its vote away.
 11. Nothing that `--not-answer` matches is ever a destination.
 12. A page that's read in an unrelated tab never counts as a hunt's success.
+13. No address in the report or the CSV has a query parameter that `--drop-parameter` names.
+14. If no address or referrer in the logs has such a parameter, the option changes neither of them.
 
 ## Other rules
 Logs
@@ -31,7 +32,10 @@ Addresses
 - Case, a trailing slash and the query all make a different address. Fragments, tracking parameters
   such as `utm_source`, repeated slashes, dot segments and needless escapes don't.
 - So `/Bins.pdf` may be sent to `/bins.pdf`, and each token, as in `/bins.pdf?t=81`, makes its own
-  destination, which can make a link divided.
+  destination, which can make a link divided, unless `--drop-parameter` names it.
+- A dropped parameter is left out as `utm_source` is, from referrers too, and before a request is judged
+  to be a search. Rules 3, 5, 8 and 12 outrank that, as "Tabs" and "Redirects" say.
+- Needless escapes make no difference in the option's NAME either. Only `&` separates parameters.
 - A host's case, port and `www.` are ignored. All the `--site` hosts are taken to be one site.
 - An address's state is its latest answer to a GET or HEAD from anyone, robots included. Server
   errors don't change it, nor does a named robot's 401 or 403. Of two answers in one second the worse
@@ -66,6 +70,9 @@ Hunts
   is taken for a search box if any search follows it in under 3 seconds.
 - A completed form leads to the page that first showed it, even if a refused try came back at another
   address, or the form answered with a file.
+- If `--not-answer` matches only a middle step of a form, and that step is accepted, the next is a new
+  form that it first showed, and doesn't end the hunt. If it's refused, the next is another try of the
+  first form, and can complete it. To leave the later step out, list its path too.
 - Completing the form that held the dead link ends the hunt as a surrender, unless `--not-answer` rules
   that form out. Fetching the document that held it doesn't end the hunt.
 - A form that's sent to another host, or a file that's served from one, isn't seen. So the hunt gives
@@ -92,6 +99,12 @@ Tabs
   link and the trail has got back to the page after that one.
 - A tab from an earlier visit isn't remembered. If a page was left open through a long pause, and a hunt
   then goes to the same page, clicks in either count.
+- Dropped parameters still show that a tab isn't the hunt's. A click on `/pets?sid=2` is another tab's if
+  the hunt only has `/pets?sid=1`. If just one of the two has such parameters, a script may have changed
+  the address, so the click counts unless another tab loaded the page that way.
+- A back step has to fetch its page with the same dropped parameters. The dead link with other ones is
+  another try only if it's missing too, or the trail led to it.
+- They never make an unclear click count: loading `/pets?sid=1` and `/pets?sid=2` is loading one page twice.
 
 Redirects
 - By default three visitors have to agree, with a share of 70%. Those who gave up don't count against them.
@@ -105,5 +118,10 @@ Redirects
 - `/form` gets no redirect if any hunt ended at `/form?…`, as many servers would then loop. Nor does
   it if a `/form?…` works and was served since the first of the counted hunts began, either by all
   requests or by just those with no tracking parameter. The counted hunts are the visitors' votes.
+- Answers with and without dropped parameters make one state, so a late 404 for `/bins.pdf?t=81` makes
+  `/bins.pdf` missing. But a redirect also has to be safe with those parameters kept. So there's none to
+  `/bins.pdf` if its latest answer without them was 404, 410, 401 or 403, however long ago. And there's
+  none from `/old` if it, or any one `/old?member=…`, works and was served since the first counted hunt began.
+- The reason "it works without tracking parameters" covers dropped parameters too.
 - A link is given one reason for having no redirect. Reasons that go by just the requests with no
   tracking parameter come after the others, and too many unclear visitors comes last.
