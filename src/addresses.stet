@@ -33,6 +33,28 @@ pub fn Address.without_query(self) -> Address { Address(Text(self).cut('?').0) }
 
 pub fn Address.query(self) -> Text { Text(self).cut('?').1 else "" }
 
+// The name of a query parameter, spelled as it is in an Address.
+pub type Parameter = distinct Text
+
+pub Parameter is Shown {
+  fn text(self) -> Text { Text(self) }
+}
+
+pub Parameter is FromText {
+  misfit = "must be a parameter's name, such as sid, with no =, &, ? or #"
+
+  fn read(text: Str) -> Parameter? {
+    if text.is_empty() or text.bytes.any(c => "=&?#".has(c)) { return none }
+    Parameter(normalize_escapes(text))
+  }
+}
+
+pub fn Address.without(self, dropped: [Parameter]) -> Address {
+  (path, some(query)) = Text(self).cut('?') else return self
+  kept = query.split('&').filter(pair => not dropped.has(Parameter(pair.cut('=').0)))
+  if kept.is_empty() { Address(path) } else { Address("{path}?{kept.join("&")}") }
+}
+
 // Returns the address that a whole URL names, or none if it isn't on one of these hosts.
 pub fn on_site(link: [u8], hosts: [Host]) -> Address? {
   rest = try link.cut_bytes("://").1

@@ -40,3 +40,19 @@ test "only the site's own hosts are on the site" {
 }
 
 expect Host.read(each("https://council.example", "council.example/bins", "")) is none
+
+test "a dropped parameter goes by its whole name, wherever it is in the query" {
+  (target, left) = each(
+    ("/a?sid=1", "/a"),
+    ("/a?sid&sid=&%73id=2=3", "/a"),
+    ("/a?z=1&sid=2&b&sid", "/a?z=1&b"),
+    ("/a?SID=1&side=sid&my_sid&=sid", "/a?SID=1&side=sid&my_sid&=sid"),
+    ("/a?b=1%26sid=2&sid%3D3&c=4;sid=5", "/a?b=1%26sid=2&sid%3D3&c=4;sid=5"),
+    ("/a;sid=1&sid?sid=2", "/a;sid=1&sid"),
+    ("/sid", "/sid"),
+  )
+  expect Address.read(target)?.without([Parameter("t"), Parameter("sid")]) == Address(left)
+}
+
+expect Parameter.read("%73id") == Parameter("sid")
+expect Parameter.read("clé%5B%5D") == Parameter("cl%C3%A9[]")

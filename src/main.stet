@@ -2,7 +2,7 @@
 import cli
 import io
 import system
-import ./addresses { Host }
+import ./addresses { Host, Parameter }
 import ./findings { HuntCount, Percent, Quorum }
 import ./hunts { Hunt }
 import ./kinds { Patterns }
@@ -26,6 +26,7 @@ data Options {
   ignore: List<PathPattern>,      // paths that pages fetch by themselves, such as '/track/*'
   answer: List<PathPattern>,      // pages that are answers in themselves, such as '/leisure/*'
   not_answer: List<PathPattern>,  // pages, files and forms that nobody hunts for, such as /login
+  dropped: List<Parameter>,       // query parameters to leave out of addresses, such as sid
 }
 
 type Hosts = List<Host> where it.size > 0
@@ -42,6 +43,7 @@ Options is cli.Cli {
   ignore as "--ignore PATTERN"
   answer as "--answer PATTERN"
   not_answer as "--not-answer PATTERN"
+  dropped as "--drop-parameter NAME"
 }
 
 fn Options.patterns(self) -> Patterns {
@@ -74,7 +76,7 @@ fn read_logs(options: Options) -> (Traffic, Int) {
     reader.each_line(line => {
       number += 1
       if line.trim().is_empty() { return }
-      entry = requests.parse(line, options.hosts, patterns) catch damage {
+      entry = requests.parse(line, options.hosts, patterns, options.dropped) catch damage {
         damaged += 1
         if damaged <= damaged_lines_shown { warn("{name}, line {number}: {damage.message}") }
         return

@@ -591,6 +591,155 @@ test "--not-answer outranks --answer, and a page is read past its feedback box" 
   })
 }
 
+// In each visitor's rows, ID becomes their own name.
+fn sessions(names: Str, rows: Str) -> Text {
+  names.words().map(visitor => log_of(rows.replace("ID", visitor), visitor)).join("")
+}
+
+const dog_form_hunt = "0 /old 404; 5 /pets?sid=ID 200 /old; 12 /dogs?sid=ID 200 /pets?sid=ID;"
+  + "70 POST /send?sid=ID 303 /dogs?sid=ID"
+
+test "--drop-parameter leaves a session id out of destinations and trails" with scenarios {
+  expected = """
+    Found 3 hunts from 1 dead link.
+
+    == Proposed redirects (1) ==
+
+    /old -> /dogs
+      3 hunts: 3 succeeded
+      3 visitors ended at /dogs
+        Trail from 2027-01-04T00:00:00
+           0s  /old (missing)
+           5s  /pets
+          12s  /dogs
+          70s  POST /send (form completed)
+
+    """
+  options = "--drop-parameter {each("sid", "%73id")} --trails 1"
+  with_tool(() => {
+    expect run(sessions("a b c", dog_form_hunt), options) == CommandResult { stdout: expected }
+  })
+}
+
+test "hunts and votes add up, with and without the dropped parameters" with scenarios {
+  link = "/old?member=ID&utm_source=news"
+  log = sessions("a b c", "0 {link} 404; 5 /bins 200 {link}; 12 /bins.pdf?t=ID 200 /bins")
+    + log_of("60 /old 404; 65 /bins 200 /old; 72 /bins.pdf 200 /bins", "d")
+  with_tool(() => {
+    expect run(log, "--drop-parameter member --drop-parameter t --csv")
+      == CommandResult { stdout: csv_header + "/old,/bins.pdf,4,4\n" }
+  })
+}
+
+test "paths and other parameters still make different destinations" with scenarios {
+  forms: List<Text> = [
+    "/form?lang=en&sid=a1&id=7",
+    "/form?sid&lang=en&id=7",
+    "/form?sid=1&lang=en&id=7&%73id=2",
+    "/form?lang=en&id=7&SID=d4",
+    "/form?lang=en&id=7&side=sid",
+    "/form;sid=f6?lang=en&id=7",
+  ]
+  var log = ""
+  for at, form in forms {
+    log += log_of("0 /old 404; 5 /form 200 /old; 60 POST /send 303 /form", "v{at}")
+      .replace("/form", form)
+  }
+
+  expected = """
+    Found 6 hunts from 1 dead link.
+
+    == Links whose visitors wanted different things (1) ==
+
+    /old (no destination has a large enough share)
+      6 hunts: 6 succeeded
+      3 visitors ended at /form?lang=en&id=7
+      1 visitor ended at /form;sid=f6?lang=en&id=7
+      1 visitor ended at /form?lang=en&id=7&SID=d4
+      1 visitor ended at /form?lang=en&id=7&side=sid
+
+    """
+  with_tool(() => {
+    expect run(log, "--drop-parameter sid --trails 0") == CommandResult { stdout: expected }
+  })
+}
+
+test "a dropped parameter doesn't make a search" with scenarios {
+  results = "/search?q=pool&s=ID"
+  log = sessions("a b c", "0 /old 404; 5 {results} 200 /old; 20 /pool?s=ID 200 {results}")
+    + log_of("90 /pool 200", "z")
+  expected = """
+    Found 3 hunts from 1 dead link.
+
+    == Proposed redirects (1) ==
+
+    /old -> /pool
+      3 hunts: 3 succeeded
+      3 visitors ended at /pool (3 only read it)
+        Trail from 2027-01-04T00:00:00
+           0s  /old (missing)
+           5s  /search?q=pool (search)
+          20s  /pool (read)
+
+    """
+  with_tool(() => {
+    expect run(log, "--drop-parameter s --answer /pool --trails 1")
+      == CommandResult { stdout: expected }
+  })
+}
+
+test "other parameters still make different dead links" with scenarios {
+  log = log_of("0 /old?id=1&member=17 404", "a")
+    + log_of("0 /old?member=18&id=1 404", "b")
+    + log_of("0 /old?id=2&member=19 410", "c")
+  expected = """
+    Found 3 hunts from 2 dead links.
+
+    == Other dead links (2) ==
+
+    /old?id=1 (no hunt succeeded)
+      2 hunts: 2 gave up
+
+    /old?id=2 (no hunt succeeded)
+      1 hunt: 1 gave up
+
+    """
+  with_tool(() => {
+    expect run(log, "--drop-parameter member --trails 0") == CommandResult {
+      stdout: expected,
+      stderr: "deadlink: no request came from a page on the site, so check --site\n",
+    }
+  })
+}
+
+test "--drop-parameter has no wildcards" with scenarios {
+  expected = """
+    Found 3 hunts from 1 dead link.
+
+    == Links whose visitors wanted different things (1) ==
+
+    /old (no destination has a large enough share)
+      3 hunts: 3 succeeded
+      1 visitor ended at /dogs?sid=a1
+      1 visitor ended at /dogs?sid=b2
+      1 visitor ended at /dogs?sid=c3
+
+    """
+  with_tool(() => {
+    expect run(sessions("a1 b2 c3", dog_form_hunt), "--drop-parameter si* --trails 0")
+      == CommandResult { stdout: expected }
+  })
+}
+
+test "--drop-parameter refuses what can't be a name" with scenarios {
+  name = each("", "sid=a1", "a&b", "?sid", "sid#")
+  with_tool(() => {
+    outcome = run(sessions("a b c", dog_form_hunt), "--drop-parameter '{name}'")
+    expect outcome.exit_code == 2 and outcome.stdout == ""
+    expect outcome.stderr.contains("--drop-parameter must be a parameter's name")
+  })
+}
+
 test "a damaged line is reported, and the rest is still used" with scenarios {
   with_tool(() => {
     write_file("log", "\nrubbish\n" + three_visitors(calendar_hunt))

@@ -2,7 +2,7 @@
 //
 //   v81 - - [04/Jan/2027:09:00:00 +1100] "GET /bins HTTP/1.1" 404 512 "REFERRER" "BROWSER"
 import zone
-import ./addresses { Address, Host }
+import ./addresses { Address, Host, Parameter }
 import ./kinds { Kind, Patterns }
 
 pub type Method = get | head | post
@@ -42,12 +42,12 @@ pub fn Request.is_missing(self) -> Bool { @status is 404 | 410 }
 
 // Returns none for a sound line that isn't about a page, such as an OPTIONS request or a connection
 // that sent nothing. Fields after the browser's name are ignored.
-pub fn parse(line: [u8], hosts: [Host], patterns: Patterns) -> Entry? {
+pub fn parse(line: [u8], hosts: [Host], patterns: Patterns, dropped: [Parameter] = []) -> Entry? {
   (visitor, some(after_visitor)) = line.cut(' ') else fail Damage.bad_layout
   (_, some(from_time)) = after_visitor.cut('[') else fail Damage.bad_layout
   (time_field, some(after_time)) = from_time.cut(']') else fail Damage.bad_layout
   (request_line, after_request) = next_quoted(after_time)
-  (referrer, after_referrer) = next_quoted(after_request)
+  (referrer_field, after_referrer) = next_quoted(after_request)
   (browser, _) = next_quoted(after_referrer)
 
   if visitor.is_empty() or visitor == "-" { fail Damage.no_visitor }
@@ -61,8 +61,14 @@ pub fn parse(line: [u8], hosts: [Host], patterns: Patterns) -> Entry? {
 
   (method_name, after_method) = request_line.cut(' ')
   target = (try after_method).cut_last(' ').0
-  address = try (Address.read(target) else addresses.on_site(target, hosts))
+  var address = try (Address.read(target) else addresses.on_site(target, hosts))
   method = try Method.from_name(method_name.utf8_lossy().lower_ascii())
+  var referrer = addresses.on_site(referrer_field, hosts)
+  if not dropped.is_empty() {
+    address = address.without(dropped)
+    referrer = referrer.map(page => page.without(dropped))
+  }
+
   request = Request {
     time,
     local_time: written.local_time(),
@@ -70,7 +76,7 @@ pub fn parse(line: [u8], hosts: [Host], patterns: Patterns) -> Entry? {
     address,
     kind: patterns.kind_of(address, is_post: method == :post),
     status,
-    referrer: addresses.on_site(referrer, hosts),
+    referrer,
   }
 
   is_tracked = addresses.has_tracking(target)
