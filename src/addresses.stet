@@ -55,6 +55,16 @@ pub fn Address.without(self, dropped: [Parameter]) -> Address {
   if kept.is_empty() { Address(path) } else { Address("{path}?{kept.join("&")}") }
 }
 
+// A part of an address. What's left without it is the address's stem.
+pub type Cut = query | parameters(List<Parameter>)
+
+pub fn Cut.stem_of(self, address: Address) -> Address {
+  match self {
+    :query => address.without_query()
+    :parameters(names) => address.without(names)
+  }
+}
+
 // Returns the address that a whole URL names, or none if it isn't on one of these hosts.
 pub fn on_site(link: [u8], hosts: [Host]) -> Address? {
   rest = try link.cut_bytes("://").1

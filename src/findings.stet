@@ -1,7 +1,7 @@
 // Weighs all the hunts for each dead link, and decides whether to propose a redirect.
-import ./addresses { Address }
+import ./addresses { Address, Cut, Parameter }
 import ./hunts { Hunt }
-import ./site { Site, State, is_in_use, is_missing_in, is_path_in_use, works_in }
+import ./site { Site, State, is_in_use, is_missing_in, is_stem_in_use, works_in }
 
 pub type HuntCount = Int where it >= 2
 pub type Percent = Int where 51 <= it <= 100  // A majority, so that two destinations can't tie.
@@ -32,8 +32,15 @@ pub data Finding {
 }
 
 // Returns one finding for each dead link. `untracked` has seen just the requests that had no
-// tracking parameter.
-pub fn weigh(all_hunts: [Hunt], site: Site, untracked: Site, quorum: Quorum) -> List<Finding> {
+// tracking parameter. `logged` is the site with the `dropped` parameters kept, if the logs had any.
+pub fn weigh(
+  all_hunts: [Hunt],
+  site: Site,
+  untracked: Site,
+  logged: Site?,
+  dropped: List<Parameter>,
+  quorum: Quorum,
+) -> List<Finding> {
   claim result.all_distinct(finding => finding.link)
   claim every hunt in all_hunts {
     any finding in result { finding.link == hunt.link }
@@ -94,6 +101,17 @@ pub fn weigh(all_hunts: [Hunt], site: Site, untracked: Site, quorum: Quorum) -> 
     }
   }
 
+  // Dropping parameters hides neither that the destination is refused without them, nor that the
+  // link works with some of them.
+  claim every finding in result {
+    if finding.verdict is :redirect(to) and logged is some(whole) {
+      not is_missing_in(whole.observed, to)
+        and whole.state(to) != :restricted
+        and not was_in_use(finding.link, finding.votes, whole)
+        and not worked_with(:parameters(dropped), finding.link, finding.votes, whole)
+    }
+  }
+
   // A link that's missing is listed as divided exactly when its visitors wanted different things.
   claim every finding in result {
     (finding.verdict is :divided)
@@ -110,6 +128,11 @@ pub fn weigh(all_hunts: [Hunt], site: Site, untracked: Site, quorum: Quorum) -> 
           and not was_in_use(finding.link, finding.votes, site)
           and not kept_working(finding.link, finding.votes, untracked)
           and not was_in_use(finding.link, finding.votes, untracked)
+          and (if logged is some(whole) {
+            whole.state(to) is not some(:missing | :restricted)
+              and not was_in_use(finding.link, finding.votes, whole)
+              and not worked_with(:parameters(dropped), finding.link, finding.votes, whole)
+          })
           and not is_reached_with_query(finding.link, all_hunts) {
         finding.verdict == :redirect(to)
       }
@@ -126,8 +149,10 @@ pub fn weigh(all_hunts: [Hunt], site: Site, untracked: Site, quorum: Quorum) -> 
   }
 
   paths = destination_paths(all_hunts)
-  paths_in_use = site.paths_in_use()
-  untracked_paths = untracked.paths_in_use()
+  paths_in_use = site.stems_in_use(:query)
+  untracked_paths = untracked.stems_in_use(:query)
+  logged_paths = logged?.stems_in_use(:query) else Map()
+  logged_links = logged?.stems_in_use(:parameters(dropped)) else Map()
   var findings = List<Finding>()
   for link, hunts in all_hunts.group_by(hunt => hunt.link) {
     invariant findings.all_distinct(finding => finding.link)
@@ -143,7 +168,9 @@ pub fn weigh(all_hunts: [Hunt], site: Site, untracked: Site, quorum: Quorum) -> 
       :with_query
     } else if is_during_hunts(untracked.last_served(link), votes) {
       :without_tracking
-    } else if is_during_hunts(untracked_paths.get(link), votes) {
+    } else if is_during_hunts(untracked_paths.get(link), votes)
+        or is_during_hunts(logged_paths.get(link), votes)
+        or is_during_hunts(logged_links.get(link), votes) {
       :with_query
     } else {
       none
@@ -151,7 +178,7 @@ pub fn weigh(all_hunts: [Hunt], site: Site, untracked: Site, quorum: Quorum) -> 
 
     findings.push(Finding {
       link,
-      verdict: decide(link, votes, unclear_visitors, site, paths, usage, quorum),
+      verdict: decide(link, votes, unclear_visitors, site, logged, paths, usage, quorum),
       votes,
       hunt_count: hunts.size,
       gave_up_count: hunts.count(hunt => hunt.outcome is :gave_up),
@@ -224,7 +251,13 @@ spec fn votes_for(to: Address, votes: [Hunt]) -> Int {
 }
 
 spec fn was_in_use(path: Address, votes: [Hunt], site: Site) -> Bool {
-  any vote in votes { is_path_in_use(site.observed, path, since: vote.began) }
+  any vote in votes {
+    is_stem_in_use(site.observed, :query, path, since: vote.began)
+  }
+}
+
+spec fn worked_with(cut: Cut, link: Address, votes: [Hunt], site: Site) -> Bool {
+  any vote in votes { is_stem_in_use(site.observed, cut, link, since: vote.began) }
 }
 
 spec fn kept_working(link: Address, votes: [Hunt], site: Site) -> Bool {
@@ -242,6 +275,7 @@ fn decide(
   votes: [Hunt],
   unclear_visitors: Size,
   site: Site,
+  logged: Site?,
   reached_paths: Set<Address>,
   usage: Usage?,
   quorum: Quorum,
@@ -252,6 +286,7 @@ fn decide(
       and votes.any(vote => vote.destination() == to)
       and site.state(link) == :missing
       and site.state(to) == :working
+      and logged?.state(to) is not some(:missing | :restricted)
       and not reached_paths.has(link)
       and usage is none
   }
@@ -262,6 +297,7 @@ fn decide(
         and keeps_share(to, votes, unclear_visitors, quorum)
         and site.state(link) == :missing
         and site.state(to) == :working
+        and logged?.state(to) is not some(:missing | :restricted)
         and not reached_paths.has(link)
         and usage is none {
       result == :redirect(to)
@@ -274,6 +310,11 @@ fn decide(
   if support * 100 < votes.size * quorum.min_share { return :divided }
   if support < quorum.min_hunts { return :too_few }
   if site.state(favorite) != :working { return :bad_destination(site.state(favorite)) }
+
+  // A redirected visitor arrives with no token. Being redirected again is how they get a session
+  // id.
+  bare = logged?.state(favorite)
+  if bare is some(:missing | :restricted) { return :bad_destination(bare) }
 
   // Most servers apply a rule for /form to /form?id=1 as well.
   if reached_paths.has(link) { return :could_loop }

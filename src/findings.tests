@@ -29,7 +29,8 @@ fn verdicts(rows: [Text], later_answers: Str = "") -> List<Verdict> {
     site.observe(request)
   }
 
-  weigh(hunts_of(rows), site, untracked: site, quorum: usual).map(finding => finding.verdict)
+  weigh(hunts_of(rows), site, untracked: site, logged: none, dropped: [], quorum: usual)
+    .map(finding => finding.verdict)
 }
 
 test "a redirect takes enough hunts, whoever else gave up" {

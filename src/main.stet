@@ -130,7 +130,8 @@ fn main() -> u8 {
   }
 
   quorum = Quorum { min_hunts: options.min_hunts, min_share: options.min_share }
-  links = findings.weigh(found, traffic.site, traffic.untracked, quorum)
+  links =
+    findings.weigh(found, traffic.site, traffic.untracked, traffic.logged, options.dropped, quorum)
   output = if options.csv {
     report.redirects_csv(links)
   } else {

@@ -740,6 +740,53 @@ test "--drop-parameter refuses what can't be a name" with scenarios {
   })
 }
 
+test "there's no redirect to a file that's refused without its token" with scenarios {
+  log = sessions("a b c", "100 /old 404; 105 /bins.pdf?t=ID 200 /old")
+  (rows, conclusion) = each(
+    ("0 /bins.pdf 404", "(its destination is now missing too)"),
+    ("0 HEAD /bins.pdf?fbclid=1 410", "(its destination is now missing too)"),
+    ("200 /bins.pdf?t=z 404", "(its destination is now missing too)"),
+    ("0 /bins.pdf 403", "(its destination isn't known to work for everyone)"),
+    ("0 /bins.pdf 404; 50 /bins.pdf 200", "-> /bins.pdf"),
+    ("0 /bins.pdf 404; 50 /bins.pdf?fbclid=1 200", "-> /bins.pdf"),
+    ("0 /bins.pdf?t=z 404", "-> /bins.pdf"),
+  )
+  others = log_of(rows, "z")
+  whole_log = each(others + log, log + others)
+  with_tool(() => {
+    expect run(whole_log, "--drop-parameter t").stdout.contains("/old {conclusion}\n")
+  })
+}
+
+test "a destination may hand out its session id by a redirect" with scenarios {
+  log = sessions(
+    "a b c",
+    "0 /old 404; 5 /dogs 302 /old; 5 /dogs?sid=ID 200 /old; 60 POST /send 303 /dogs?sid=ID",
+  )
+  with_tool(() => {
+    expect run(log, "--drop-parameter sid").stdout.contains("/old -> /dogs\n")
+  })
+}
+
+test "a link that only fails with some dropped parameters isn't replaced" with scenarios {
+  in_use = "(a redirect could replace pages that work at this path with a query)"
+  (link, rows, conclusion) = each(
+    ("/old?", "250 /old 200", "(it works without tracking parameters)"),
+    ("/old?", "100 /old?member=18 200", in_use),
+    ("/old?", "250 /old?member=18&fbclid=1 200", in_use),
+    ("/old?", "250 /old?id=7&fbclid=1 200; 260 /old?id=7&member=18 404", in_use),
+    ("/old?id=1&", "250 /old?member=18&id=1 200", in_use),
+    ("/old?id=1&", "250 /old?member=18&id=2 200", "-> /bins.pdf"),
+    ("/old?", "99 /old 200; 99 /old?member=18 200", "-> /bins.pdf"),
+    ("/old?", "250 /old?member=18 200; 260 /old?member=18 404", "-> /bins.pdf"),
+    ("/old?", "400 /old?member=18 200", "(no longer missing)"),
+  )
+  log = hunts_in_turn("a b c", "{link}member=17", "/bins.pdf") + log_of(rows, "r", robot)
+  with_tool(() => {
+    expect run(log, "--drop-parameter member").stdout.contains(" {conclusion}\n  3 hunts")
+  })
+}
+
 test "a damaged line is reported, and the rest is still used" with scenarios {
   with_tool(() => {
     write_file("log", "\nrubbish\n" + three_visitors(calendar_hunt))

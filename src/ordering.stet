@@ -25,7 +25,7 @@ fn sort_second(edit second: [Request]) {
 fn goes_first(a: Request, b: Request) -> Bool {
   if rank(a) != rank(b) { return rank(a) < rank(b) }
   if a.address != b.address { return Text(a.address) < Text(b.address) }
-  details(a) < details(b)
+  (details(a), spelling(a)) < (details(b), spelling(b))
 }
 
 // A form goes before the page that it leads to, and a download leads nowhere.
@@ -38,6 +38,9 @@ fn details(request: Request) -> (Text, Bool, Int, Text) {
   referrer = request.referrer.map(page => Text(page)) else ""
   (referrer, not request.is_redirect(), request.status, "{request.local_time}")
 }
+
+// Two requests may differ only in their dropped parameters.
+fn spelling(request: Request) -> Text { request.logged.map(logged => "{logged}") else "" }
 
 // Returns the pages that were loaded in this second, each with the turn at which the clicks on it
 // can go. Pages that lead to each other in a circle have to wait until the end.

@@ -1,5 +1,5 @@
 import random
-import ./samples { requests_of }
+import ./samples { requests_of, session_id }
 
 fn in_order(take requests: List<Request>) -> List<Request> {
   sort(edit requests)
@@ -22,6 +22,12 @@ test "within a second, requests go in the order that a browser would make them" 
 test "a click waits for another tab's copy of its page" {
   expected = requests_of("5 /a 200 /old; 5 /z 200; 5 /a 200 /z; 5 /b 200 /a")
   expect in_order(expected.reversed()) == expected
+}
+
+test "requests that differ only in dropped parameters have one order" {
+  rows = "5 /a?sid=2 200 /b; 5 /a 200 /b; 5 /a?sid=1 200 /b; 5 /a 200 /b?sid=2; 5 /a 200 /b?sid=1"
+  logged = requests_of(rows, session_id)
+  expect in_order(logged.reversed()) == in_order(logged)
 }
 
 type Page = a | b | c | d

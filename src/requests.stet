@@ -14,8 +14,12 @@ pub data Request {
   address: Address,
   kind: Kind,
   status: Status,
-  referrer: Address?,  // This is none unless the visitor came from a page on the site.
+  logged: Box<Logged>? = none,  // This is none unless a parameter was dropped.
+  referrer: Address?,           // This is none unless the visitor came from a page on the site.
 }
+
+// A request's addresses with the parameters that --drop-parameter names. They're never printed.
+pub data Logged { address: Address, referrer: Address? }
 
 pub type Status = Int where 0 <= it <= 999
 
@@ -39,6 +43,12 @@ pub fn Request.is_served(self) -> Bool { @status is 200 | 203 | 206 | 304 }
 pub fn Request.is_redirect(self) -> Bool { @status is 301 | 302 | 303 | 307 | 308 }
 
 pub fn Request.is_missing(self) -> Bool { @status is 404 | 410 }
+
+// The same request, with its dropped parameters put back.
+pub fn Request.as_logged(self) -> Request {
+  logged = @logged else return self
+  Request { ..self, address: logged.address, referrer: logged.referrer, logged: none }
+}
 
 // Returns none for a sound line that isn't about a page, such as an OPTIONS request or a connection
 // that sent nothing. Fields after the browser's name are ignored.
@@ -64,9 +74,12 @@ pub fn parse(line: [u8], hosts: [Host], patterns: Patterns, dropped: [Parameter]
   var address = try (Address.read(target) else addresses.on_site(target, hosts))
   method = try Method.from_name(method_name.utf8_lossy().lower_ascii())
   var referrer = addresses.on_site(referrer_field, hosts)
+  var logged: Box<Logged>? = none
   if not dropped.is_empty() {
+    whole = Logged { address, referrer }
     address = address.without(dropped)
     referrer = referrer.map(page => page.without(dropped))
+    if address != whole.address or referrer != whole.referrer { logged = Box.of(whole) }
   }
 
   request = Request {
@@ -76,6 +89,7 @@ pub fn parse(line: [u8], hosts: [Host], patterns: Patterns, dropped: [Parameter]
     address,
     kind: patterns.kind_of(address, is_post: method == :post),
     status,
+    logged,
     referrer,
   }
 

@@ -1,10 +1,12 @@
 // A short way for tests to write a log. A row is "SECOND [METHOD] ADDRESS STATUS [REFERRER]", and
 // rows are separated by semicolons or line breaks.
-import ./addresses { Host }
+import ./addresses { Host, Parameter }
 import ./kinds { Patterns }
 import ./requests { Entry, Request }
 
 pub const robot = "Mozilla/5.0 (compatible; ExampleBot/1.0)"
+
+pub const session_id: List<Parameter> = [Parameter("sid")]
 
 const row_ends = ascii_set(";\n")
 
@@ -24,10 +26,11 @@ pub fn log_of(rows: Str, visitor: Str = "ann", browser: Str = "Firefox") -> Text
   log
 }
 
-pub fn entries_in(log: Str) -> List<Entry> {
-  log.lines().filter_map(line => requests.parse(line, [Host("council.example")], Patterns {}))
+pub fn entries_in(log: Str, dropped: [Parameter] = []) -> List<Entry> {
+  log.lines()
+    .filter_map(line => requests.parse(line, [Host("council.example")], Patterns {}, dropped))
 }
 
-pub fn requests_of(rows: Str) -> List<Request> {
-  entries_in(log_of(rows)).map(entry => entry.request)
+pub fn requests_of(rows: Str, dropped: [Parameter] = []) -> List<Request> {
+  entries_in(log_of(rows), dropped).map(entry => entry.request)
 }

@@ -1,5 +1,5 @@
 // What the logs last showed about each address. The live site is never asked.
-import ./addresses { Address }
+import ./addresses { Address, Cut }
 import ./requests { Request }
 
 // Of two answers in the same second, the one that's later here is believed. A page that's both
@@ -52,10 +52,10 @@ pub spec fn is_in_use(log: [Request], address: Address, since: Moment) -> Bool {
     and any served in log { shows(served, address, :working) and served.time >= since }
 }
 
-// Whether an address with this path, and any query, works and was served at or after that time.
-pub spec fn is_path_in_use(log: [Request], path: Address, since: Moment) -> Bool {
+// Whether an address that's cut down to `stem` works, and was served at or after that time.
+pub spec fn is_stem_in_use(log: [Request], cut: Cut, stem: Address, since: Moment) -> Bool {
   any served in log {
-    served.address.without_query() == path
+    cut.stem_of(served.address) == stem
       and served.time >= since
       and meaning_of(served) == :working
       and works_in(log, served.address)
@@ -101,35 +101,35 @@ pub fn Site.last_served(self, address: Address) -> Moment? {
   if answer.state == :working { answer.time } else { none }
 }
 
-// Returns the paths of the addresses that work, each with when one of them was last served.
-pub fn Site.paths_in_use(self) -> Map<Address, Moment> {
-  claim every path: Address {
+// Returns the stems of the addresses that work, each with when one of them was last served.
+pub fn Site.stems_in_use(self, cut: Cut) -> Map<Address, Moment> {
+  claim every stem: Address {
     every since: Moment {
-      (result.get(path) is some(served) and served >= since)
-        == is_path_in_use(@observed, path, since)
+      (result.get(stem) is some(served) and served >= since)
+        == is_stem_in_use(@observed, cut, stem, since)
     }
   }
 
-  var paths = Map<Address, Moment>()
+  var stems = Map<Address, Moment>()
   for address, answer in @answers {
-    invariant every path, time in paths {
+    invariant every stem, time in stems {
       any used, kept in @answers {
-        used.without_query() == path and kept.state == :working and kept.time == time
+        cut.stem_of(used) == stem and kept.state == :working and kept.time == time
       }
     }
 
     invariant every used, kept in @answers {
       if not _rest.has(used) and kept.state == :working {
-        paths.get(used.without_query()) is some(time) and time >= kept.time
+        stems.get(cut.stem_of(used)) is some(time) and time >= kept.time
       }
     }
 
     if answer.state != :working { continue }
-    edit latest = paths.get_or_insert(address.without_query(), answer.time)
+    edit latest = stems.get_or_insert(cut.stem_of(address), answer.time)
     latest = max(latest, answer.time)
   }
 
-  paths
+  stems
 }
 
 // Requests may come in any order.

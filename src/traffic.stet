@@ -9,7 +9,11 @@ pub data Visit { visitor: Str, requests: [Request] }
 
 pub type Traffic {
   pub readonly site: Site,
+
+  // In these two, addresses keep their dropped parameters.
   pub readonly untracked: Site,  // The site by just the requests with no tracking parameter.
+  pub readonly logged: Site?,  // This is none until a parameter is dropped, as `site` is the same.
+
   by_browser: Map<(Text, Text), Records>,  // The key is a visitor's id and a browser's name.
 }
 
@@ -25,7 +29,7 @@ const robot_marks: List<Text> = [
 const most_dead_ends = 50
 
 pub fn Traffic.new() -> Traffic {
-  Traffic { site: Site.new(), untracked: Site.new(), by_browser: Map() }
+  Traffic { site: Site.new(), untracked: Site.new(), logged: none, by_browser: Map() }
 }
 
 // `log` is the number of the log that the entry is from. Each log's entries have to come together.
@@ -41,13 +45,25 @@ pub fn Traffic.add(edit self, take entry: Entry, log: Size) {
     == if is_blocked_robot or old entry.is_tracked {
       old @untracked.observed
     } else {
-      old @untracked.observed + [old entry.request]
+      old @untracked.observed + [old entry.request.as_logged()]
     }
+
+  claim is_blocked_robot
+    or (@logged else @site).observed
+      == old (@logged else @site).observed + [old entry.request.as_logged()]
 
   Entry { visitor, browser, request, is_tracked } = take entry
   if request.status is 401 | 403 and names_a_robot(browser) { return }
+  if request.logged is not none and @logged is none { @logged = @site }
   @site.observe(request)
-  if not is_tracked { @untracked.observe(request) }
+  if edit @logged is some(logged) {
+    whole = request.as_logged()
+    logged.observe(whole)
+    if not is_tracked { @untracked.observe(whole) }
+  } else if not is_tracked {
+    @untracked.observe(request)
+  }
+
   if request.kind == :background or request.method == :head or names_a_robot(browser) { return }
   edit records = @by_browser.get_or_insert((visitor, browser), Records {})
   if records.latest_log != log {
