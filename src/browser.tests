@@ -89,17 +89,21 @@ fn Browser.fetch(edit self, load: Size) {
 }
 
 // The log, as rows for samples.log_of.
-pub fn Browser.rows(self) -> Text {
+pub fn Browser.rows(self, has_session_ids: Bool = false) -> Text {
   @fetches
     .map(fetch => {
       load = @loads[fetch.load]
       method = if load.content is :sent_form | :beacon { "POST " } else { "" }
       status = if load.content == :error { 404 } else { 200 }
-      referrer = load.parent.map(parent => " {@loads[parent].address}") else ""
-      "{fetch.second} {method}{load.address} {status}{referrer}"
+      query: Text = if has_session_ids { "?sid={@session_of(fetch.load)}" } else { "" }
+      referrer = load.parent.map(parent => " {@loads[parent].address}{query}") else ""
+      "{fetch.second} {method}{load.address}{query} {status}{referrer}"
     })
     .join("; ")
 }
+
+// Typing in an address starts a session, which each click then carries on.
+pub fn Browser.session_of(self, load: Size) -> Size { @way_to(load).last() else load }
 
 // The loads whose clicks led to this one, from the nearest back to the one that was typed in.
 pub fn Browser.way_to(self, load: Size) -> List<Size> {

@@ -787,6 +787,15 @@ test "a link that only fails with some dropped parameters isn't replaced" with s
   })
 }
 
+test "another session's download or reading is no success" with scenarios {
+  other_tab = each("/rates.pdf", "/rates")
+  log = sessions("a b c", "0 /old 404; 5 /?sid=ID 200 /old; 9 {other_tab} 200 /?sid=earlier")
+  with_tool(() => {
+    expect run(log, "--drop-parameter sid --answer *").stdout
+      .ends_with("/old (no hunt succeeded)\n  3 hunts: 3 gave up\n")
+  })
+}
+
 test "a damaged line is reported, and the rest is still used" with scenarios {
   with_tool(() => {
     write_file("log", "\nrubbish\n" + three_visitors(calendar_hunt))

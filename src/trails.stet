@@ -3,6 +3,7 @@
 // A log doesn't say which tab a request came from, only which page. So a click joins the trail if
 // its page is on the trail, and no other tab may be showing that page too.
 import ./addresses { Address }
+import ./copies { Copies }
 import ./requests { Request }
 
 // Nobody reads a page and acts on it faster than this.
@@ -114,7 +115,8 @@ fn follow(
   }
 
   var places = List.filled(visit.size, Place.outside), last_step = visit[start].time
-  var tabs = Tabs { on_trail: Map(), elsewhere: Set() }
+  var tabs = Tabs { on_trail: Map(), elsewhere: Set(), copies: none }
+  if visit.any(request => request.logged is not none) { tabs.copies = Copies(way_in.logged_pages) }
   for at, request in visit {
     invariant every others: Set<Int> {
       if are_unrelated(others, visit, start) {
@@ -132,6 +134,7 @@ fn follow(
       places[at] = tabs.place_of(request, way_in, may_go_back: at > back_after)
     }
 
+    if edit tabs.copies is some(loaded) { loaded.add(request, places[at].is_on_trail()) }
     if places[at].is_on_trail() {
       tabs.on_trail[request.address] = at
       last_step = request.time
@@ -152,6 +155,7 @@ fn follow(
 type WayIn {
   dead: Request,
   pages: Set<Address>,
+  logged_pages: Set<Address>,  // The same, with their dropped parameters.
   own_pages: Set<Address>,  // Those of the pages that no other tab can have loaded before then.
   next_page: Map<(Address, Address?), Address>,  // The key is a request's address and referrer.
 }
@@ -175,7 +179,14 @@ fn way_in_to(visit: [Request], start: Size) -> WayIn {
   require start < visit.size
   claim is_sound(result, visit, start)
 
-  var way_in = WayIn { dead: visit[start], pages: Set(), own_pages: Set(), next_page: Map() }
+  var way_in = WayIn {
+    dead: visit[start],
+    pages: Set(),
+    logged_pages: Set(),
+    own_pages: Set(),
+    next_page: Map(),
+  }
+
   if visit[start].referrer is none { return way_in }
 
   // Past a page that was loaded twice, the chain may be following another tab's clicks.
@@ -199,6 +210,7 @@ fn way_in_to(visit: [Request], start: Size) -> WayIn {
     }
 
     way_in.pages.add(page)
+    way_in.logged_pages.add(visit[at].logged?.referrer else page)
     if repeated.has(page) { is_sure = false }
     if is_sure { way_in.own_pages.add(page) }
     earlier = visit[..at].find_last_where(request => request.address == page) else break
@@ -232,6 +244,7 @@ fn pages_loaded_twice(requests: [Request]) -> Set<Address> {
 type Tabs {
   on_trail: Map<Address, Size>,  // Each has the position of its latest request.
   elsewhere: Set<Address>,
+  copies: Copies?,  // This is none unless the visit has a dropped parameter.
 }
 
 fn Tabs.is_related(self, page: Address, way_in: WayIn) -> Bool {
@@ -239,8 +252,22 @@ fn Tabs.is_related(self, page: Address, way_in: WayIn) -> Bool {
 }
 
 fn Tabs.place_of(self, request: Request, way_in: WayIn, may_go_back: Bool) -> Place {
+  is_link = request.address == way_in.dead.address
+  is_new_copy = @copies?.fetches_another(request) else false
+  if is_link and (request.is_missing() or not is_new_copy) { return :dead_link }
+
+  place = @place_by_referrer(request, way_in, may_go_back)
+  is_another_tab = match place {
+    :back(_) => is_new_copy
+    :click(_) | :back_and_click => @copies?.clicks_on_another(request) else false
+    else => return place
+  }
+
+  if is_another_tab { :outside } else if is_link { :dead_link } else { place }
+}
+
+fn Tabs.place_by_referrer(self, request: Request, way_in: WayIn, may_go_back: Bool) -> Place {
   dead = way_in.dead
-  if request.address == dead.address { return :dead_link }
   if request.referrer is some(page) {
     // Any tab that shows the dead link is hunting for the same thing.
     if @elsewhere.has(page) and page != dead.address {

@@ -1,10 +1,10 @@
 import random
 import ./browser
-import ./samples { requests_of }
+import ./samples { requests_of, session_id }
 
 // The place of each row, on the trail from the first missing page.
 fn places_of(rows: Str) -> List<Place> {
-  visit = requests_of(rows)
+  visit = requests_of(rows, session_id)
   start = visit.find_where(request => request.is_missing()) else panic("a row is a dead link")
   rebuild(visit, start, 30m)
 }
@@ -106,6 +106,58 @@ test "a tab that was opened on the way in stays off the trail, even if it loads 
   rows = "0 / 200; 2 /rates.pdf 200 /; 4 /pets 200 /; 10 /old 404 /; 20 /rates.pdf 206 /;"
     + "25 /dog.pdf 200 /pets"
   expect places_of(rows)[4..] == [:unclear, :outside]
+}
+
+test "dropping a parameter doesn't put another session's tab on the trail" {
+  rows = each(
+    "0 /old 404; 5 /pets?sid=1 200 /old; 9 /a 200 /pets?sid=2",
+    "0 /old 404 /pets?sid=1; 9 /a 200 /pets?sid=2",
+    "0 /old?sid=2 200; 5 /old?sid=1 404; 9 /a 200 /old?sid=2",
+    "0 /old 404; 5 /old?sid=2 200; 9 /a 200 /old?sid=2",
+    "0 /old?sid=1 404; 5 /old 200; 9 /a 200 /old",
+  )
+  expect places_of(rows).last() == :outside
+}
+
+test "another session's first page doesn't pass for a back step" {
+  (own, other) = each(("/?sid=1", "/?sid=2"), ("/?sid=1", "/"), ("/", "/?sid=2"))
+  expect places_of("0 {own} 200; 5 /old 404 {own}; 10 {other} 200; 20 /a 200 {other}")[2..]
+    == [:outside, :unclear]
+}
+
+test "a trail carries on through its own copies of a page" {
+  (rows, last) = each(
+    ("0 /old?sid=1 404; 5 /a 200 /old", Place.click(0)),
+    ("0 /old 404; 5 /a 200 /old?sid=1", Place.click(0)),
+    ("0 /old?sid=1 404; 2 /old?sid=2 404; 5 /a 200 /old?sid=2", Place.click(1)),
+    ("0 /old?sid=1 404; 2 /old?sid=2 200 /old?sid=1", Place.dead_link),
+    ("0 /old 404; 2 /a?sid=1 200 /old; 4 /a?sid=2 200 /old; 9 /b 200 /a?sid=1", Place.click(2)),
+    ("0 /old 404 /a?sid=1; 9 /b 200 /a?sid=1", Place.back_and_click),
+    ("0 /a?sid=1 200; 5 /old 404 /a?sid=1; 9 /a?sid=1 200", Place.back(1)),
+  )
+  expect places_of(rows).last() == last
+}
+
+test "a page that two tabs loaded is unclear, whatever their dropped parameters" {
+  rows = "0 /pets?sid=2 200; 1 /old 404; 5 /pets?sid=1 200 /old; 9 /a 200 /pets?sid={each(1, 2)}"
+  expect places_of(rows).last() == :unclear
+}
+
+// The model knows each request's session, and a session is unrelated if it never meets the link.
+test "a browser's unrelated sessions stay off the trail" (seed: u64, has_scripts: Bool) {
+  var rng = random.new(seed)
+  for _ in 0..20 {
+    model =
+      browser.browse(browser.wander(edit rng), do_pages_repeat: true, has_scripts: has_scripts)
+    visit = requests_of(model.rows(has_session_ids: true), session_id)
+    start = visit.find_where(request => request.is_missing()) else panic("it meets a dead link")
+    var hunting = Set<Size>()
+    for at, place in rebuild(visit, start, 24h) {
+      session = model.session_of(model.fetches[at].load)
+      if visit[at].address == visit[start].address { hunting.add(session) }
+      if place.is_on_trail() { expect hunting.has(session) }
+    }
+  }
 }
 
 // hunts.tests checks hunts that never pause against the model, and this carries that over to the
