@@ -46,10 +46,17 @@ pub data Errand {
   is_on_phone: Bool,
   is_link_tracked: Bool,
   leaves_form_unsent: Bool,
+  has_session_ids: Bool,
   probe: Probe?,
 }
 
-pub data Probe { is_of_goal: Bool, is_in_same_second: Bool, is_tracked: Bool, reply: Reply }
+pub data Probe {
+  is_of_goal: Bool,
+  is_in_same_second: Bool,
+  is_tracked: Bool,
+  session: Visitor?,
+  reply: Reply,
+}
 
 pub table Reply | status: Int | is_to_robot: Bool {
   gone          | 404         | true
@@ -63,12 +70,13 @@ pub table Reply | status: Int | is_to_robot: Bool {
 // Each errand has an hour of one day to itself.
 pub type Errands = List<Errand> where it.size <= 24
 
-// What the team says of the spots.
-pub data Advice { answers: List<Spot> = [], not_answer: Spot? = none }
+// What the team says of the spots. A log only has session ids if the team drops them.
+pub data Advice { answers: List<Spot> = [], not_answer: Spot? = none, drops_ids: Bool = false }
 
 pub fn Advice.options(self) -> Text {
   var options = @answers.map(spot => "--answer {spot.path()}")
   if @not_answer is some(spot) { options.push("--not-answer {spot.path()}") }
+  if @drops_ids { options.push("--drop-parameter sid") }
   options.join(" ")
 }
 
@@ -78,7 +86,7 @@ fn Advice.counts(self, goal: Spot, is_reading: Bool) -> Bool {
 }
 
 data Attempt { visitor: Int, began: Int, link: Spot, goal: Spot, is_reading: Bool, ending: Ending }
-data Answer { address: Text, is_tracked: Bool, second: Int, status: Int }
+data Answer { address: Text, is_tracked: Bool, session: Int?, second: Int, status: Int }
 
 pub type Crowd {
   pub readonly log: Text = "",
@@ -100,7 +108,9 @@ pub fn Crowd.new(errands: Errands, advice: Advice = Advice {}) -> Crowd {
     (first, last) = (errand.first_visitor, errand.last_visitor)
     began = hour * 3600 + errand.route.start
     for visitor in min(first, last)..=max(first, last) {
-      crowd.add(rows, hour, "v{visitor}", if errand.is_on_phone { "Safari" } else { "Firefox" })
+      browser = if errand.is_on_phone { "Safari" } else { "Firefox" }
+      session: Int? = if advice.drops_ids and errand.has_session_ids { visitor } else { none }
+      crowd.add(rows, hour, "v{visitor}", browser, session)
       crowd.attempts.push(Attempt { visitor, began, link, goal, is_reading, ending })
     }
 
@@ -108,22 +118,35 @@ pub fn Crowd.new(errands: Errands, advice: Advice = Advice {}) -> Crowd {
     (spot, second) = if probe.is_of_goal { (goal, 9) } else { (link, 0) }
     delay = if probe.is_in_same_second { 0 } else { 99 }
     row = "{second + delay} {spot.target(probe.is_tracked)} {probe.reply.status}"
-    crowd.add(row, hour, "prober", if probe.reply.is_to_robot { robot } else { "Firefox" })
+    session: Int? = if advice.drops_ids and probe.session is some(id) { id } else { none }
+    crowd.add(row, hour, "prober", if probe.reply.is_to_robot { robot } else { "Firefox" }, session)
   }
 
   crowd
 }
 
-fn Crowd.add(edit self, rows: Str, hour: Int, visitor: Str, browser: Str) {
+fn Crowd.add(edit self, rows: Str, hour: Int, visitor: Str, browser: Str, session: Int?) {
   for row in rows.split(';') {
     cells = row.words().list()
     second = hour * 3600 + (cells[0].to_int() else panic("a row starts with its second"))
-    @log += log_of("{second} {cells[1..].join(" ")}", visitor, browser)
+    rest = cells[1..].map(cell => with_session(cell, session)).join(" ")
+    @log += log_of("{second} {rest}", visitor, browser)
     status = cells[2].to_int() else continue
     if browser == robot and status == 403 { continue }
     address = cells[1].trim_suffix("?fbclid=1").trim_suffix("&fbclid=1")
-    @answers.push(Answer { address, is_tracked: address != cells[1], second, status })
+    @answers.push(Answer { address, is_tracked: address != cells[1], session, second, status })
   }
+}
+
+fn with_session(cell: Str, session: Int?) -> Text {
+  id = session else return cell
+  if not cell.starts_with("/") { return cell }
+  "{cell}{if cell.has('?') { "&" } else { "?" }}sid={id}"
+}
+
+// The crowd by just the answers that had this session id, or that had none.
+pub fn Crowd.in_session(self, session: Int?) -> Crowd {
+  Crowd { attempts: @attempts, answers: @answers.filter(answer => answer.session == session) }
 }
 
 // Of two answers in one second the higher status is believed, unless it's a redirect.
@@ -218,15 +241,20 @@ fn Crowd.conclusion(
   is_reached_by_id =
     @attempts.any(attempt => attempt.goal == :form_by_id and attempt.ending == :succeeded)
   by_id = Spot.form_by_id.address
+  bare_status = @in_session(none).latest_status(goal)
   match @latest_status(goal) else 0 {
+    200 if bare_status is some(404 | 410) => (2, "(its destination is now missing too)")
+    200 if bare_status == 403 => (2, "(its destination isn't known to work for everyone)")
     200 if link == :form and is_reached_by_id =>
       (2, "(a redirect could loop, as hunts end at this path with a query)")
     200 if link == :form and @was_in_use(by_id, link.address) =>
       (2, "(a redirect could replace pages that work at this path with a query)")
-    200 if @was_in_use_untracked(link.address, link.address) =>
+    200 if @in_session(none).was_in_use_untracked(link.address, link.address) =>
       (2, "(it works without tracking parameters)")
-    200 if link == :form and @was_in_use_untracked(by_id, link.address) =>
-      (2, "(a redirect could replace pages that work at this path with a query)")
+    200
+      if @was_in_use_in_a_session(link.address, link.address)
+        or (link == :form and @was_in_use_in_a_session(by_id, link.address)) =>
+          (2, "(a redirect could replace pages that work at this path with a query)")
     200 if support * 100 / @possible_voters(link.address) < min_share =>
       (2, "(too many hunts couldn't be told from other tabs)")
     200 => (0, "-> {goal}")
@@ -248,6 +276,13 @@ fn Crowd.was_in_use(self, page: Str, link: Str) -> Bool {
 
 pub fn Crowd.was_in_use_untracked(self, page: Str, link: Str) -> Bool {
   Crowd { ..self, answers: @answers.filter(answer => not answer.is_tracked) }.was_in_use(page, link)
+}
+
+pub fn Crowd.was_in_use_in_a_session(self, page: Str, link: Str) -> Bool {
+  Set.of(@answers.map(answer => answer.session)).any(session => {
+    part = @in_session(session)
+    part.was_in_use(page, link) or part.was_in_use_untracked(page, link)
+  })
 }
 
 fn tally(attempts: [Attempt]) -> Text {

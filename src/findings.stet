@@ -1,5 +1,5 @@
 // Weighs all the hunts for each dead link, and decides whether to propose a redirect.
-import ./addresses { Address, Cut, Parameter }
+import ./addresses { Address, Cut }
 import ./hunts { Hunt }
 import ./site { Site, State, is_in_use, is_missing_in, is_stem_in_use, works_in }
 
@@ -38,7 +38,7 @@ pub fn weigh(
   site: Site,
   untracked: Site,
   logged: Site?,
-  dropped: List<Parameter>,
+  dropped: Cut,
   quorum: Quorum,
 ) -> List<Finding> {
   claim result.all_distinct(finding => finding.link)
@@ -107,8 +107,7 @@ pub fn weigh(
     if finding.verdict is :redirect(to) and logged is some(whole) {
       not is_missing_in(whole.observed, to)
         and whole.state(to) != :restricted
-        and not was_in_use(finding.link, finding.votes, whole)
-        and not worked_with(:parameters(dropped), finding.link, finding.votes, whole)
+        and not had_working_copy(finding.link, finding.votes, untracked, whole, dropped)
     }
   }
 
@@ -130,8 +129,7 @@ pub fn weigh(
           and not was_in_use(finding.link, finding.votes, untracked)
           and (if logged is some(whole) {
             whole.state(to) is not some(:missing | :restricted)
-              and not was_in_use(finding.link, finding.votes, whole)
-              and not worked_with(:parameters(dropped), finding.link, finding.votes, whole)
+              and not had_working_copy(finding.link, finding.votes, untracked, whole, dropped)
           })
           and not is_reached_with_query(finding.link, all_hunts) {
         finding.verdict == :redirect(to)
@@ -151,8 +149,7 @@ pub fn weigh(
   paths = destination_paths(all_hunts)
   paths_in_use = site.stems_in_use(:query)
   untracked_paths = untracked.stems_in_use(:query)
-  logged_paths = logged?.stems_in_use(:query) else Map()
-  logged_links = logged?.stems_in_use(:parameters(dropped)) else Map()
+  copies = copies_in_use(untracked, logged, dropped)
   var findings = List<Finding>()
   for link, hunts in all_hunts.group_by(hunt => hunt.link) {
     invariant findings.all_distinct(finding => finding.link)
@@ -169,8 +166,7 @@ pub fn weigh(
     } else if is_during_hunts(untracked.last_served(link), votes) {
       :without_tracking
     } else if is_during_hunts(untracked_paths.get(link), votes)
-        or is_during_hunts(logged_paths.get(link), votes)
-        or is_during_hunts(logged_links.get(link), votes) {
+        or copies.any(stems => is_during_hunts(stems.get(link), votes)) {
       :with_query
     } else {
       none
@@ -256,8 +252,29 @@ spec fn was_in_use(path: Address, votes: [Hunt], site: Site) -> Bool {
   }
 }
 
-spec fn worked_with(cut: Cut, link: Address, votes: [Hunt], site: Site) -> Bool {
-  any vote in votes { is_stem_in_use(site.observed, cut, link, since: vote.began) }
+spec fn had_working_copy(
+  link: Address,
+  votes: [Hunt],
+  untracked: Site,
+  logged: Site,
+  dropped: Cut,
+) -> Bool {
+  any vote in votes {
+    is_copy_in_use(link, untracked, logged, dropped, since: vote.began)
+  }
+}
+
+// Whether an address that works, as it was logged, is the link but for its query or `dropped`.
+spec fn is_copy_in_use(
+  link: Address,
+  untracked: Site,
+  logged: Site,
+  dropped: Cut,
+  since: Moment,
+) -> Bool {
+  is_stem_in_use(logged.observed, :query, link, since)
+    or is_stem_in_use(logged.observed, dropped, link, since)
+    or is_stem_in_use(untracked.observed, dropped, link, since)
 }
 
 spec fn kept_working(link: Address, votes: [Hunt], site: Site) -> Bool {
@@ -321,6 +338,12 @@ fn decide(
   if usage is some(how) { return :could_replace(how) }
   if support * 100 < (votes.size + unclear_visitors) * quorum.min_share { return :too_unclear }
   :redirect(favorite)
+}
+
+// Returns the stems that are in use by some address that has its dropped parameters.
+fn copies_in_use(untracked: Site, logged: Site?, dropped: Cut) -> List<Map<Address, Moment>> {
+  whole = logged else return []
+  [whole.stems_in_use(:query), whole.stems_in_use(dropped), untracked.stems_in_use(dropped)]
 }
 
 // What was only served before the hunts may have gone when the link did.

@@ -29,8 +29,14 @@ fn verdicts(rows: [Text], later_answers: Str = "") -> List<Verdict> {
     site.observe(request)
   }
 
-  weigh(hunts_of(rows), site, untracked: site, logged: none, dropped: [], quorum: usual)
-    .map(finding => finding.verdict)
+  weigh(
+    hunts_of(rows),
+    site,
+    untracked: site,
+    logged: none,
+    dropped: :parameters([]),
+    quorum: usual,
+  ).map(finding => finding.verdict)
 }
 
 test "a redirect takes enough hunts, whoever else gave up" {

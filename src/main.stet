@@ -2,7 +2,7 @@
 import cli
 import io
 import system
-import ./addresses { Host, Parameter }
+import ./addresses { Cut, Host, Parameter }
 import ./findings { HuntCount, Percent, Quorum }
 import ./hunts { Hunt }
 import ./kinds { Patterns }
@@ -130,8 +130,8 @@ fn main() -> u8 {
   }
 
   quorum = Quorum { min_hunts: options.min_hunts, min_share: options.min_share }
-  links =
-    findings.weigh(found, traffic.site, traffic.untracked, traffic.logged, options.dropped, quorum)
+  dropped = Cut.parameters(options.dropped)
+  links = findings.weigh(found, traffic.site, traffic.untracked, traffic.logged, dropped, quorum)
   output = if options.csv {
     report.redirects_csv(links)
   } else {

@@ -776,6 +776,7 @@ test "a link that only fails with some dropped parameters isn't replaced" with s
     ("/old?", "250 /old?member=18&fbclid=1 200", in_use),
     ("/old?", "250 /old?id=7&fbclid=1 200; 260 /old?id=7&member=18 404", in_use),
     ("/old?id=1&", "250 /old?member=18&id=1 200", in_use),
+    ("/old?id=1&", "250 /old?id=1&member=18 200; 260 /old?id=1&member=18&fbclid=1 404", in_use),
     ("/old?id=1&", "250 /old?member=18&id=2 200", "-> /bins.pdf"),
     ("/old?", "99 /old 200; 99 /old?member=18 200", "-> /bins.pdf"),
     ("/old?", "250 /old?member=18 200; 260 /old?member=18 404", "-> /bins.pdf"),
@@ -956,6 +957,41 @@ test "with --form, it doesn't matter where a crowd's forms are sent" (
   })
 }
 
+test "dropping parameters that no address has changes nothing" (errands: Errands) with scenarios {
+  log = Crowd(errands).log
+  absent = "--drop-parameter sid --drop-parameter ID --drop-parameter i --drop-parameter 1"
+  options = each("--answer *", "--csv")
+  with_tool(() => { expect run(log, "{options} {absent}") == run(log, options) })
+}
+
+// Puts a session id, spelled in some way, in some of the log's addresses and referrers.
+fn with_stray_ids(log: Str, seed: u64) -> Text {
+  var rng = random.new(seed), words = List<Text>()
+  for word in log.split(' ') {
+    if not (word.starts_with("/") or word.starts_with("\"https:")) or rng.chance(0.3) {
+      words.push(word)
+      continue
+    }
+
+    pair = ["sid=1", "sid", "%73id=&sid=2"][rng.below(3)]
+    (path, query) = word.trim_suffix("\"").cut('?')
+    quote = if word.ends_with("\"") { "\"" } else { "" }
+    words.push("{path}?{pair}&{query else ""}&{pair}{quote}")
+  }
+
+  words.join(" ")
+}
+
+test "a dropped parameter is never printed" (errands: Errands, seed: u64) with scenarios {
+  log = with_stray_ids(Crowd(errands).log, seed)
+  options = "--drop-parameter sid --answer * --min-hunts 2 {each("--trails 9", "--csv")}"
+  with_tool(() => {
+    outcome = run(log, options)
+    expect outcome.exit_code == 0 and not outcome.stdout.contains("sid")
+    expect run(shuffled(log, seed), options) == outcome
+  })
+}
+
 type Second = Int where 0 <= it < 86400
 data Refusal { spot: Spot, second: Second, is_head: Bool, asks_for_sign_in: Bool }
 
@@ -1039,6 +1075,8 @@ test "printed redirects do no harm, and their trails lead where they say" (
       expect not redirects.any(other => other[0] == to or other[0] == to.cut('?').0)
       expect not crowd.was_in_use_untracked(from, from)
       expect not crowd.was_in_use_untracked("{from}?id=1", from)
+      expect not crowd.was_in_use_in_a_session(from, from)
+      expect crowd.in_session(none).latest_status(to) is not some(403 | 404 | 410)
     }
 
     report = run(log, advice.options()).stdout
