@@ -50,9 +50,27 @@ pub Parameter is FromText {
 }
 
 pub fn Address.without(self, dropped: [Parameter]) -> Address {
+  claim result.without_query() == @without_query()
+  claim pairs_in(result) == pairs_in(self).filter(pair => not is_named_by(pair, dropped))
+  claim is_free_of(result, dropped)
+  claim if is_free_of(self, dropped) { result == self }
+
   (path, some(query)) = Text(self).cut('?') else return self
   kept = query.split('&').filter(pair => not dropped.has(Parameter(pair.cut('=').0)))
   if kept.is_empty() { Address(path) } else { Address("{path}?{kept.join("&")}") }
+}
+
+pub spec fn is_free_of(address: Address, names: [Parameter]) -> Bool {
+  every pair in pairs_in(address) { not is_named_by(pair, names) }
+}
+
+spec fn pairs_in(address: Address) -> [[u8]] {
+  query = Text(address).bytes.cut('?').1 else return []
+  query.parts('&')
+}
+
+spec fn is_named_by(pair: [u8], names: [Parameter]) -> Bool {
+  any name in names { Text(name).bytes == pair.cut('=').0 }
 }
 
 // A part of an address. What's left without it is the address's stem.

@@ -147,9 +147,7 @@ pub fn weigh(
   }
 
   paths = destination_paths(all_hunts)
-  paths_in_use = site.stems_in_use(:query)
-  untracked_paths = untracked.stems_in_use(:query)
-  copies = copies_in_use(untracked, logged, dropped)
+  in_use = InUse(site, untracked, logged, dropped)
   var findings = List<Finding>()
   for link, hunts in all_hunts.group_by(hunt => hunt.link) {
     invariant findings.all_distinct(finding => finding.link)
@@ -161,17 +159,7 @@ pub fn weigh(
 
     votes = votes_in(hunts)
     unclear_visitors = count_unclear_visitors(hunts)
-    usage: Usage? = if is_during_hunts(paths_in_use.get(link), votes) {
-      :with_query
-    } else if is_during_hunts(untracked.last_served(link), votes) {
-      :without_tracking
-    } else if is_during_hunts(untracked_paths.get(link), votes)
-        or copies.any(stems => is_during_hunts(stems.get(link), votes)) {
-      :with_query
-    } else {
-      none
-    }
-
+    usage = usage_of(link, votes, untracked, in_use)
     findings.push(Finding {
       link,
       verdict: decide(link, votes, unclear_visitors, site, logged, paths, usage, quorum),
@@ -340,10 +328,49 @@ fn decide(
   :redirect(favorite)
 }
 
-// Returns the stems that are in use by some address that has its dropped parameters.
-fn copies_in_use(untracked: Site, logged: Site?, dropped: Cut) -> List<Map<Address, Moment>> {
-  whole = logged else return []
-  [whole.stems_in_use(:query), whole.stems_in_use(dropped), untracked.stems_in_use(dropped)]
+// The stems of the addresses that work, each with when one of them was last served.
+type InUse {
+  paths: Map<Address, Moment>,
+  untracked_paths: Map<Address, Moment>,
+  copies: List<Map<Address, Moment>>,  // These go by addresses with their dropped parameters.
+}
+
+fn InUse.new(site: Site, untracked: Site, logged: Site?, dropped: Cut) -> InUse {
+  claim every link: Address {
+    every votes: List<Hunt> {
+      is_during_hunts(result.paths.get(link), votes) == was_in_use(link, votes, site)
+        and is_during_hunts(result.untracked_paths.get(link), votes)
+          == was_in_use(link, votes, untracked)
+        and result.has_copy(link, votes)
+          == (logged is some(whole) and had_working_copy(link, votes, untracked, whole, dropped))
+    }
+  }
+
+  var copies = List<Map<Address, Moment>>()
+  if logged is some(whole) {
+    copies = [
+      whole.stems_in_use(:query),
+      whole.stems_in_use(dropped),
+      untracked.stems_in_use(dropped),
+    ]
+  }
+
+  InUse {
+    paths: site.stems_in_use(:query),
+    untracked_paths: untracked.stems_in_use(:query),
+    copies,
+  }
+}
+
+fn InUse.has_copy(self, link: Address, votes: [Hunt]) -> Bool {
+  @copies.any(stems => is_during_hunts(stems.get(link), votes))
+}
+
+fn usage_of(link: Address, votes: [Hunt], untracked: Site, in_use: InUse) -> Usage? {
+  if is_during_hunts(in_use.paths.get(link), votes) { return :with_query }
+  if is_during_hunts(untracked.last_served(link), votes) { return :without_tracking }
+  if is_during_hunts(in_use.untracked_paths.get(link), votes) { return :with_query }
+  if in_use.has_copy(link, votes) { :with_query } else { none }
 }
 
 // What was only served before the hunts may have gone when the link did.

@@ -2,7 +2,7 @@
 //
 //   v81 - - [04/Jan/2027:09:00:00 +1100] "GET /bins HTTP/1.1" 404 512 "REFERRER" "BROWSER"
 import zone
-import ./addresses { Address, Host, Parameter }
+import ./addresses { Address, Host, Parameter, is_free_of }
 import ./kinds { Kind, Patterns }
 
 pub type Method = get | head | post
@@ -53,6 +53,11 @@ pub fn Request.as_logged(self) -> Request {
 // Returns none for a sound line that isn't about a page, such as an OPTIONS request or a connection
 // that sent nothing. Fields after the browser's name are ignored.
 pub fn parse(line: [u8], hosts: [Host], patterns: Patterns, dropped: [Parameter] = []) -> Entry? {
+  claim if succeeds and result is some(entry) {
+    is_free_of(entry.request.address, dropped)
+      and if entry.request.referrer is some(page) { is_free_of(page, dropped) }
+  }
+
   (visitor, some(after_visitor)) = line.cut(' ') else fail Damage.bad_layout
   (_, some(from_time)) = after_visitor.cut('[') else fail Damage.bad_layout
   (time_field, some(after_time)) = from_time.cut(']') else fail Damage.bad_layout

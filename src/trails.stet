@@ -130,7 +130,9 @@ fn follow(
 
     if request.time - last_step > longest_pause { break }
     if at < start and way_in.own_pages.has(request.address) { continue }
-    if at >= start {
+    if at == start {
+      places[at] = :dead_link
+    } else if at > start {
       places[at] = tabs.place_of(request, way_in, may_go_back: at > back_after)
     }
 
