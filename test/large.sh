@@ -73,6 +73,25 @@ redirects_for 'for (v = 0; v < 3; v++) {
 }' --answer '*' --not-answer /submit
 [ "$(grep -c ',/51,3,3$' out)" = 50 ]
 
+# Each of 200,000 visitors has a session id in every address, and an older session in another tab.
+redirects_for 'for (v = 0; v < 200000; v++) {
+  t = v % 80000; n = v % 1000; id = "?sid=" v
+  request(v, t, "/old/" n "?member=" v, 404, "")
+  request(v, t + 5, "/pets" id, 200, "/old/" n "?member=" v)
+  request(v, t + 10, "/rates.pdf", 200, "/pets?sid=older")
+  request(v, t + 15, "/new/" n id, 200, "/pets" id)
+  request(v, t + 20, "/submit", 200, "/new/" n id)
+}' --drop-parameter sid --drop-parameter member
+[ "$(grep -c '^/old/\([0-9]*\),/new/\1,200,200$' out)" = 1000 ]
+
+# Three visitors each meet 50 dead links, and then load one page with 20,000 different tokens.
+redirects_for 'for (v = 0; v < 3; v++) {
+  for (n = 1; n <= 51; n++) request(v, n, "/" n "?t=0", n <= 50 ? 404 : 200, "/" (n - 1) "?t=0")
+  for (n = 1; n <= 20000; n++) request(v, 60 + n, "/51?t=" n, 200, "/51?t=" (n - 1))
+  request(v, 20070, "/end.pdf?t=1", 200, "/51?t=20000")
+}' --drop-parameter t
+[ "$(grep -c ',/end\.pdf,3,3$' out)" = 50 ]
+
 # A scanner tries 200,000 missing pages.
 redirects_for 'for (n = 0; n < 200000; n++) request(0, n / 10, "/" n, 404, "/")'
 [ "$(grep -c . out)" = 1 ]
