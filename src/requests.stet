@@ -21,7 +21,7 @@ pub data Request {
 // A request's addresses with the parameters that --drop-parameter names. They're never printed.
 pub data Logged { address: Address, referrer: Address? }
 
-pub type Status = Int where 0 <= it <= 999
+pub type Status = u16 where it <= 999
 
 pub data Entry {
   visitor: Text,
