@@ -26,7 +26,8 @@ where side branches are set in from the way to the success:
 
 Logs are in the combined format of Apache and nginx, uncompressed, in any order. They may overlap,
 if they're given as separate files. The first field can be any id that's stable for a visitor, and
-referrers have to include their paths. A million page requests take about 2 seconds and 500 MB.
+referrers have to include their paths. A million page requests take about 2 seconds and 500 MB,
+or 800 MB if every address has a session id.
 
 | Option | Default | Meaning |
 |-|-|-|
@@ -39,8 +40,9 @@ referrers have to include their paths. A million page requests take about 2 seco
 | `--form PATTERN` | | Paths that forms are sent to, such as `'/api/forms/*'`. Without it, a form that's sent to `/api/` is missed, and a later download can count. A POST to such a path is judged as any form is, whatever its name or extension. `--ignore` and `--search` outrank it. |
 | `--answer PATTERN` | | Pages that are answers in themselves, such as `'/leisure/*'`. |
 | `--not-answer PATTERN` | | Pages, files and forms that nobody was hunting for, such as `/login`. It outranks `--answer`, `--download` and `--form`. |
+| `--drop-parameter NAME` | | A query parameter to leave out of addresses, such as `sid`. |
 
-Each option that takes a pattern can be repeated.
+Each option that takes a pattern or a name can be repeated.
 
 It exits with 0, with 1 if it had to leave out damaged lines, with 2 for a wrong option, a log that
 can't be read or referrers that seem cut, and with 3 if the report couldn't be written.
@@ -96,10 +98,30 @@ with `--ignore`, those requests stay on the trail, and the hunt carries on throu
 **A log can't tell reading a page from giving up on it,** nor which of the hunt's tabs was read last.
 So name answers narrowly, or list menus under `--not-answer`.
 
+## Leaving out session ids
+
+    tmp/deadlink --site council.example --drop-parameter sid --drop-parameter member sample/access.log
+
+The named parameters are left out of dead links, destinations and trails, as `utm_source` always is.
+So hunts for `/old?member=17` and `/old?member=18` add up, and so do votes for `/dogs?sid=a1` and
+`/dogs?sid=b2`. NAME is a parameter's whole name, in its own case, with no wildcards. Paths stay as they
+are, even with `;sid=a1` in them, and a dropped parameter doesn't make a request a search.
+
+The parameters are still used to keep other tabs off a trail, and to hold back a redirect. There's none
+to `/bins.pdf` if it was missing or refused when it was last asked for without its token. And there's
+none from `/old` if it, or some `/old?member=…`, works and was served since the first counted hunt began.
+
+**If nobody has asked for a destination without the parameter, it's taken to work that way.** So try such
+a redirect before you use it, and don't drop a parameter that chooses the page.
+
 ## What's proved
 
-The proofs begin with requests that have been read and put in order, and end at the findings.
+Apart from the first below, the proofs begin with requests that have been read and put in order, and end
+at the findings. An address there is without its dropped parameters, unless a line says otherwise.
 
+- Once a line is read, neither its address nor its referrer has a parameter that `--drop-parameter` names.
+  Dropping keeps the path and the other parameters in their order, and leaves an address with none alone.
+  Undoing needless escapes is only tested.
 - Every proposed redirect has at least `--min-hunts` hunts by different visitor ids that ended at its
   destination, and they are at least `--min-share` of the visitors whose hunts for that link succeeded.
   Each of those visitors counts once, for their latest download or completed form or, if they have none,
@@ -117,7 +139,10 @@ The proofs begin with requests that have been read and put in order, and end at 
   address, or one works and was served since the first of the counted hunts began.
 - Nor does it get one if, by just the requests with no tracking parameter, it or such an address works
   and was served since then. Spotting those parameters is only tested.
-- Every dead link in a person's visit starts a hunt, and each hunted link has one finding. A link that's
+- With the dropped parameters kept, no redirect's destination is missing or restricted. Nor does a link get
+  a redirect if it works with some of them, and was served that way since the first counted hunt began.
+  That the logged addresses are kept for this is only tested.
+ visit starts a hunt, and each hunted link has one finding. A link that's
   still missing is marked as divided exactly when some hunt succeeded and no destination has `--min-share`.
   It does get its redirect if enough visitors agree on a working address, unless a rule above
   holds it back.
@@ -150,6 +175,8 @@ The proofs begin with requests that have been read and put in order, and end at 
   carries on through what `--not-answer` matches, including the path that a form is sent to.
 - Telling a back step from a tab that's still on a page before the dead link, or is opened from one
   afterward. The two can look the same in a log, and such a tab's clicks can count as the hunt's.
+- That a tab stays off the trail when only a dropped parameter shows that it's unrelated.
+- That no dropped parameter is printed, and that naming one that the logs don't have changes nothing.
 - Passing the options and hunts from one stage to the next, and writing the report and the CSV. Drawn
   crowds go from shuffled log lines to both, which are compared with a plain model and the rules.
 
