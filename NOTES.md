@@ -124,4 +124,5 @@ Redirects
   none from `/old` if it, or any one `/old?member=…`, works and was served since the first counted hunt began.
 - The reason "it works without tracking parameters" covers dropped parameters too.
 - A link is given one reason for having no redirect. Reasons that go by just the requests with no
-  tracking parameter come after the others, and too many unclear visitors comes last.
+  tracking parameter come after the others, then that it works with a dropped parameter, and too many
+  unclear visitors comes last.
