@@ -116,52 +116,71 @@ a redirect before you use it, and don't drop a parameter that chooses the page.
 
 ## What's proved
 
-Apart from the first below, the proofs begin with requests that have been read and put in order, and end
-at the findings. An address there is without its dropped parameters, unless a line says otherwise.
+Apart from the first rule below, the proofs begin with requests that have been read and sorted into visits,
+and end before the report is written. They have two gaps in common:
+
+- They take an address as the program spells it, without repeated slashes, tracking parameters or dropped
+  parameters. So a 404 for `//bins` counts as one for `/bins`, even if the server tells them apart.
+- They count the hunts that were found to be successful or unclear. Finding those is only tested, and a
+  visitor whose success is missed doesn't count against a redirect.
+
+Reading the logs:
 
 - Once a line is read, neither its address nor its referrer has a parameter that `--drop-parameter` names.
-  Dropping keeps the path and the other parameters in their order, and leaves an address with none alone.
-  Undoing needless escapes is only tested.
-- Every proposed redirect has at least `--min-hunts` hunts by different visitor ids that ended at its
-  destination, and they are at least `--min-share` of the visitors whose hunts for that link succeeded.
-  Each of those visitors counts once, for their latest download or completed form or, if they have none,
-  their latest reading.
+  Dropping keeps the path, and the other parameters in their order. Undoing needless escapes is only tested.
+- A named robot's 401 or 403 has no effect on the findings. Recognizing a robot's name is only tested.
+
+Enough visitors agree:
+
+- Every proposed redirect has at least `--min-hunts` different visitor ids whose hunts ended at its
+  destination. They are at least `--min-share` of the visitors whose hunts for that link succeeded.
 - It would keep that share had every unclear visitor wanted something else.
+- Each visitor counts once, for their latest download or completed form or, if they have none, their
+  latest reading.
+
+Redirects are safe, as far as the logs show:
+
 - Every proposed redirect leads from a missing address to a working one, whatever order the requests
   came in. Missing means that it answered 404 or 410, and wasn't later served, redirected or
-  restricted. Working means that it was served later than every 404, 410, 401 and 403, and wasn't
-  redirected in a later second. Only GET and HEAD count, from anyone, robots included.
-- A named robot's 401 or 403 is left out of that, and of all else that the findings are made from.
-  Recognizing a robot's name is only tested.
-- No proposed redirect leads to the start of another, so there's no loop. That still holds with the
-  destination's query cut off, though the cutting itself is only tested.
-- A link gets no redirect while its own path is in use with a query: if a hunt ended at such an
-  address, or one works and was served since the first of the counted hunts began.
-- Nor does it get one if, by just the requests with no tracking parameter, it or such an address works
-  and was served since then. Spotting those parameters is only tested.
-- With the dropped parameters kept, no redirect's destination is missing or restricted. Nor does a link get
-  a redirect if it works with some of them, and was served that way since the first counted hunt began.
-  That the logged addresses are kept for this is only tested.
- visit starts a hunt, and each hunted link has one finding. A link that's
-  still missing is marked as divided exactly when some hunt succeeded and no destination has `--min-share`.
-  It does get its redirect if enough visitors agree on a working address, unless a rule above
-  holds it back.
+  restricted (401 or 403). Working means that it was served later than every 404, 410, 401 and 403, and
+  wasn't redirected in a later second. Only GET and HEAD count, from anyone, robots included.
+- No proposed redirect leads to the start of another, so they form no loop among themselves. That still
+  holds with the destination's query cut off, though the cutting itself is only tested.
+- `/form` gets no redirect if a hunt ended at some `/form?…`.
+- Nor does it if it, or some `/form?…`, works and was served since the first counted hunt began. That holds
+  by all requests, by just those with no tracking parameter, and for each address as it was logged, such as
+  `/form?member=17`.
+- No redirect goes to an address that's missing or restricted by just the requests that had none of the
+  dropped parameters. A refused request that still had one of them doesn't count here. Nor does a redirect
+  of the site's own, even one that leads back to the dead link.
+- For those last two rules, spotting tracking parameters and keeping the logged addresses are only tested.
+
+No link is passed over:
+
+- Every dead link in a person's visit has a hunt, and appears once in the findings.
+- A link that's still missing is marked as divided exactly when some hunt succeeded and no destination
+  has `--min-share`.
+- It does get its redirect if enough visitors agree on a working address, unless a rule above holds it back.
+
+What counts as a success:
+
+- A hunt's success is a served download, an accepted form or a served page that came after its dead link.
+  Its destination was served by a GET, and isn't the page that held the dead link.
 - Nothing that `--not-answer` matches is a destination. A page is read only if `--answer` matches it,
-  it isn't `/`, and the visit hadn't asked for it or come from it by the dead link. Matching a pattern
+  it isn't `/`, and the visit hadn't asked for it or come from it before the dead link. Matching a pattern
   is only tested.
 - Given a trail, `--answer` can only change its ending from giving up to a reading. That the same hunts
   begin with and without it is only tested.
-- A hunt's success is a served download, an accepted form or a served page that came after its dead link.
-  Its destination was served to that hunt by a GET, and isn't the page that held the dead link.
-- That success is never a request from an unrelated tab, even one that shows the same pages as the
-  hunt, or the pages that led to the dead link. A tab is unrelated if it never loads the dead link,
-  and none of its clicks led there. It may have been opened before the dead link from anywhere, or
-  after it from outside the site or from another unrelated tab. This proof leaves out:
-  - A tab that comes from outside the site, after the dead link, to the very page where the log's
-    way to the dead link began. That looks just like the Back button, and can count as the hunt's.
-  - A page that's open without having been loaded in that visit, as it came from the cache or was left
-    open through a pause longer than `--pause`. If the hunt and another tab show one page, and either
-    copy is like that, the other tab's clicks can count as the hunt's.
+- Neither the success nor that GET is ever a request from an unrelated tab, even one that shows the same
+  pages as the hunt, or the pages that led to the dead link. A tab is unrelated if it never loads the dead
+  link, and none of its clicks led there. It may have been opened before the dead link from anywhere, or
+  after it from outside the site or from another unrelated tab. The proof leaves out these cases, in which
+  another tab's clicks can count as the hunt's:
+  - After the dead link, a tab comes from outside the site to the very page where the way to the dead
+    link began. That looks just like the Back button.
+  - The hunt and another tab show one page, and one of them didn't load it in that visit, as it came from
+    the cache or was left open through a pause longer than `--pause`.
+  - A referrer names another page than the one that was clicked, as when it's cut to the host.
 
 ## What's only tested
 
