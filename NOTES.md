@@ -1,9 +1,7 @@
 # Notes
 
 ## Open questions
-- **Should a destination have to be seen working without its dropped parameters?** The ticket wants
-  `/old -> /dogs` from a log that only has `/dogs?sid=…`, so it needn't. A file that needs its token can
-  then be proposed, unless the logs show it being refused without one.
+None.
 
 ## Rules that must always hold
 1. A redirect is proposed only when enough separate hunts agree on its destination.
@@ -122,6 +120,8 @@ Redirects
   `/bins.pdf` missing. But a redirect also has to be safe with those parameters kept. So there's none to
   `/bins.pdf` if its latest answer without them was 404, 410, 401 or 403, however long ago. And there's
   none from `/old` if it, or any one `/old?member=…`, works and was served since the first counted hunt began.
+- A destination needn't have been seen working without its dropped parameters. So a file that needs its
+  token can be proposed, unless the logs show it being refused without one.
 - The reason "it works without tracking parameters" covers dropped parameters too.
 - A link is given one reason for having no redirect. Reasons that go by just the requests with no
   tracking parameter come after the others, then that it works with a dropped parameter, and too many
