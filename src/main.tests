@@ -797,6 +797,38 @@ test "another session's download or reading is no success" with scenarios {
   })
 }
 
+test "a double click doesn't lose a completed form" with scenarios {
+  extra = each(
+    "",
+    "60 POST /dogs 499 /dogs",
+    "60 POST /dogs 308 /dogs",
+    "10 /dogs 499 /old",
+    "60 /dogs?sid=ID 200 /dogs",
+  )
+  log = sessions(
+    "a b c",
+    "0 /old 404; 10 /dogs 200 /old; {extra}; 61 POST /dogs 302 /dogs; 62 /thanks 200 /dogs;"
+      + "70 /privacy.pdf 200 /thanks",
+  )
+  with_tool(() => {
+    expect run(log, "--csv --drop-parameter sid")
+      == CommandResult { stdout: csv_header + "/old,/dogs,3,3\n" }
+  })
+}
+
+test "a double click doesn't lose a reading, or make a script's POST a form" with scenarios {
+  log = visitors("a b c", "0 /old-pool 404; 10 /pool 200 /old-pool; 10 /pool 499 /old-pool")
+    + visitors(
+      "x y z",
+      "0 /old-bins 404; 10 /waste 200 /old-bins; 11 POST /waste 499 /waste;"
+        + "12 POST /waste 200 /waste; 30 /bins.pdf 200 /waste",
+    )
+  with_tool(() => {
+    expect run(log, "--csv --answer /pool")
+      == CommandResult { stdout: csv_header + "/old-bins,/bins.pdf,3,3\n/old-pool,/pool,3,3\n" }
+  })
+}
+
 test "a damaged line is reported, and the rest is still used" with scenarios {
   with_tool(() => {
     write_file("log", "\nrubbish\n" + three_visitors(calendar_hunt))
