@@ -1,6 +1,7 @@
 import random
 import ./browser { Browser, Fetch, Move }
-import ./samples { requests_of }
+import ./ordering
+import ./samples { requests_of, session_id }
 
 fn hunts_of(rows: Str, patterns: Patterns = Patterns {}) -> List<Hunt> {
   hunts_in(Visit { visitor: "ann", requests: requests_of(rows) }, 30m, patterns)
@@ -214,6 +215,56 @@ test "an unclear hunt and a surrender at a form read nothing" {
     == [:unclear]
   expect outcomes("0 /old 404 /dogs; 30 POST /dogs 303 /dogs; 31 /thanks 200 /dogs", any_page)
     == [:gave_up]
+}
+
+// In each story, the visitor has /dogs open from second 10.
+table Story  | rows: Str {
+  form       | "0 /old 404; 10 /dogs 200 /old; 30 POST /dogs 302 /dogs"
+  sent_away  | "0 /old 404; 10 /dogs 200 /old; 30 POST /send 200 /dogs"
+  second_try | "0 /old 404; 10 /dogs 200 /old; 20 POST /send 422 /dogs; 30 POST /send 302 /send"
+  script     | "0 /old 404; 10 /dogs 200 /old; 12 POST /dogs 200 /dogs"
+  error_page | "0 /old 404; 10 /dogs 500 /old; 30 POST /send 200 /dogs"
+  surrender  | "0 /dogs 200; 5 /old 404 /dogs; 30 POST /dogs 302 /dogs"
+}
+
+// A request that leaves the visitor on the page that they had.
+table Stray     | row: Str {
+  canceled_get  | "PAGE 499 PAGE"
+  empty_get     | "PAGE 204 PAGE"
+  moved_get     | "PAGE 302 PAGE"
+  canceled_post | "POST PAGE 499 PAGE"
+  empty_post    | "POST PAGE 204 PAGE"
+  resent_post   | "POST PAGE 307 PAGE"
+  moved_post    | "POST PAGE 308 PAGE"
+  own_get       | "PAGE?sid=1 200 PAGE"
+  own_error     | "PAGE?sid=2 500 PAGE"
+}
+
+type StraySecond = Int where 10 <= it <= 40
+
+fn outcomes_when_sorted(rows: Str, patterns: Patterns = Patterns {}) -> List<Outcome> {
+  var requests = requests_of(rows, session_id)
+  ordering.sort(edit requests)
+  hunts_in(Visit { visitor: "ann", requests }, 30m, patterns).map(hunt => hunt.outcome)
+}
+
+test "requests that load no page never change whether a form was completed" (
+  strays: List<(StraySecond, Stray)>,
+) {
+  story = each(Story.all)
+  rows = "{story.rows}; 40 /privacy.pdf 200 /dogs;"
+  extra = strays.map(((second, stray)) => {
+    page = if story == :second_try and second > 20 { "/send" } else { "/dogs" }
+    "{second} {stray.row.replace("PAGE", page)}"
+  })
+
+  expect outcomes_when_sorted(rows + extra.join(";")) == outcomes_when_sorted(rows)
+}
+
+test "canceled requests for the last page never lose a reading" (seconds: List<StraySecond>) {
+  extra = seconds.map(second => "{second} /dogs 499 /old").join(";")
+  expect outcomes_when_sorted("0 /old 404; 10 /dogs 200 /old; {extra}", any_page)
+    == [:read_page("/dogs")]
 }
 
 // A model of a browser, which knows what a log doesn't: the tab that each request is from.
