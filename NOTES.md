@@ -66,6 +66,8 @@ Hunts
 - A form is completed by a POST that's answered with 200, 201, 302 or 303, at least 3 seconds after
   its page loaded. Search boxes, and forms on error pages or among search results, don't count. A POST
   is taken for a search box if any search follows it in under 3 seconds.
+- A request that's redirected, or answered with 204 or 499, loads no page. Nor does a page's GET of itself
+  with other dropped parameters, except for the clicks whose referrer has those parameters.
 - A completed form leads to the page that first showed it, even if a refused try came back at another
   address, or the form answered with a file.
 - If `--not-answer` matches only a middle step of a form, and that step is accepted, the next is a new
@@ -82,6 +84,7 @@ Readings
 - Only one request can be a hunt's reading: the last on its trail, passing over redirected GETs, and
   POSTs that aren't searches. If that's an error, or something that `--not-answer` matches, it gives up.
 - There, a POST is a search only by its own address. A search in another tab doesn't make it one.
+- A 499 is passed over too, as half of a double click, if the request before it was for the same page.
 - `/` is never read, but `/?page=2` can be. And `/pool?day=2` can be, though `/pool` came before the hunt.
 - A reading's trail ends at its page, so the requests that were passed over aren't drawn.
 

@@ -1,6 +1,7 @@
 // Follows each trail from its dead link to a download, a completed form, a reading or surrender.
 import ./addresses { Address, home_page }
 import ./kinds { Patterns, is_named }
+import ./loads { Loads, are_loads_of, loads_in }
 import ./requests { Request }
 import ./traffic { Visit }
 import ./trails { Place, reaction_time }
@@ -118,6 +119,8 @@ pub fn hunts_in(visit: Visit, longest_pause: Duration, patterns: Patterns) -> Li
     if hunt.outcome is :read_page(page) { is_named(page, patterns.answer) and page != Address("/") }
   }
 
+  if not visit.requests.any(request => request.is_missing()) { return [] }
+  loads = loads_in(visit.requests)
   var hunts = List<Hunt>(), hunted_until = Map<Address, Size>()
   for start, dead in visit.requests {
     if dead.method != :get or not dead.is_missing() { continue }
@@ -125,7 +128,7 @@ pub fn hunts_in(visit: Visit, longest_pause: Duration, patterns: Patterns) -> Li
     // Trying the link again is part of the hunt that's under way.
     if hunted_until.get(dead.address) is some(previous_end) and start <= previous_end { continue }
     places = trails.rebuild(visit.requests, start, longest_pause)
-    (end, outcome) = ending(visit.requests, places, start, patterns)
+    (end, outcome) = ending(visit.requests, loads, places, start, patterns)
     hunted_until[dead.address] = end
 
     var hunt = Hunt { link: dead.address, visitor: visit.visitor, began: dead.time, outcome }
@@ -140,8 +143,15 @@ pub fn hunts_in(visit: Visit, longest_pause: Duration, patterns: Patterns) -> Li
 }
 
 // Returns the position of the hunt's last request, and how it ended.
-fn ending(visit: [Request], places: [Place], start: Size, patterns: Patterns) -> (Size, Outcome) {
+fn ending(
+  visit: [Request],
+  loads: Loads,
+  places: [Place],
+  start: Size,
+  patterns: Patterns,
+) -> (Size, Outcome) {
   require start < visit.size and places.size == visit.size
+  proved require are_loads_of(loads, visit)
   claim result.0 < visit.size and places[result.0].is_on_trail()
   claim if result.1 is :downloaded(to) | :completed_form(to) | :read_page(to) {
     to != visit[start].referrer and not is_named(to, patterns.not_answer)
@@ -158,7 +168,9 @@ fn ending(visit: [Request], places: [Place], start: Size, patterns: Patterns) ->
         places[shown].is_on_trail() and serves(visit[shown], result.1)
       })
 
-  if first_download_or_form(visit, places, start, patterns.not_answer) is some(end) { return end }
+  if first_download_or_form(visit, loads, places, start, patterns.not_answer) is some(end) {
+    return end
+  }
 
   last = places.find_last_where(place => place.is_on_trail())
     else panic("the dead link is on its own trail")
@@ -184,14 +196,16 @@ pub fn answers_only_add_readings(
 
   claim result
 
-  without = ending(visit, places, start, Patterns { ..patterns, answer: [] })
-  with_answers = ending(visit, places, start, patterns)
+  loads = loads_in(visit)
+  without = ending(visit, loads, places, start, Patterns { ..patterns, answer: [] })
+  with_answers = ending(visit, loads, places, start, patterns)
   with_answers == without or (without.1 is :gave_up and with_answers.1 is :read_page(_))
 }
 
 // Returns none if no download or completed form ends the hunt.
 fn first_download_or_form(
   visit: [Request],
+  loads: Loads,
   places: [Place],
   start: Size,
   not_answers: [Text],
@@ -199,25 +213,26 @@ fn first_download_or_form(
   require start < visit.size and places.size == visit.size
 
   dead = visit[start]
-  var forms = Map<Address, Address>(), next_search = 0
+  var forms = Forms(), next_search = 0
   if dead.referrer is some(holder)
-      and may_be_form(holder, visit[..start])
-      and not is_named(first_page_of(holder, visit[..start]), not_answers) {
-    forms[holder] = holder
+      and may_be_form(visit, loads[start])
+      and not is_named(first_page_of(visit, loads, start) else holder, not_answers) {
+    forms[(holder, loads[start])] = holder
   }
 
   for at, request in visit {
-    invariant every page, form in forms {
-      (page == form
-          or any sent in 0..at { visit[sent].address == page and sends(visit, sent, form) })
+    invariant every shown_at, form in forms {
+      (shown_at.0 == form or any sent in 0..at {
+        visit[sent].address == shown_at.0 and sends(visit, sent, form)
+      })
         and (form == dead.referrer or any shown in 0..at {
           places[shown].is_on_trail() and serves(visit[shown], :completed_form(form))
         })
     }
 
     if not places[at].is_on_trail() { continue }
-    sent_form = form_sent_by(request, forms, not_answers)
-    if shows_page(request) { note_page(edit forms, request, sent_form) }
+    sent_form = form_sent_by(request, loads[at], forms, not_answers)
+    if form_shown_by(request, sent_form) is some(shown) { forms[(request.address, at)] = shown }
     if places[at] is not :click(_) | :back_and_click { continue }
     if is_download(request) and request.address != dead.referrer {
       if is_named(request.address, not_answers) { continue }
@@ -235,7 +250,7 @@ fn first_download_or_form(
     }
 
     // A form that's sent as soon as its page loads was sent by a script.
-    if places[at] is :click(from) and request.time - visit[from].time < reaction_time { continue }
+    if loads[at] is some(load) and request.time - visit[load].time < reaction_time { continue }
 
     // The dead link was on a form, which the visitor finished without it.
     if form == dead.referrer { return (at, :gave_up) }
@@ -247,6 +262,7 @@ fn first_download_or_form(
 
 // The position of the last thing on the trail that the visitor went to look at.
 fn last_view(visit: [Request], places: [Place]) -> Size? {
+  var canceled: Address? = none
   for at, request in reverse visit {
     is_view = if request.method == :post {
       request.kind == :search
@@ -254,7 +270,12 @@ fn last_view(visit: [Request], places: [Place]) -> Size? {
       not request.is_redirect()
     }
 
-    if is_view and places[at].is_on_trail() { return at }
+    if not is_view or not places[at].is_on_trail() { continue }
+
+    // A canceled request is only passed over as half of a double click.
+    if canceled is some(page) and page != request.address { return none }
+    if not request.is_canceled() { return at }
+    canceled = request.address
   }
 
   none
@@ -281,46 +302,41 @@ fn is_accepted(post: Request) -> Bool {
   post.kind != :search and post.status is 200 | 201 | 302 | 303
 }
 
-// `forms` has the trail's pages whose forms count, each with the address that shows its form to
-// anyone. The two differ when a refused form comes back at the address that it was posted to.
-fn form_sent_by(request: Request, forms: Map<Address, Address>, not_answers: [Text]) -> Address? {
+// The trail's pages whose forms count, by their address and the request that loaded them. Each has
+// the address that shows its form to anyone, which differs when a refused form comes back at the
+// address that it was posted to.
+type Forms = Map<(Address, Size?), Address>
+
+fn form_sent_by(request: Request, load: Size?, forms: Forms, not_answers: [Text]) -> Address? {
   if request.method != :post { return none }
 
   // Once a sign-in box is accepted, neither it nor a form in its answer counts for the box's page.
   if is_accepted(request) and is_named(request.address, not_answers) { return none }
-  forms.get(try request.referrer)
+  forms.get((try request.referrer, load))
 }
 
-fn note_page(edit forms: Map<Address, Address>, request: Request, sent_form: Address?) {
-  form = if request.method == :get { request.address } else { sent_form }
-  if form is some(address) and not only_takes_feedback(request) {
-    forms[request.address] = address
-  } else {
-    _ = forms.swap_remove(request.address)
-  }
+fn form_shown_by(request: Request, sent_form: Address?) -> Address? {
+  if only_takes_feedback(request) { return none }
+  if request.method == :get { request.address } else { sent_form }
 }
 
 // A page that came from the cache is taken to be an ordinary one.
-fn may_be_form(page: Address, earlier: [Request]) -> Bool {
-  load =
-    earlier.last_where(request => request.address == page and shows_page(request)) else return true
-  not only_takes_feedback(load)
+fn may_be_form(visit: [Request], load: Size?) -> Bool {
+  not only_takes_feedback(visit[load else return true])
 }
 
-// The page that first showed the form that's now at this address, before any refused tries.
-fn first_page_of(form: Address, earlier: [Request]) -> Address {
-  var page = form
-  for request in reverse earlier {
-    if request.address != page or not shows_page(request) { continue }
-    if request.method != :post or is_accepted(request) { break }
-    page = request.referrer else break
+// The page that first showed the form where this click was made, before any refused tries.
+fn first_page_of(visit: [Request], loads: Loads, click: Size) -> Address? {
+  var at = click
+  while loads[at] is some(load)
+      and visit[load].method == :post
+      and not is_accepted(visit[load])
+      and visit[load].referrer is not none {
+    at = load
   }
 
-  page
+  visit[at].referrer
 }
-
-// After a redirect or a 204, the browser has nothing to show at the request's address.
-fn shows_page(request: Request) -> Bool { not request.is_redirect() and request.status != 204 }
 
 // Whether this is an error page or search results. A POST's other errors may just refuse a form.
 fn only_takes_feedback(load: Request) -> Bool {

@@ -184,6 +184,7 @@ test "earlier pages aren't tried if the last can't be read" {
     "POST /search 302",
     "/gym 500",
     "/gym 204",
+    "/gym 499",
     "/old 404",
     "/old 200",
     "/no/sitemap 200",
@@ -215,6 +216,16 @@ test "an unclear hunt and a surrender at a form read nothing" {
     == [:unclear]
   expect outcomes("0 /old 404 /dogs; 30 POST /dogs 303 /dogs; 31 /thanks 200 /dogs", any_page)
     == [:gave_up]
+}
+
+test "a page that asks for its own copy has loaded it, if a click names that copy" {
+  rows = each(
+    "60 /dogs?sid=1 200 /dogs; 61 POST /stats 200 /dogs?sid=1",
+    "20 /dogs?sid=1 500 /dogs; 61 POST /feedback 200 /dogs?sid=1",
+    "20 /dogs?sid=1 200 /dogs; 60 /dogs 200 /old; 61 POST /stats 200 /dogs?sid=1",
+    "60 /dogs 200 /dogs; 61 POST /stats 200 /dogs",
+  )
+  expect outcomes_when_sorted("0 /old 404; 10 /dogs 200 /old; {rows}") == [:gave_up]
 }
 
 // In each story, the visitor has /dogs open from second 10.

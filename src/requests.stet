@@ -44,6 +44,9 @@ pub fn Request.is_redirect(self) -> Bool { @status is 301 | 302 | 303 | 307 | 30
 
 pub fn Request.is_missing(self) -> Bool { @status is 404 | 410 }
 
+// This is how nginx logs a request that the browser didn't wait for.
+pub fn Request.is_canceled(self) -> Bool { @status == 499 }
+
 // The same request, with its dropped parameters put back.
 pub fn Request.as_logged(self) -> Request {
   logged = @logged else return self

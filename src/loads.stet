@@ -1,0 +1,75 @@
+// Works out which request loaded the page that each click was on. The latest request for the page's
+// address may not have, as when it's half of a double click.
+import ./addresses { Address }
+import ./requests { Request }
+
+// For each request of a visit, the position of the one that last loaded its referring page. That's
+// none if the page is on another site, or came from the cache.
+pub type Loads = List<Size?>
+
+pub spec fn are_loads_of(loads: [Size?], visit: [Request]) -> Bool {
+  loads.size == visit.size and every click, found in loads {
+    if found is some(load) {
+      is_last_load(visit, load, click)
+    } else {
+      every earlier in 0..click { not loads_page_of(visit[earlier], visit[click]) }
+    }
+  }
+}
+
+pub spec fn is_last_load(visit: [Request], load: Int, click: Int) -> Bool {
+  0 <= load < click < visit.size
+    and loads_page_of(visit[load], visit[click])
+    and every later in load + 1..click { not loads_page_of(visit[later], visit[click]) }
+}
+
+spec fn loads_page_of(load: Request, click: Request) -> Bool {
+  load.address == click.referrer
+    and load.status is not 204 | 301 | 302 | 303 | 307 | 308 | 499
+    and (not fetches_own_copy(load) or load.as_logged().address == click.as_logged().referrer)
+}
+
+pub fn loads_in(visit: [Request]) -> Loads {
+  claim are_loads_of(result, visit)
+
+  var loads = Loads(), latest = Map<Page, Size>()
+  for at, request in visit {
+    invariant are_loads_of(loads, visit[..at])
+    invariant every page, load in latest { load < at and page_loaded_by(visit[load]) == page }
+    invariant every seen in 0..at {
+      if page_loaded_by(visit[seen]) is some(page) {
+        latest.get(page) is some(load) and load >= seen
+      }
+    }
+
+    var load: Size? = none
+    if request.referrer is some(page) {
+      load = latest.get((page, none))
+      if latest.get((page, request.as_logged().referrer)) is some(fetch) {
+        load = max(load else fetch, fetch)
+      }
+    }
+
+    loads.push(load)
+    if page_loaded_by(request) is some(page) { latest[page] = at }
+  }
+
+  loads
+}
+
+// A page that was loaded. If it's just for the clicks on one copy, that has its dropped parameters.
+type Page = (Address, Address?)
+
+fn page_loaded_by(request: Request) -> Page? {
+  if request.is_redirect() or request.is_canceled() or request.status == 204 { return none }
+  (request.address, if fetches_own_copy(request) { request.logged?.address } else { none })
+}
+
+// Whether a page asked for itself with other dropped parameters. Its script may have, so this only
+// loads a page for the clicks that name that very copy.
+fn fetches_own_copy(request: Request) -> Bool {
+  request.method == :get
+    and request.address == request.referrer
+    and request.logged is some(logged)
+    and logged.address != logged.referrer
+}
