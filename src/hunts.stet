@@ -1,7 +1,7 @@
 // Follows each trail from its dead link to a download, a completed form, a reading or surrender.
 import ./addresses { Address, home_page }
 import ./kinds { Patterns, is_named }
-import ./loads { Loads, are_loads_of, loads_in }
+import ./loads { Loads, are_loads_of, is_last_load, loads_in }
 import ./requests { Request }
 import ./traffic { Visit }
 import ./trails { Place, reaction_time }
@@ -78,6 +78,13 @@ spec fn sends(visit: [Request], at: Int, form: Address) -> Bool {
     })
 }
 
+// Whether a person had the time to read the page that this request came from.
+spec fn could_be_chosen(visit: [Request], at: Int) -> Bool {
+  every load in 0..at {
+    if is_last_load(visit, load, at) { visit[at].time - visit[load].time >= 3s }
+  }
+}
+
 spec fn is_new(page: Address, visit: [Request], start: Int) -> Bool {
   every at, request in visit {
     at > start or (request.address != page and request.referrer != page)
@@ -95,7 +102,8 @@ pub fn hunts_in(visit: Visit, longest_pause: Duration, patterns: Patterns) -> Li
   claim every hunt in result { hunt.visitor == visit.visitor }
 
   // Activity in an unrelated tab never counts as a hunt's success. Nor does the page that held the
-  // dead link, where a redirect would only send visitors back to click on it again.
+  // dead link, where a redirect would only send visitors back to click on it again. Nor does
+  // anything that came too soon after its page for a person to have asked for it.
   claim every hunt in result {
     hunt.outcome is :gave_up | :unclear or any first, request in visit.requests {
       request.address == hunt.link
@@ -104,6 +112,7 @@ pub fn hunts_in(visit: Visit, longest_pause: Duration, patterns: Patterns) -> Li
         and hunt.destination() != request.referrer
         and any last in first + 1..visit.requests.size {
           is_own_success(hunt.outcome, visit.requests, first, last)
+            and could_be_chosen(visit.requests, last)
         }
         and if hunt.outcome is :read_page(page) { is_new(page, visit.requests, first) }
     }
@@ -163,6 +172,7 @@ fn ending(
 
   claim result.1 is :gave_up | :unclear
     or (achieves(visit, result.0, result.1)
+      and could_be_chosen(visit, result.0)
       and (places[result.0] != :dead_link or result.0 > start)
       and any shown in 0..=result.0 {
         places[shown].is_on_trail() and serves(visit[shown], result.1)
