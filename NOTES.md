@@ -20,6 +20,7 @@ None.
 12. A page that's read in an unrelated tab never counts as a hunt's success.
 13. No address in the report or the CSV has a query parameter that `--drop-parameter` names.
 14. If no address or referrer in the logs has such a parameter, the option changes neither of them.
+15. A file that comes under 3 seconds after its page is never a hunt's success.
 
 ## Other rules
 Logs
@@ -61,6 +62,8 @@ Hunts
   video does, even if a page embeds it, unless `--ignore` names it.
 - A hunt ends at its first download or completed form, since what follows is often another errand.
   Someone who opens the wrong file first counts for that file, unless `--not-answer` matches it.
+- A GET that comes under 3 seconds after its referring page was last loaded never ends a hunt. It stays on
+  the trail, so clicks on it count, and so does its form. A later request for the same file can count too.
 - Trying a dead link again during its hunt is the same hunt. Another dead link starts its own, and
   the first carries on through it.
 - A form is completed by a POST that's answered with 200, 201, 302 or 303, at least 3 seconds after
@@ -81,8 +84,9 @@ Hunts
   hunted. Neither it nor `--answer` brings in anything that's ignored.
 
 Readings
-- Only one request can be a hunt's reading: the last on its trail, passing over redirected GETs, and
-  POSTs that aren't searches. If that's an error, or something that `--not-answer` matches, it gives up.
+- Only one request can be a hunt's reading: the last on its trail, passing over redirected GETs, GETs
+  that came under 3 seconds after their page, and POSTs that aren't searches. If that's an error, or
+  something that `--not-answer` matches, it gives up.
 - There, a POST is a search only by its own address. A search in another tab doesn't make it one.
 - A 499 is passed over too, as half of a double click, if the request before it was for the same page.
 - `/` is never read, but `/?page=2` can be. And `/pool?day=2` can be, though `/pool` came before the hunt.

@@ -27,6 +27,7 @@ pub table Ending | label: Str {
 pub table Route | ending: Ending | start: Int | rows: Str {
   direct        | :succeeded     | 0          | "0 LINK 404; 9 GOAL 200 LINK"
   quick_search  | :succeeded     | 0          | "0 LINK 410; 9 /search 200 LINK; 9 GOAL 200 /search"
+  map_page      | :succeeded     | 0          | "0 LINK 404; 5 /map 200 LINK; 7 /zones.kml 200 /map; 9 GOAL 200 /map"
   back_step     | :succeeded     | 2          | "0 /news 200; 2 LINK 404 /news; 9 GOAL 200 /news"
   busy_tab      | :succeeded     | 0          | "0 /rates 200; 0 LINK 404; 3 /rates.pdf 200 /rates; 9 GOAL 200 LINK"
   other_tab     | :gave_up       | 1          | "0 /rates 200; 1 LINK 404; 9 GOAL 200 /rates"
@@ -105,6 +106,9 @@ pub fn Crowd.new(errands: Errands, advice: Advice = Advice {}) -> Crowd {
     if not goal.is_file and not is_reading { rows += "; 60 POST /submit 303 {goal.address}" }
     var ending = errand.route.ending
     if ending == :succeeded and not advice.counts(goal, is_reading) { ending = :gave_up }
+
+    // The goal comes too soon after the search to count, unless its form is then sent.
+    if errand.route == :quick_search and (goal.is_file or is_reading) { ending = :gave_up }
     (first, last) = (errand.first_visitor, errand.last_visitor)
     began = hour * 3600 + errand.route.start
     for visitor in min(first, last)..=max(first, last) {

@@ -138,7 +138,9 @@ pub fn hunts_in(visit: Visit, longest_pause: Duration, patterns: Patterns) -> Li
     if hunted_until.get(dead.address) is some(previous_end) and start <= previous_end { continue }
     places = trails.rebuild(visit.requests, start, longest_pause)
     (end, outcome) = ending(visit.requests, loads, places, start, patterns)
-    hunted_until[dead.address] = end
+
+    // A reading is only chosen once its trail has run out, which may be after more tries.
+    hunted_until[dead.address] = if outcome is :read_page(_) { last_step(places) } else { end }
 
     var hunt = Hunt { link: dead.address, visitor: visit.visitor, began: dead.time, outcome }
     if hunt.destination() is not none {
@@ -182,16 +184,20 @@ fn ending(
     return end
   }
 
-  last = places.find_last_where(place => place.is_on_trail())
-    else panic("the dead link is on its own trail")
+  last = last_step(places)
   if places.has(:unclear) { return (last, :unclear) }
-  if last_view(visit, places) is some(at)
+  if last_view(visit, loads, places) is some(at)
       and is_answer(visit[at], patterns)
       and not mentions(visit[..=start], visit[at].address) {
     return (at, :read_page(visit[at].address))
   }
 
   (last, :gave_up)
+}
+
+fn last_step(places: [Place]) -> Size {
+  places.find_last_where(place => place.is_on_trail())
+    else panic("the dead link is on its own trail")
 }
 
 // This is only here to prove that --answer changes how a trail ends only from giving up to a
@@ -243,7 +249,7 @@ fn first_download_or_form(
     if not places[at].is_on_trail() { continue }
     sent_form = form_sent_by(request, loads[at], forms, not_answers)
     if form_shown_by(request, sent_form) is some(shown) { forms[(request.address, at)] = shown }
-    if places[at] is not :click(_) | :back_and_click { continue }
+    if places[at] is not :click(_) | :back_and_click or is_automatic(visit, loads, at) { continue }
     if is_download(request) and request.address != dead.referrer {
       if is_named(request.address, not_answers) { continue }
       return (at, :downloaded(request.address))
@@ -259,9 +265,6 @@ fn first_download_or_form(
       continue
     }
 
-    // A form that's sent as soon as its page loads was sent by a script.
-    if loads[at] is some(load) and request.time - visit[load].time < reaction_time { continue }
-
     // The dead link was on a form, which the visitor finished without it.
     if form == dead.referrer { return (at, :gave_up) }
     return (at, :completed_form(form))
@@ -270,14 +273,20 @@ fn first_download_or_form(
   none
 }
 
+// A log can't tell who asked. So what comes as soon as its page loads is put down to the page, as a
+// map's data, a video or a script's POST would be.
+fn is_automatic(visit: [Request], loads: Loads, at: Size) -> Bool {
+  loads[at] is some(load) and visit[at].time - visit[load].time < reaction_time
+}
+
 // The position of the last thing on the trail that the visitor went to look at.
-fn last_view(visit: [Request], places: [Place]) -> Size? {
+fn last_view(visit: [Request], loads: Loads, places: [Place]) -> Size? {
   var canceled: Address? = none
   for at, request in reverse visit {
     is_view = if request.method == :post {
       request.kind == :search
     } else {
-      not request.is_redirect()
+      not request.is_redirect() and not is_automatic(visit, loads, at)
     }
 
     if not is_view or not places[at].is_on_trail() { continue }

@@ -165,6 +165,10 @@ test "a hunt reads its last page, and its trail ends there" {
     "9 POST /book 422 /pool",
     "9 POST /book 404 /pool",
     "6 POST /stats 200 /pool",
+    "7 /tour.mp4 206 /pool",
+    "7 /tour.mp4 500 /pool",
+    "7 /search?q=nearby 200 /pool",
+    "7 /zones.kml 200 /pool",
     "9 POST /no/feedback 200 /pool; 10 /search 200",
     "9 /other-tab 200; 12 /gym 200 /other-tab",
     "900 /other-tab 200; 1806 /gym 200 /pool",
@@ -173,6 +177,31 @@ test "a hunt reads its last page, and its trail ends there" {
   expect outcomes(rows, any_page) == [:read_page("/pool")]
   expect hunts_of(rows, any_page)[0].trail.map(step => step.at) == [0, 1, 2]
   expect outcomes(rows, Patterns { answer: ["/gym"] }) == [:gave_up]
+}
+
+test "a quick GET is timed from its page's last load, and from nothing else" {
+  (rows, file) = each(
+    ("29 /waste 304 /old; 30 /a.pdf 200 /waste", "/b.pdf"),
+    ("29 /old 404; 30 /a.pdf 200 /old", "/b.pdf"),
+    ("29 POST /waste 422 /waste; 30 /a.pdf 200 /waste", "/b.pdf"),
+    ("29 /waste 499 /old; 30 /a.pdf 200 /waste", "/a.pdf"),
+    ("29 /waste?sid=1 200 /waste; 30 /a.pdf 200 /waste", "/a.pdf"),
+    ("29 /tip 200 /waste; 30 /a.pdf 200 /waste", "/a.pdf"),
+  )
+  expect outcomes_when_sorted("0 /old 404; 10 /waste 200 /old; {rows}; 40 /b.pdf 200 /waste")
+    == [:downloaded(Address(file))]
+}
+
+test "a page that's reached quickly still leads on, and its form counts" {
+  start = "0 /old 404; 1 /dogs 200 /old;"
+  expect outcomes(start, any_page) == [:gave_up]
+  expect outcomes(start + "9 /a.pdf 200 /dogs") == [:downloaded("/a.pdf")]
+  expect outcomes(start + "60 POST /dogs 303 /dogs") == [:completed_form("/dogs")]
+}
+
+test "a try of the dead link that a reading passes over starts no new hunt" {
+  rows = "0 /old 404; 5 /pool 200 /old; 6 /frame 200 /pool; 7 /old 404 /frame"
+  expect outcomes(rows, any_page) == [:read_page("/pool")]
 }
 
 test "earlier pages aren't tried if the last can't be read" {
@@ -284,7 +313,7 @@ type Action = click(Page) | open_tab(Page) | type_in(Page) | go_back | download
 data Tab { history: List<Text>, is_hunting: Bool }
 
 test "hunts agree with a browser that knows its tabs" (
-  actions: List<(u8, Action)>,
+  actions: List<(u8, Action, Bool)>,
   do_tabs_share_pages: Bool,
 ) {
   var tabs: List<Tab> = [
@@ -292,7 +321,9 @@ test "hunts agree with a browser that knows its tabs" (
     Tab { history: ["/old"], is_hunting: true },
   ]
   var rows = "0 /news 200; 0 /old 404;", hunted_files = List<Address>()
-  for second, (choice, action) in actions {
+  var second = 0, loaded = Map<Text, Int>.of_pairs([("/news", 0), ("/old", 0)])
+  for (choice, action, is_quick) in actions {
+    second += if is_quick { 1 } else { 3 }
     index = Int(choice) % tabs.size
     is_hunting = tabs[index].is_hunting
     current = tabs[index].history.last() else panic("a tab shows a page")
@@ -300,20 +331,25 @@ test "hunts agree with a browser that knows its tabs" (
     match action {
       :click(page) => {
         rows += "{second} {folder}/{page.name} 200 {current};"
+        loaded["{folder}/{page.name}"] = second
         tabs[index].history.push("{folder}/{page.name}")
       }
       :open_tab(page) => {
         rows += "{second} {folder}/{page.name} 200 {current};"
+        loaded["{folder}/{page.name}"] = second
         tabs.push(Tab { history: ["{folder}/{page.name}"], is_hunting })
       }
       :type_in(page) => {
         rows += "{second} /{page.name} 200;"
+        loaded["/{page.name}"] = second
         tabs.push(Tab { history: ["/{page.name}"], is_hunting: false })
       }
       :go_back => if tabs[index].history.size > 1 { _ = tabs[index].history.pop() }
       :download => {
         rows += "{second} /{second}.pdf 200 {current};"
-        if is_hunting { hunted_files.push(Address("/{second}.pdf")) }
+        if is_hunting and second >= loaded[current] + 3 {
+          hunted_files.push(Address("/{second}.pdf"))
+        }
       }
     }
   }
@@ -406,13 +442,24 @@ fn begins_with_any(address: Str, prefixes: [Text]) -> Bool {
 fn may_have_read(model: Browser, page: Address, dead: Fetch) -> Bool {
   fetches = model.fetches.filter(fetch => Address(model.loads[fetch.load].address) == page)
   fetches.all(fetch => fetch.second > dead.second and model.loads[fetch.load].content == :page)
-    and fetches.any(fetch => may_be_hunting(model, fetch.load, dead))
+    and fetches.any(
+      fetch => may_be_hunting(model, fetch.load, dead) and not comes_too_soon(model, fetch)
+    )
+}
+
+// Whether this came under 3 seconds after the page that it was clicked on was last fetched.
+fn comes_too_soon(model: Browser, click: Fetch) -> Bool {
+  page = model.loads[model.loads[click.load].parent else return false].address
+  model.fetches.any(fetch => {
+    model.loads[fetch.load].address == page and 0 < click.second - fetch.second < 3
+  })
 }
 
 // How the hunt would end if this load were its own.
 fn ending_at(model: Browser, at: Size, dead: Fetch, ruled_out: [Text]) -> Outcome? {
   load = model.loads[at]
   if begins_with_any(load.address, ruled_out) { return none }
+  if comes_too_soon(model, Fetch { load: at, second: load.second }) { return none }
   if load.content == :file { return :downloaded(Address(load.address)) }
   if load.content != :sent_form { return none }
   form = model.loads[try load.parent]

@@ -107,13 +107,12 @@ test "a line that's twice in one log may still be two tabs" with scenarios {
 
 test "lines from the same second may come in either order" with scenarios {
   rows = each(
-    "0 /old 404; 5 /bins 200 /old; 5 /bins.pdf 200 /bins",
-    "0 /old 404; 5 /bins.pdf 200 /bins; 5 /bins 200 /old",
-    "0 /bins.pdf 200 /old; 0 /old 404",
+    "0 /old 404; 5 /waste 200 /old; 5 /bins 200 /waste",
+    "0 /old 404; 5 /bins 200 /waste; 5 /waste 200 /old",
+    "0 /bins 200 /old; 0 /old 404",
   )
-  with_tool(() => {
-    expect run(three_visitors(rows)).stdout.contains("/old -> /bins.pdf\n")
-  })
+  log = three_visitors("{rows}; 9 /bins.pdf 200 /bins")
+  with_tool(() => { expect run(log).stdout.contains("/old -> /bins.pdf\n") })
 }
 
 test "of a visitor's two hunts in one second, the same one votes in either order" with scenarios {
@@ -142,7 +141,7 @@ test "a redirect to https doesn't make a destination look as if it has moved" wi
 }
 
 test "options change what counts" with scenarios {
-  log = three_visitors(calendar_hunt) + log_of("0 /old 404; 2 /tip.pdf 200 /old", "di")
+  log = three_visitors(calendar_hunt) + log_of("0 /old 404; 3 /tip.pdf 200 /old", "di")
   (arguments, line) = each(
     ("", "/old -> /bins.pdf\n"),
     ("--min-hunts 4", "/old (too few hunts agree)\n"),

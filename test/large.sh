@@ -29,20 +29,20 @@ redirects_for 'for (v = 0; v < 200000; v++) {
 # Three visitors each follow one chain of 20,000 pages, which begins with 50 dead links.
 redirects_for 'for (v = 0; v < 3; v++) {
   for (n = 1; n <= 20000; n++) request(v, n, "/" n, n <= 50 ? 404 : 200, "/" (n - 1))
-  request(v, 20001, "/end.pdf", 200, "/20000")
+  request(v, 20003, "/end.pdf", 200, "/20000")
 }'
 [ "$(grep -c ',/end\.pdf,3,3$' out)" = 50 ]
 
 # The same, with the dead links at the end of the chain, so that each has a long way in.
 redirects_for 'for (v = 0; v < 3; v++) {
   for (n = 1; n <= 20000; n++) request(v, n, "/" n, n > 19950 ? 404 : 200, "/" (n - 1))
-  request(v, 20001, "/end.pdf", 200, "/20000")
+  request(v, 20003, "/end.pdf", 200, "/20000")
 }'
 [ "$(grep -c ',/end\.pdf,3,3$' out)" = 50 ]
 
 # Three visitors each make 20,000 clicks in one second, which are logged backwards.
 redirects_for 'for (v = 0; v < 3; v++) {
-  request(v, 0, "/end.pdf", 200, "/20000")
+  request(v, 3, "/end.pdf", 200, "/20000")
   for (n = 20000; n >= 1; n--) request(v, 0, "/" n, n == 1 ? 404 : 200, "/" (n - 1))
 }'
 grep -qx '/1,/end\.pdf,3,3' out
@@ -68,7 +68,8 @@ redirects_for 'for (v = 0; v < 200000; v++) {
 
 # Three visitors each meet 50 dead links, and then send one page's feedback box 20,000 times.
 redirects_for 'for (v = 0; v < 3; v++) {
-  for (n = 1; n <= 51; n++) request(v, n, "/" n, n <= 50 ? 404 : 200, "/" (n - 1))
+  for (n = 1; n <= 50; n++) request(v, n, "/" n, 404, "/" (n - 1))
+  request(v, 53, "/51", 200, "/50")
   for (n = 0; n < 20000; n++) request(v, 60 + n, "/submit", 200, "/51")
 }' --answer '*' --not-answer /submit
 [ "$(grep -c ',/51,3,3$' out)" = 50 ]
