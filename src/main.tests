@@ -870,6 +870,42 @@ test "what comes 3 seconds after its page counts, even if it also came sooner" w
   })
 }
 
+test "a link isn't redirected to a page where its hunt clicked it again" with scenarios {
+  log = visitors(
+    "a b c",
+    "0 /old-dogs 404; 10 /dogs 200 /old-dogs; 20 /old-dogs 404 /dogs; 60 POST /dogs 302 /dogs",
+  )
+    + visitors(
+      "p q r",
+      "0 /old-bins 404; 10 /bins 200 /old-bins; 20 /old-bins 404 /bins; 30 /bins 200 /old-bins",
+    )
+    + visitors(
+      "x y z",
+      "0 /old-tip 404; 10 /tip 200 /old-tip; 20 /old-tip 404 /tip; 30 /tip.pdf 200 /tip",
+    )
+  expected = """
+    Found 9 hunts from 3 dead links.
+
+    == Proposed redirects (1) ==
+
+    /old-tip -> /tip.pdf
+      3 hunts: 3 succeeded
+      3 visitors ended at /tip.pdf
+
+    == Other dead links (2) ==
+
+    /old-bins (no hunt succeeded)
+      3 hunts: 3 gave up
+
+    /old-dogs (no hunt succeeded)
+      3 hunts: 3 gave up
+
+    """
+  with_tool(() => {
+    expect run(log, "--answer /bins --trails 0") == CommandResult { stdout: expected }
+  })
+}
+
 test "a damaged line is reported, and the rest is still used" with scenarios {
   with_tool(() => {
     write_file("log", "\nrubbish\n" + three_visitors(calendar_hunt))
