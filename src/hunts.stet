@@ -85,6 +85,16 @@ spec fn could_be_chosen(visit: [Request], at: Int) -> Bool {
   }
 }
 
+// Whether the dead link at `start` was clicked on this page, then or at any time up to `end`.
+spec fn holds_link(page: Address?, visit: [Request], start: Int, end: Int) -> Bool {
+  any at, request in visit {
+    start <= at <= end
+      and request.method == :get
+      and request.address == visit.get(start)?.address
+      and request.referrer == page
+  }
+}
+
 spec fn is_new(page: Address, visit: [Request], start: Int) -> Bool {
   every at, request in visit {
     at > start or (request.address != page and request.referrer != page)
@@ -101,9 +111,9 @@ pub fn hunts_in(visit: Visit, longest_pause: Duration, patterns: Patterns) -> Li
 
   claim every hunt in result { hunt.visitor == visit.visitor }
 
-  // Activity in an unrelated tab never counts as a hunt's success. Nor does the page that held the
-  // dead link, where a redirect would only send visitors back to click on it again. Nor does
-  // anything that came too soon after its page for a person to have asked for it.
+  // Activity in an unrelated tab never counts as a hunt's success. Nor does any page where the hunt
+  // had clicked its dead link, as a redirect would only send visitors back to click on it again.
+  // Nor does anything that came too soon after its page for a person to have asked for it.
   claim every hunt in result {
     hunt.outcome is :gave_up | :unclear or any first, request in visit.requests {
       request.address == hunt.link
@@ -113,6 +123,7 @@ pub fn hunts_in(visit: Visit, longest_pause: Duration, patterns: Patterns) -> Li
         and any last in first + 1..visit.requests.size {
           is_own_success(hunt.outcome, visit.requests, first, last)
             and could_be_chosen(visit.requests, last)
+            and not holds_link(hunt.destination(), visit.requests, first, last)
         }
         and if hunt.outcome is :read_page(page) { is_new(page, visit.requests, first) }
     }
@@ -165,7 +176,16 @@ fn ending(
   proved require are_loads_of(loads, visit)
   claim result.0 < visit.size and places[result.0].is_on_trail()
   claim if result.1 is :downloaded(to) | :completed_form(to) | :read_page(to) {
-    to != visit[start].referrer and not is_named(to, patterns.not_answer)
+    to != visit[start].referrer
+      and not holds_link(to, visit, start, result.0)
+      and not is_named(to, patterns.not_answer)
+  }
+
+  // Nor is a page read if the trail goes on to click the dead link there.
+  claim every at, place in places {
+    if result.1 is :read_page(page) and place.is_on_trail() {
+      not holds_link(page, visit, start, at)
+    }
   }
 
   claim if result.1 is :read_page(page) {

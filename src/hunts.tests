@@ -438,10 +438,11 @@ fn begins_with_any(address: Str, prefixes: [Text]) -> Bool {
   prefixes.any(prefix => address.starts_with(prefix))
 }
 
-// Whether the hunt loaded this page, and no tab had before the dead link.
+// Whether the hunt loaded this page, no tab had before the dead link, and it doesn't hold the link.
 fn may_have_read(model: Browser, page: Address, dead: Fetch) -> Bool {
   fetches = model.fetches.filter(fetch => Address(model.loads[fetch.load].address) == page)
   fetches.all(fetch => fetch.second > dead.second and model.loads[fetch.load].content == :page)
+    and not model.fetches.any(fetch => is_try_on(model, fetch, Text(page), dead))
     and fetches.any(
       fetch => may_be_hunting(model, fetch.load, dead) and not comes_too_soon(model, fetch)
     )
@@ -464,8 +465,18 @@ fn ending_at(model: Browser, at: Size, dead: Fetch, ruled_out: [Text]) -> Outcom
   if load.content != :sent_form { return none }
   form = model.loads[try load.parent]
   if form.content != :page or begins_with_any(form.address, ruled_out) { return none }
-  holder = model.loads[try model.loads[dead.load].parent]
-  if form.address == holder.address { :gave_up } else { :completed_form(Address(form.address)) }
+  is_surrender = model.fetches.any(fetch => {
+    dead.second <= fetch.second < load.second and is_try_on(model, fetch, form.address, dead)
+  })
+
+  if is_surrender { :gave_up } else { :completed_form(Address(form.address)) }
+}
+
+// Whether this fetched the hunt's dead link from that page.
+fn is_try_on(model: Browser, fetch: Fetch, page: Str, dead: Fetch) -> Bool {
+  load = model.loads[fetch.load]
+  load.address == model.loads[dead.load].address
+    and model.loads[load.parent else return false].address == page
 }
 
 // Whether the load came from the dead link, or from what NOTES.md lets pass for a back step.
