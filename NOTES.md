@@ -21,6 +21,7 @@ None.
 13. No address in the report or the CSV has a query parameter that `--drop-parameter` names.
 14. If no address or referrer in the logs has such a parameter, the option changes neither of them.
 15. A file that comes under 3 seconds after its page is never a hunt's success.
+16. A hunt never succeeds at a page where it had clicked its dead link.
 
 ## Other rules
 Logs
@@ -76,8 +77,9 @@ Hunts
 - If `--not-answer` matches only a middle step of a form, and that step is accepted, the next is a new
   form that it first showed, and doesn't end the hunt. If it's refused, the next is another try of the
   first form, and can complete it. To leave the later step out, list its path too.
-- Completing the form that held the dead link ends the hunt as a surrender, unless `--not-answer` rules
-  that form out. Fetching the document that held it doesn't end the hunt.
+- Any page where a hunt has clicked its dead link holds that link, whatever the answer was. Completing its
+  form ends the hunt as a surrender, unless `--not-answer` rules that form out, and it's never read. Its
+  other links still count. Fetching a document that holds the link doesn't end the hunt.
 - A form that's sent to another host, or a file that's served from one, isn't seen. So the hunt gives
   up, counts a later download, or reads the page that led there.
 - What `--not-answer` matches still shows whether an address works, and a matching dead link is still

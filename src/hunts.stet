@@ -208,7 +208,10 @@ fn ending(
   if places.has(:unclear) { return (last, :unclear) }
   if last_view(visit, loads, places) is some(at)
       and is_answer(visit[at], patterns)
-      and not mentions(visit[..=start], visit[at].address) {
+      and not mentions(visit[..=start], visit[at].address)
+      and not visit[start..=last].any(
+        request => holder_of(visit[start].address, request) == visit[at].address
+      ) {
     return (at, :read_page(visit[at].address))
   }
 
@@ -249,7 +252,7 @@ fn first_download_or_form(
   require start < visit.size and places.size == visit.size
 
   dead = visit[start]
-  var forms = Forms(), next_search = 0
+  var forms = Forms(), holders = Set<Address?>.of([dead.referrer]), next_search = 0
   if dead.referrer is some(holder)
       and may_be_form(visit, loads[start])
       and not is_named(first_page_of(visit, loads, start) else holder, not_answers) {
@@ -266,11 +269,22 @@ fn first_download_or_form(
         })
     }
 
+    invariant holders.has(dead.referrer) and every tried in start..at {
+      if holder_of(dead.address, visit[tried]) is some(holder) { holders.has(holder) }
+    }
+
+    if at >= start and holder_of(dead.address, request) is some(holder) {
+      holders.add(holder)
+
+      // The link may be on a refused form, which came back at another address.
+      if forms.get((holder, loads[at])) is some(form) { holders.add(form) }
+    }
+
     if not places[at].is_on_trail() { continue }
     sent_form = form_sent_by(request, loads[at], forms, not_answers)
     if form_shown_by(request, sent_form) is some(shown) { forms[(request.address, at)] = shown }
     if places[at] is not :click(_) | :back_and_click or is_automatic(visit, loads, at) { continue }
-    if is_download(request) and request.address != dead.referrer {
+    if is_download(request) and not holders.has(request.address) {
       if is_named(request.address, not_answers) { continue }
       return (at, :downloaded(request.address))
     }
@@ -286,7 +300,7 @@ fn first_download_or_form(
     }
 
     // The dead link was on a form, which the visitor finished without it.
-    if form == dead.referrer { return (at, :gave_up) }
+    if holders.has(form) { return (at, :gave_up) }
     return (at, :completed_form(form))
   }
 
@@ -327,6 +341,11 @@ fn is_answer(request: Request, patterns: Patterns) -> Bool {
     and request.address != home_page
     and is_named(request.address, patterns.answer)
     and not is_named(request.address, patterns.not_answer)
+}
+
+// The page that holds the link, if this request is a click on it.
+fn holder_of(link: Address, request: Request) -> Address? {
+  if request.method == :get and request.address == link { request.referrer } else { none }
 }
 
 fn mentions(requests: [Request], page: Address) -> Bool {

@@ -81,6 +81,31 @@ test "finishing the form that held the dead link isn't finding what it linked to
   expect outcomes(rows) == [:gave_up]
 }
 
+test "every page where the hunt had clicked its dead link holds it" {
+  (rows, endings) = each(
+    ("20 /old 404 /dogs; 60 POST /send 302 /dogs; 70 /a.pdf 200 /dogs", "gave_up"),
+    ("20 /old 499 /dogs; 60 POST /send 302 /dogs", "gave_up"),
+    ("20 /old 404 /dogs; 50 POST /send 422 /dogs; 60 POST /send 302 /send", "gave_up"),
+    ("20 POST /send 422 /dogs; 30 /old 404 /send; 60 POST /send 302 /send", "gave_up"),
+    ("11 /old 404 /dogs", "gave_up"),
+    ("11 /a.pdf 200 /dogs; 20 /old 404 /a.pdf; 30 /a.pdf 206 /a.pdf", "gave_up"),
+    ("20 /old 404 /dogs; 30 /cats 200 /dogs; 60 POST /send 302 /cats", "/cats"),
+    ("20 /old 404 /dogs; 30 /cats 200 /dogs", "/cats"),
+    ("60 POST /send 302 /dogs; 70 /old 404 /dogs", "/dogs gave_up"),
+    ("20 /older 404 /dogs; 60 POST /send 302 /dogs", "/dogs gave_up"),
+  )
+  found = hunts_of("0 /old 404; 10 /dogs 200 /old; {rows}", any_page)
+  expect found.map(hunt => hunt.destination().map(to => Text(to)) else "{hunt.outcome}").join(" ")
+    == endings
+}
+
+test "a form that's no answer isn't a surrender after a later try, either" {
+  rows = "0 /old 404; 10 /login 200 /old; 15 POST /session 401 /login; 20 /old 404 /session;"
+    + "30 POST /session 302 /session; 40 /a.pdf 200 /session"
+  expect outcomes(rows) == [:gave_up]
+  expect outcomes(rows, Patterns { not_answer: ["/login"] }) == [:downloaded("/a.pdf")]
+}
+
 test "reading on in the document that held the dead link isn't finding what it linked to" {
   rows = "0 /guide.pdf 200; 10 /old 404 /guide.pdf; 20 /guide.pdf 206 /guide.pdf;"
   expect outcomes(rows) == [:gave_up]
