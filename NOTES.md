@@ -131,7 +131,11 @@ Redirects
   none from `/old` if it, or any one `/old?member=…`, works and was served since the first counted hunt began.
 - A destination needn't have been seen working without its dropped parameters. So a file that needs its
   token can be proposed, unless the logs show it being refused without one.
+- Another path led to a dead link if a person's visit has a redirected GET for that path, in the same
+  second as a missing answer for the link or the second before, with the same referrer or both with none.
+  If three or more paths did, ignoring queries, the link gets no redirect. The link's own path doesn't
+  count, nor does a redirect to https, or one for a picture or anything else that's ignored.
 - The reason "it works without tracking parameters" covers dropped parameters too.
 - A link is given one reason for having no redirect. Reasons that go by just the requests with no
-  tracking parameter come after the others, then that it works with a dropped parameter, and too many
-  unclear visitors comes last.
+  tracking parameter come after the others, then that it works with a dropped parameter, then too many
+  unclear visitors, and "several addresses are redirected to it" comes last.

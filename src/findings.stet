@@ -17,6 +17,7 @@ pub type Verdict =
   | could_loop                      // The link is a destination's path, without its query.
   | could_replace(Usage)            // A redirect could catch requests that are being served.
   | too_unclear                     // The unclear visitors could make it a divided link.
+  | error_page                      // The site redirects several other paths to the link.
   | no_longer_missing
 
 // How a missing link is still in use.
@@ -35,6 +36,7 @@ pub data Finding {
 // tracking parameter. `logged` is the site with the `dropped` parameters kept, if the logs had any.
 pub fn weigh(
   all_hunts: [Hunt],
+  error_pages: Set<Address>,
   site: Site,
   untracked: Site,
   logged: Site?,
@@ -111,6 +113,11 @@ pub fn weigh(
     }
   }
 
+  // An error page never gets a redirect, which would catch the visitors of every other dead link.
+  claim every finding in result {
+    if finding.verdict is :redirect(_) { not error_pages.has(finding.link) }
+  }
+
   // A link that's missing is listed as divided exactly when its visitors wanted different things.
   claim every finding in result {
     (finding.verdict is :divided)
@@ -131,6 +138,7 @@ pub fn weigh(
             whole.state(to) is not some(:missing | :restricted)
               and not had_working_copy(finding.link, finding.votes, untracked, whole, dropped)
           })
+          and not error_pages.has(finding.link)
           and not is_reached_with_query(finding.link, all_hunts) {
         finding.verdict == :redirect(to)
       }
@@ -160,9 +168,14 @@ pub fn weigh(
     votes = votes_in(hunts)
     unclear_visitors = count_unclear_visitors(hunts)
     usage = usage_of(link, votes, untracked, in_use)
+    verdict = decide(link, votes, unclear_visitors, site, logged, paths, usage, quorum)
     findings.push(Finding {
       link,
-      verdict: decide(link, votes, unclear_visitors, site, logged, paths, usage, quorum),
+      verdict: if verdict is :redirect(_) and error_pages.has(link) {
+        :error_page
+      } else {
+        verdict
+      },
       votes,
       hunt_count: hunts.size,
       gave_up_count: hunts.count(hunt => hunt.outcome is :gave_up),

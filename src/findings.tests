@@ -31,6 +31,7 @@ fn verdicts(rows: [Text], later_answers: Str = "") -> List<Verdict> {
 
   weigh(
     hunts_of(rows),
+    error_pages: Set(),
     site,
     untracked: site,
     logged: none,

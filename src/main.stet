@@ -2,7 +2,8 @@
 import cli
 import io
 import system
-import ./addresses { Cut, Host, Parameter }
+import ./addresses { Address, Cut, Host, Parameter }
+import ./arrivals { Arrivals }
 import ./findings { HuntCount, Percent, Quorum }
 import ./hunts { Hunt }
 import ./kinds { Patterns }
@@ -95,14 +96,21 @@ fn read_logs(options: Options) -> (Traffic, Int) {
 
 type CutReferrers {}
 
-fn find_hunts(traffic: Traffic, longest_pause: Duration, patterns: Patterns) -> List<Hunt> {
-  var found = List<Hunt>(), scans = 0, has_referrers = false, clicks = Clicks {}
+// Returns the hunts, and the dead links that are the site's error pages.
+fn find_hunts(
+  traffic: Traffic,
+  longest_pause: Duration,
+  patterns: Patterns,
+) -> (List<Hunt>, Set<Address>) {
+  var found = List<Hunt>(), scans = 0, has_referrers = false
+  var clicks = Clicks {}, arrivals = Arrivals.new()
   traffic.each_visit(longest_pause, visit => {
     if visit.requests.any(request => request.referrer is not none) { has_referrers = true }
     if visit.is_scan() {
       scans += 1
     } else {
       clicks.add(visit)
+      arrivals.add(visit)
       found.append(hunts.hunts_in(visit, longest_pause, patterns))
     }
   })
@@ -116,7 +124,7 @@ fn find_hunts(traffic: Traffic, longest_pause: Duration, patterns: Patterns) -> 
   }
 
   if clicks.seem_cut() { fail CutReferrers {} }
-  found
+  (found, arrivals.error_pages())
 }
 
 fn warn(message: Str) { Log.line("deadlink: {system.unquoted_line(message)}") }
@@ -124,14 +132,20 @@ fn warn(message: Str) { Log.line("deadlink: {system.unquoted_line(message)}") }
 fn main() -> u8 {
   options = cli.read<Options>("deadlink") catch e { return cli.report(e) }
   (traffic, damaged) = read_logs(options) catch e { return io.report(2, "deadlink: {e}") }
-  found = find_hunts(traffic, options.pause, options.patterns()) catch CutReferrers(_) {
+  (found, error_pages) = find_hunts(
+    traffic,
+    options.pause,
+    options.patterns(),
+  ) catch CutReferrers(_) {
     warn("the referrers seem to be cut to the host, so trails can't be rebuilt")
     return 2
   }
 
   quorum = Quorum { min_hunts: options.min_hunts, min_share: options.min_share }
   dropped = Cut.parameters(options.dropped)
-  links = findings.weigh(found, traffic.site, traffic.untracked, traffic.logged, dropped, quorum)
+  links = findings.weigh(
+    found, error_pages, traffic.site, traffic.untracked, traffic.logged, dropped, quorum,
+  )
   output = if options.csv {
     report.redirects_csv(links)
   } else {

@@ -936,6 +936,17 @@ test "the site's error page gets no redirect" with scenarios {
   })
 }
 
+test "being an error page comes after every other reason" with scenarios {
+  log = three_visitors(calendar_hunt) + log_of("0 /a 302; 0 /b 302; 0 /c 302; 0 /old 404", "di")
+  (others, reason) = each(
+    (visitors("x y", unclear_hunt(0)), "too many hunts couldn't be told from other tabs"),
+    (log_of("0 /old?id=7 200", "x"), "a redirect could replace pages that work"),
+    (log_of("0 /old 404; 5 /a.pdf 200 /old", "x"), "several addresses are redirected to it"),
+    (visitors("x y", "0 /old 404; 5 /a.pdf 200 /old"), "no destination has a large enough share"),
+  )
+  with_tool(() => { expect run(log + others).stdout.contains("/old ({reason}") })
+}
+
 test "a damaged line is reported, and the rest is still used" with scenarios {
   with_tool(() => {
     write_file("log", "\nrubbish\n" + three_visitors(calendar_hunt))

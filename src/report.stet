@@ -80,6 +80,7 @@ fn conclusion(verdict: Verdict) -> Text {
       "(a redirect could replace pages that work at this path with a query)"
     :could_replace(:without_tracking) => "(it works without tracking parameters)"
     :too_unclear => "(too many hunts couldn't be told from other tabs)"
+    :error_page => "(several addresses are redirected to it)"
     :no_longer_missing => "(no longer missing)"
   }
 }
