@@ -947,6 +947,41 @@ test "being an error page comes after every other reason" with scenarios {
   with_tool(() => { expect run(log + others).stdout.contains("/old ({reason}") })
 }
 
+test "a doubled slash doesn't get a working page replaced" with scenarios {
+  log = visitors("a b c", "0 //bins 404; 5 /bins 200 //bins; 10 /calendar.pdf 200 /bins")
+    + log_of("400 //bins 404", "d")
+    + visitors("x y", "0 //old 404; 10 /dogs.pdf 200 //old")
+    + log_of("0 /old 404; 10 /dogs.pdf 200 /old", "z")
+  expected = """
+    Found 7 hunts from 2 dead links.
+
+    == Proposed redirects (1) ==
+
+    /old -> /dogs.pdf
+      3 hunts: 3 succeeded
+      3 visitors ended at /dogs.pdf
+
+    == Other dead links (1) ==
+
+    /bins (it works without tracking parameters)
+      4 hunts: 3 succeeded, 1 gave up
+      3 visitors ended at /calendar.pdf
+
+    """
+  with_tool(() => {
+    expect run(log, "--trails 0") == CommandResult { stdout: expected }
+  })
+}
+
+test "a doubled slash doesn't get a missing page proposed" with scenarios {
+  log = log_of("0 /files/bins.pdf 404", "d")
+    + visitors("a b c", "100 /old 404; 110 /files//bins.pdf 200 /old")
+    + visitors("x y z", "100 /gone 404; 110 /files//tip.pdf 200 /gone")
+  with_tool(() => {
+    expect run(log, "--csv") == CommandResult { stdout: csv_header + "/gone,/files/tip.pdf,3,3\n" }
+  })
+}
+
 test "a damaged line is reported, and the rest is still used" with scenarios {
   with_tool(() => {
     write_file("log", "\nrubbish\n" + three_visitors(calendar_hunt))
