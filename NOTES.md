@@ -22,6 +22,8 @@ None.
 14. If no address or referrer in the logs has such a parameter, the option changes neither of them.
 15. A file that comes under 3 seconds after its page is never a hunt's success.
 16. A hunt never succeeds at a page where it had clicked its dead link.
+17. A doubled slash never gets a working page replaced, or a missing one proposed. "Redirects" says how
+    a log has to show that.
 
 ## Other rules
 Logs
@@ -135,7 +137,12 @@ Redirects
   second as a missing answer for the link or the second before, with the same referrer or both with none.
   If three or more paths did, ignoring queries, the link gets no redirect. The link's own path doesn't
   count, nor does a redirect to https, or one for a picture or anything else that's ignored.
-- The reason "it works without tracking parameters" covers dropped parameters too.
+- Repeated slashes hold back a redirect in the same ways, and nothing else tells those spellings apart.
+  There's none to `/files/bins.pdf` if it was missing or refused when it was last asked for with single
+  slashes, whatever its dropped parameters. There's none from `/bins` if it, or any one spelling such as
+  `//bins`, works and was served since the first counted hunt began.
+- The reasons "it works without tracking parameters" and "pages that work at this path with a query" cover
+  dropped parameters and repeated slashes too.
 - A link is given one reason for having no redirect. Reasons that go by just the requests with no
-  tracking parameter come after the others, then that it works with a dropped parameter, then too many
-  unclear visitors, and "several addresses are redirected to it" comes last.
+  tracking parameter come after the others, then that it works with a dropped parameter or repeated
+  slashes, then too many unclear visitors, and "several addresses are redirected to it" comes last.

@@ -23,7 +23,7 @@ pub fn Address.read(target: [u8]) -> Address? {
   if not target.starts_with("/") { return none }
   spelled = normalize_escapes(target.cut('#').0)
   (path, query) = spelled.cut('?')
-  var text = url.remove_dot_segments(merge_slashes(path))
+  var text = plain_path(path)
   parameters = (query else "").split('&').filter(pair => pair != "" and not is_tracking(pair))
   if not parameters.is_empty() { text += "?{parameters.join("&")}" }
   Address(text)
@@ -32,6 +32,22 @@ pub fn Address.read(target: [u8]) -> Address? {
 pub fn Address.without_query(self) -> Address { Address(Text(self).cut('?').0) }
 
 pub fn Address.query(self) -> Text { Text(self).cut('?').1 else "" }
+
+// Puts back the path of the target or whole URL that this was read from, if it had repeated
+// slashes. Some servers tell those apart. Such an address is never printed.
+pub fn Address.with_slashes_of(self, target: [u8]) -> Address? {
+  link = target.cut('#').0.cut('?').0
+  path = if link.starts_with("/") { link } else { try split_host(link)?.1 }
+  if not path.contains("//") { return none }
+  Address(with_path(Text(self), normalize_escapes(path)))
+}
+
+pub fn Address.without_repeated_slashes(self) -> Address {
+  path = Text(self).cut('?').0
+  if path.contains("//") { Address(with_path(Text(self), plain_path(path))) } else { self }
+}
+
+fn with_path(address: Str, path: Str) -> Text { path + address[address.find_or_end('?')..] }
 
 // The name of a query parameter, spelled as it is in an Address.
 pub type Parameter = distinct Text
@@ -74,21 +90,28 @@ spec fn is_named_by(pair: [u8], names: [Parameter]) -> Bool {
 }
 
 // A part of an address. What's left without it is the address's stem.
-pub type Cut = query | parameters(List<Parameter>)
+pub type Cut = query | parameters(List<Parameter>) | slashes
 
 pub fn Cut.stem_of(self, address: Address) -> Address {
   match self {
     :query => address.without_query()
     :parameters(names) => address.without(names)
+    :slashes => address.without_repeated_slashes()
   }
 }
 
 // Returns the address that a whole URL names, or none if it isn't on one of these hosts.
 pub fn on_site(link: [u8], hosts: [Host]) -> Address? {
+  (host, rest) = try split_host(link)
+  if not hosts.has(try Host.read(try host.utf8())) { return none }
+  Address.read(concat(["/", rest]))
+}
+
+// Returns a whole URL's host, and all that follows it.
+fn split_host(link: [u8]) -> ([u8], [u8])? {
   rest = try link.cut_bytes("://").1
   host_end = rest.find_in(ends_host) else rest.size
-  if not hosts.has(try Host.read(try rest[..host_end].utf8())) { return none }
-  Address.read(concat(["/", rest[host_end..]]))
+  (rest[..host_end], rest[host_end..])
 }
 
 const ends_host = ascii_set("/?#")
@@ -122,7 +145,10 @@ fn is_tracking(pair: Str) -> Bool {
   name.starts_with("utm_") or tracking_names.has(name)
 }
 
-// Servers do this too. It also keeps a destination such as //example.com from naming another site.
+fn plain_path(path: Str) -> Text { url.remove_dot_segments(merge_slashes(path)) }
+
+// Most servers do this too. It also keeps a destination such as //example.com from naming another
+// site.
 fn merge_slashes(path: Str) -> Text {
   var merged = ""
   for c in path.chars {

@@ -29,6 +29,27 @@ test "an address is printable, stays on the site, and reads back as itself" (raw
   expect Address.read(text) == address
 }
 
+test "only slashes in a path are kept as repeated" {
+  (target, logged) = each(
+    ("/a//%62?utm_source=x&z=1#top", "/a//b?z=1"),
+    ("https://council.example//a/b", "//a/b"),
+    ("https://council.example/a/b", ""),
+    ("https://council.example?to=//a", ""),
+    ("/a/%2Fb?to=https://a.test//b", ""),
+    ("/a/b#//", ""),
+  )
+  address = Address.read(target) else on_site(target, [Host("council.example")])
+  expect (address?.with_slashes_of(target) else Address("")) == Address(logged)
+}
+
+type Piece = slash | dot | letter | query
+
+test "merging the slashes that were kept gives the address again" (pieces: List<Piece>) {
+  target = "/" + pieces.map(piece => ["/", ".", "a", "?"][Int(piece)]).join("")
+  address = Address.read(target) else panic("it starts with a slash")
+  expect (address.with_slashes_of(target) else address).without_repeated_slashes() == address
+}
+
 test "only the site's own hosts are on the site" {
   hosts = [Host("council.example")]
   expect on_site("https://WWW.Council.example:443/bins?a=1", hosts) == Address("/bins?a=1")

@@ -1,7 +1,9 @@
 // Weighs all the hunts for each dead link, and decides whether to propose a redirect.
 import ./addresses { Address, Cut }
 import ./hunts { Hunt }
-import ./site { Site, State, is_in_use, is_missing_in, is_stem_in_use, works_in }
+import ./site {
+  Answer, Site, State, is_in_use, is_missing_in, is_stem_in_use, is_stem_refused, works_in,
+}
 
 pub type HuntCount = Int where it >= 2
 pub type Percent = Int where 51 <= it <= 100  // A majority, so that two destinations can't tie.
@@ -33,7 +35,8 @@ pub data Finding {
 }
 
 // Returns one finding for each dead link. `untracked` has seen just the requests that had no
-// tracking parameter. `logged` is the site with the `dropped` parameters kept, if the logs had any.
+// tracking parameter. `logged` is the site with the `dropped` parameters and repeated slashes kept,
+// if the logs had any.
 pub fn weigh(
   all_hunts: [Hunt],
   error_pages: Set<Address>,
@@ -103,12 +106,13 @@ pub fn weigh(
     }
   }
 
-  // Dropping parameters hides neither that the destination is refused without them, nor that the
-  // link works with some of them.
+  // Dropping parameters and merging slashes hide neither that the destination is refused without
+  // them, nor that the link works with some of them.
   claim every finding in result {
     if finding.verdict is :redirect(to) and logged is some(whole) {
       not is_missing_in(whole.observed, to)
         and whole.state(to) != :restricted
+        and not is_refused_plainly(to, whole, dropped)
         and not had_working_copy(finding.link, finding.votes, untracked, whole, dropped)
     }
   }
@@ -136,6 +140,7 @@ pub fn weigh(
           and not was_in_use(finding.link, finding.votes, untracked)
           and (if logged is some(whole) {
             whole.state(to) is not some(:missing | :restricted)
+              and not is_refused_plainly(to, whole, dropped)
               and not had_working_copy(finding.link, finding.votes, untracked, whole, dropped)
           })
           and not error_pages.has(finding.link)
@@ -156,6 +161,7 @@ pub fn weigh(
 
   paths = destination_paths(all_hunts)
   in_use = InUse(site, untracked, logged, dropped)
+  refusals = Refusals(logged, dropped)
   var findings = List<Finding>()
   for link, hunts in all_hunts.group_by(hunt => hunt.link) {
     invariant findings.all_distinct(finding => finding.link)
@@ -168,7 +174,7 @@ pub fn weigh(
     votes = votes_in(hunts)
     unclear_visitors = count_unclear_visitors(hunts)
     usage = usage_of(link, votes, untracked, in_use)
-    verdict = decide(link, votes, unclear_visitors, site, logged, paths, usage, quorum)
+    verdict = decide(link, votes, unclear_visitors, site, refusals, paths, usage, quorum)
     findings.push(Finding {
       link,
       verdict: if verdict is :redirect(_) and error_pages.has(link) {
@@ -265,7 +271,8 @@ spec fn had_working_copy(
   }
 }
 
-// Whether an address that works, as it was logged, is the link but for its query or `dropped`.
+// Whether an address that works, as it was logged, is the link but for its slashes, and its query
+// or `dropped`.
 spec fn is_copy_in_use(
   link: Address,
   untracked: Site,
@@ -276,6 +283,13 @@ spec fn is_copy_in_use(
   is_stem_in_use(logged.observed, :query, link, since)
     or is_stem_in_use(logged.observed, dropped, link, since)
     or is_stem_in_use(untracked.observed, dropped, link, since)
+}
+
+// Whether it's refused by just the requests with no dropped parameter, or by just those with no
+// repeated slash.
+spec fn is_refused_plainly(address: Address, logged: Site, dropped: Cut) -> Bool {
+  is_stem_refused(logged.observed, :slashes, address)
+    or is_stem_refused(logged.observed, dropped, address)
 }
 
 spec fn kept_working(link: Address, votes: [Hunt], site: Site) -> Bool {
@@ -293,7 +307,7 @@ fn decide(
   votes: [Hunt],
   unclear_visitors: Size,
   site: Site,
-  logged: Site?,
+  refusals: Refusals,
   reached_paths: Set<Address>,
   usage: Usage?,
   quorum: Quorum,
@@ -304,7 +318,7 @@ fn decide(
       and votes.any(vote => vote.destination() == to)
       and site.state(link) == :missing
       and site.state(to) == :working
-      and logged?.state(to) is not some(:missing | :restricted)
+      and refusals.of(to) is none
       and not reached_paths.has(link)
       and usage is none
   }
@@ -315,7 +329,7 @@ fn decide(
         and keeps_share(to, votes, unclear_visitors, quorum)
         and site.state(link) == :missing
         and site.state(to) == :working
-        and logged?.state(to) is not some(:missing | :restricted)
+        and refusals.of(to) is none
         and not reached_paths.has(link)
         and usage is none {
       result == :redirect(to)
@@ -329,10 +343,7 @@ fn decide(
   if support < quorum.min_hunts { return :too_few }
   if site.state(favorite) != :working { return :bad_destination(site.state(favorite)) }
 
-  // A redirected visitor arrives with no token. Being redirected again is how they get a session
-  // id.
-  bare = logged?.state(favorite)
-  if bare is some(:missing | :restricted) { return :bad_destination(bare) }
+  if refusals.of(favorite) is some(state) { return :bad_destination(state) }
 
   // Most servers apply a rule for /form to /form?id=1 as well.
   if reached_paths.has(link) { return :could_loop }
@@ -341,11 +352,33 @@ fn decide(
   :redirect(favorite)
 }
 
+// A redirected visitor arrives with no token and no repeated slash. So an address mustn't have been
+// refused when it was last asked for without the one, the other or both.
+type Refusals { logged: read Site?, stems: List<Map<Address, Answer>> }
+
+fn Refusals.new(logged: Site?, dropped: Cut) -> Refusals {
+  claim every to: Address {
+    (result.of(to) is not none)
+      == (logged is some(whole)
+        and (whole.state(to) is some(:missing | :restricted)
+          or is_refused_plainly(to, whole, dropped)))
+  }
+
+  whole = logged else return Refusals { logged: none, stems: [] }
+  Refusals { logged: whole, stems: [whole.refused_stems(:slashes), whole.refused_stems(dropped)] }
+}
+
+// Being redirected isn't a refusal, as that's how a visitor gets a session id.
+fn Refusals.of(self, address: Address) -> State? {
+  if @logged?.state(address) is some(state) and state is :missing | :restricted { return state }
+  @stems.first_where(refused => refused.has(address))?.get(address)?.state
+}
+
 // The stems of the addresses that work, each with when one of them was last served.
 type InUse {
   paths: Map<Address, Moment>,
   untracked_paths: Map<Address, Moment>,
-  copies: List<Map<Address, Moment>>,  // These go by addresses with their dropped parameters.
+  copies: List<Map<Address, Moment>>,  // These go by addresses as they were logged.
 }
 
 fn InUse.new(site: Site, untracked: Site, logged: Site?, dropped: Cut) -> InUse {

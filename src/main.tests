@@ -982,6 +982,37 @@ test "a doubled slash doesn't get a missing page proposed" with scenarios {
   })
 }
 
+test "repeated slashes hold back a redirect for the reasons that dropped parameters do"
+    with scenarios {
+  in_use = "(a redirect could replace pages that work at this path with a query)"
+  (rows, conclusion) = each(
+    ("100 /a/old 200", "(it works without tracking parameters)"),
+    ("100 /a//old 200", in_use),
+    ("250 //a/old?id=7 200; 260 /a/old?id=7 404", in_use),
+    ("99 /a/old 200; 99 /a//old 200", "-> /a/bins.pdf"),
+    ("250 /a//old 200; 260 /a//old 404", "-> /a/bins.pdf"),
+    ("400 /a//old 200", "(no longer missing)"),
+    ("0 /a/bins.pdf 403", "(its destination isn't known to work for everyone)"),
+    ("0 /a/bins.pdf?t=z 404", "(its destination is now missing too)"),
+    ("0 /a//bins.pdf 404", "(its destination is now missing too)"),
+    (
+      "0 /a/bins.pdf 404; 9 //a/bins.pdf 200; 9 /a/bins.pdf?t=z 200",
+      "(its destination is now missing too)",
+    ),
+    ("0 /a/bins.pdf 404; 9 /a/bins.pdf 200", "-> /a/bins.pdf"),
+    ("0 /a/bins.pdf 301", "-> /a/bins.pdf"),
+  )
+  log = hunts_in_turn("a b c", "//a/old", "/a//bins.pdf?t=1") + log_of(rows, "z")
+  with_tool(() => {
+    expect run(log, "--drop-parameter t").stdout.contains("/a/old {conclusion}\n")
+  })
+}
+
+test "a referrer needn't have the slashes that its page was asked for with" with scenarios {
+  log = three_visitors("0 //old 404; 5 /a//bins 200 /old; 9 /bins.pdf 200 //a/bins")
+  with_tool(() => { expect run(log).stdout.contains("/old -> /bins.pdf\n") })
+}
+
 test "a damaged line is reported, and the rest is still used" with scenarios {
   with_tool(() => {
     write_file("log", "\nrubbish\n" + three_visitors(calendar_hunt))

@@ -27,7 +27,8 @@ pub data Entry {
   visitor: Text,
   browser: Text,
   request: Request,
-  is_tracked: Bool,  // Whether the request had a tracking parameter.
+  is_tracked: Bool,        // Whether the request had a tracking parameter.
+  with_slashes: Address?,  // The address as it was logged, if it had repeated slashes.
 }
 
 pub table Damage | message: Str {
@@ -51,6 +52,13 @@ pub fn Request.is_canceled(self) -> Bool { @status == 499 }
 pub fn Request.as_logged(self) -> Request {
   logged = @logged else return self
   Request { ..self, address: logged.address, referrer: logged.referrer, logged: none }
+}
+
+// What the server was asked for, with its dropped parameters and its repeated slashes.
+pub fn Entry.as_logged(self) -> Request {
+  var whole = @request.as_logged()
+  if @with_slashes is some(address) { whole.address = address }
+  whole
 }
 
 // Returns none for a sound line that isn't about a page, such as an OPTIONS request or a connection
@@ -81,6 +89,7 @@ pub fn parse(line: [u8], hosts: [Host], patterns: Patterns, dropped: [Parameter]
   target = (try after_method).cut_last(' ').0
   var address = try (Address.read(target) else addresses.on_site(target, hosts))
   method = try Method.from_name(method_name.utf8_lossy().lower_ascii())
+  with_slashes = address.with_slashes_of(target)
   var referrer = addresses.on_site(referrer_field, hosts)
   var logged: Box<Logged>? = none
   if not dropped.is_empty() {
@@ -102,7 +111,13 @@ pub fn parse(line: [u8], hosts: [Host], patterns: Patterns, dropped: [Parameter]
   }
 
   is_tracked = addresses.has_tracking(target)
-  Entry { visitor: visitor.utf8_lossy(), browser: browser.utf8_lossy(), request, is_tracked }
+  Entry {
+    visitor: visitor.utf8_lossy(),
+    browser: browser.utf8_lossy(),
+    request,
+    is_tracked,
+    with_slashes,
+  }
 }
 
 fn is_site(field: [u8], hosts: [Host]) -> Bool {

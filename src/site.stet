@@ -52,13 +52,26 @@ pub spec fn is_in_use(log: [Request], address: Address, since: Moment) -> Bool {
     and any served in log { shows(served, address, :working) and served.time >= since }
 }
 
-// Whether an address that's cut down to `stem` works, and was served at or after that time.
+// Whether an address that's cut down to `stem`, with any slashes, works and was served since then.
 pub spec fn is_stem_in_use(log: [Request], cut: Cut, stem: Address, since: Moment) -> Bool {
   any served in log {
-    cut.stem_of(served.address) == stem
+    cut.stem_of(served.address).without_repeated_slashes() == stem
       and served.time >= since
       and meaning_of(served) == :working
       and works_in(log, served.address)
+  }
+}
+
+// Whether an address that's cut down to `stem` was refused, and none gave another answer later.
+pub spec fn is_stem_refused(log: [Request], cut: Cut, stem: Address) -> Bool {
+  any refused in log {
+    cut.stem_of(refused.address) == stem
+      and meaning_of(refused) is some(:missing | :restricted)
+      and every other in log {
+        if cut.stem_of(other.address) == stem and meaning_of(other) is not none {
+          other.time <= refused.time
+        }
+      }
   }
 }
 
@@ -101,7 +114,8 @@ pub fn Site.last_served(self, address: Address) -> Moment? {
   if answer.state == :working { answer.time } else { none }
 }
 
-// Returns the stems of the addresses that work, each with when one of them was last served.
+// Returns the stems of the addresses that work, without repeated slashes, each with when one of
+// them was last served.
 pub fn Site.stems_in_use(self, cut: Cut) -> Map<Address, Moment> {
   claim every stem: Address {
     every since: Moment {
@@ -114,19 +128,67 @@ pub fn Site.stems_in_use(self, cut: Cut) -> Map<Address, Moment> {
   for address, answer in @answers {
     invariant every stem, time in stems {
       any used, kept in @answers {
-        cut.stem_of(used) == stem and kept.state == :working and kept.time == time
+        cut.stem_of(used).without_repeated_slashes() == stem
+          and kept.state == :working
+          and kept.time == time
       }
     }
 
     invariant every used, kept in @answers {
       if not _rest.has(used) and kept.state == :working {
-        stems.get(cut.stem_of(used)) is some(time) and time >= kept.time
+        stems.get(cut.stem_of(used).without_repeated_slashes()) is some(time) and time >= kept.time
       }
     }
 
     if answer.state != :working { continue }
-    edit latest = stems.get_or_insert(cut.stem_of(address), answer.time)
+    edit latest = stems.get_or_insert(cut.stem_of(address).without_repeated_slashes(), answer.time)
     latest = max(latest, answer.time)
+  }
+
+  stems
+}
+
+// Returns the stems whose latest answer, for any of their addresses, was a refusal.
+pub fn Site.refused_stems(self, cut: Cut) -> Map<Address, Answer> {
+  claim every stem: Address { result.has(stem) == is_stem_refused(@observed, cut, stem) }
+
+  var stems = Map<Address, Answer>()
+  for address, answer in @answers {
+    invariant every stem, refusal in stems {
+      refusal.state is :missing | :restricted
+        and any used, kept in @answers { cut.stem_of(used) == stem and kept == refusal }
+    }
+
+    invariant every used, kept in @answers {
+      if not _rest.has(used) and kept.state is :missing | :restricted {
+        stems.get(cut.stem_of(used)) is some(refusal) and refusal.time >= kept.time
+      }
+    }
+
+    if answer.state is not :missing | :restricted { continue }
+    edit latest = stems.get_or_insert(cut.stem_of(address), answer)
+    if answer.supersedes(latest) { latest = answer }
+  }
+
+  spec refusals = stems
+  for address, answer in @answers {
+    invariant every used, _ in @answers { _rest.has(used) or cut.stem_of(used) returns _ }
+    invariant every stem, refusal in stems { refusals.get(stem) == refusal }
+    invariant every stem, refusal in refusals {
+      stems.has(stem)
+        or any used, kept in @answers { cut.stem_of(used) == stem and kept.time > refusal.time }
+    }
+
+    invariant every used, kept in @answers {
+      if not _rest.has(used) and stems.get(cut.stem_of(used)) is some(refusal) {
+        kept.time <= refusal.time
+      }
+    }
+
+    stem = cut.stem_of(address)
+    if stems.get(stem) is some(refusal) and answer.time > refusal.time {
+      _ = stems.swap_remove(stem)
+    }
   }
 
   stems

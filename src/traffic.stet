@@ -10,9 +10,9 @@ pub data Visit { visitor: Str, requests: [Request] }
 pub type Traffic {
   pub readonly site: Site,
 
-  // In these two, addresses keep their dropped parameters.
+  // In these two, addresses keep their dropped parameters and their repeated slashes.
   pub readonly untracked: Site,  // The site by just the requests with no tracking parameter.
-  pub readonly logged: Site?,  // This is none until a parameter is dropped, as `site` is the same.
+  pub readonly logged: Site?,    // This is none until an address has either, as `site` is the same.
 
   by_browser: Map<(Text, Text), Records>,  // The key is a visitor's id and a browser's name.
 }
@@ -45,25 +45,25 @@ pub fn Traffic.add(edit self, take entry: Entry, log: Size) {
     == if is_blocked_robot or old entry.is_tracked {
       old @untracked.observed
     } else {
-      old @untracked.observed + [old entry.request.as_logged()]
+      old @untracked.observed + [old entry.as_logged()]
     }
 
   claim is_blocked_robot
-    or (@logged else @site).observed
-      == old (@logged else @site).observed + [old entry.request.as_logged()]
+    or (@logged else @site).observed == old (@logged else @site).observed + [old entry.as_logged()]
 
-  Entry { visitor, browser, request, is_tracked } = take entry
-  if request.status is 401 | 403 and names_a_robot(browser) { return }
-  if request.logged is not none and @logged is none { @logged = @site }
-  @site.observe(request)
+  if entry.request.status is 401 | 403 and names_a_robot(entry.browser) { return }
+  is_respelled = entry.request.logged is not none or entry.with_slashes is not none
+  if is_respelled and @logged is none { @logged = @site }
+  @site.observe(entry.request)
   if edit @logged is some(logged) {
-    whole = request.as_logged()
+    whole = entry.as_logged()
     logged.observe(whole)
-    if not is_tracked { @untracked.observe(whole) }
-  } else if not is_tracked {
-    @untracked.observe(request)
+    if not entry.is_tracked { @untracked.observe(whole) }
+  } else if not entry.is_tracked {
+    @untracked.observe(entry.request)
   }
 
+  Entry { visitor, browser, request, .. } = take entry
   if request.kind == :background or request.method == :head or names_a_robot(browser) { return }
   edit records = @by_browser.get_or_insert((visitor, browser), Records {})
   if records.latest_log != log {
