@@ -93,6 +93,27 @@ redirects_for 'for (v = 0; v < 3; v++) {
 }' --drop-parameter t
 [ "$(grep -c ',/end\.pdf,3,3$' out)" = 50 ]
 
+# Each of 200,000 visitors is sent on to a dead link with a doubled slash, and passes a page with a map.
+# A hundred of the links are error pages, which every visitor reaches by another path.
+redirects_for 'for (v = 0; v < 200000; v++) {
+  t = v % 80000; n = v % 1000
+  request(v, t, "/moved/" (n < 100 ? v : n), 302, "")
+  request(v, t, "/old//" n, 404, "")
+  request(v, t + 5, "/map", 200, "/old//" n)
+  request(v, t + 6, "/zones.kml", 200, "/map")
+  request(v, t + 20, "/new//" n ".pdf", 200, "/map")
+}'
+[ "$(grep -c '^/old/\([0-9]*\),/new/\1\.pdf,200,200$' out)" = 900 ]
+[ "$(grep -c . out)" = 901 ]
+
+# In one second, three visitors each meet 50 dead links and are redirected 20,000 times from two paths.
+redirects_for 'for (v = 0; v < 3; v++) {
+  for (n = 1; n <= 50; n++) request(v, 0, "/old/" n, 404, "/news")
+  for (n = 0; n < 20000; n++) request(v, 0, "/moved/" n % 2 "?n=" n, 302, "/news")
+  request(v, 9, "/end.pdf", 200, "/news")
+}'
+[ "$(grep -c ',/end\.pdf,3,3$' out)" = 50 ]
+
 # A scanner tries 200,000 missing pages.
 redirects_for 'for (n = 0; n < 200000; n++) request(0, n / 10, "/" n, 404, "/")'
 [ "$(grep -c . out)" = 1 ]
