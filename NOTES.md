@@ -47,6 +47,7 @@ Addresses
   such as `/api/` are ignored. A path with a part named `search`, or a parameter such as `q`, is a
   search. src/kinds.stet has the lists.
 - A pattern is matched with the whole path, without its query. `*` is any text, and `?` one character.
+  As one of README.md's known bugs, `?` misses a character that an address escapes.
 - A `--download` or `--search` pattern only takes in a style, a script or a picture if it names the
   extension, as `'/calendars/*.jpg'` does.
 - `--form` has no effect on a path that an `--ignore` or `--search` pattern matches, whatever its extension.
@@ -81,7 +82,7 @@ Hunts
   first form, and can complete it. To leave the later step out, list its path too.
 - Any page where a hunt has clicked its dead link holds that link, whatever the answer was. Completing its
   form ends the hunt as a surrender, unless `--not-answer` rules that form out, and it's never read. Its
-  other links still count. Fetching a document that holds the link doesn't end the hunt.
+  other links still count, if it's on the trail. Fetching a document that holds the link doesn't end the hunt.
 - A form that's sent to another host, or a file that's served from one, isn't seen. So the hunt gives
   up, counts a later download, or reads the page that led there.
 - What `--not-answer` matches still shows whether an address works, and a matching dead link is still
@@ -97,12 +98,12 @@ Readings
 - A reading's trail ends at its page, so the requests that were passed over aren't drawn.
 
 Tabs
-- The page that held the dead link is part of the hunt, since going back to it looks just like having
-  kept it open. Tabs that were opened from it before the dead link aren't.
+- The page that held the dead link at the hunt's first try is part of the hunt, since going back to it looks
+  just like having kept it open. Tabs that were opened from it before the dead link aren't.
 - A click on the page that held the dead link is a back step only if it comes at least 3 seconds
   after the dead link, and after the last click on the pages beyond it.
 - A page that was loaded twice before the dead link may be open in two tabs, so clicks on it aren't
-  counted, nor are those on the pages that led to it. A reload looks the same.
+  counted, nor are those on the pages that led to it. A reload looks the same, and so does a double click.
 - A page further back joins the trail only once the visitor is seen to return to it.
 - A new tab on the page where the visitor came in counts as a back step, if it's opened after the dead
   link and the trail has got back to the page after that one.

@@ -27,7 +27,7 @@ where side branches are set in from the way to the success:
 Logs are in the combined format of Apache and nginx, uncompressed, in any order. They may overlap,
 if they're given as separate files. The first field can be any id that's stable for a visitor, and
 referrers have to include their paths. A million page requests take about 2 seconds and 500 MB,
-or 800 MB if every address has a session id.
+or 800 MB if every address has a session id. A million different addresses take up to 1.2 GB.
 
 | Option | Default | Meaning |
 |-|-|-|
@@ -58,6 +58,16 @@ a redirect such as `/Bins.pdf -> /bins.pdf`, so take those out of the CSV before
 
 Where a log can't settle something, a simple rule does, and each has a limit:
 
+- **Files that pages load by themselves.** A GET that comes under 3 seconds after its referring page was last
+  loaded never ends a hunt, and is passed over in choosing a reading. It stays on the trail, and a later request
+  for the same file can count. So a visitor who really did click that fast isn't counted for it, nor is a
+  download that a page starts for them at once. And a map or a video that's fetched, or fetched again, after
+  3 seconds or more can still be taken for the answer. List those under `--ignore`.
+- **Error pages.** A link gets no redirect if three or more other paths led to it, ignoring queries. A path led
+  to it if a person's GET for that path was redirected in the same second as their missing answer for the link,
+  or the second before, with the same referrer or both with none. A log doesn't say where a redirect went. So
+  an error page can still get a redirect if only one or two paths were seen to lead to it, or if it answers more
+  slowly. And a real dead link with three old addresses gets none.
 - **Unclear visitors.** A visitor is unclear if none of their hunts for a link succeeded, and at least
   one couldn't be told from other tabs. A redirect needs `--min-share` of the successful and unclear
   visitors together. They may really have agreed, so a good redirect can be held back. And someone
@@ -66,10 +76,26 @@ Where a log can't settle something, a simple rule does, and each has a limit:
   if, by just the requests with no tracking parameter, `/bins` works and was served at or after the start
   of the first counted hunt. The counted hunts are the visitors' votes. If nobody has asked
   for plain `/bins` since then, it can still be replaced.
+- **Repeated slashes.** `//bins` and `/bins` are one address. But there's no redirect from it if any one
+  spelling works, and was served at or after the start of the first counted hunt. And there's none to an address
+  that was missing or refused when it was last asked for with single slashes. If nobody has asked for that
+  spelling, or for the link's other spellings since the hunts began, the log can't hold the redirect back.
 - **Referrers cut to the host.** If at least 20 requests in people's visits have a referrer on the site,
   and at least 95% of those name just `/`, it prints no report or CSV, and exits with 2. A smaller log,
   or one that's only partly cut, gets through, and another tab's download can then count. A site whose
   clicks really are nearly all on its home page is refused.
+
+## Known bugs
+
+[REVIEWS.md](REVIEWS.md) has an input for each of these.
+
+- If a visitor tries a dead link again from a page that isn't on the hunt's trail, their later clicks on that
+  page are missed. They seem to have given up, so a divided link can get a redirect.
+- A redirect on the way to a dead link, as from `/old/` to `/old`, can make a hunt unclear if it has no download
+  or form. That loses its reading, and can hold back a good redirect.
+- With two dropped parameters, a file that's refused without one of them can still be proposed, if the refused
+  request had the other.
+- In a pattern, `?` doesn't match a space, an accented letter or anything else that an address escapes. Use `*`.
 
 ## Saying which pages are answers
 
@@ -77,10 +103,11 @@ Where a log can't settle something, a simple rule does, and each has a limit:
       --not-answer /login --not-answer /feedback --not-answer '/contact*' sample/access.log
 
 With `--answer`, a hunt that would have given up succeeds if the last page on its trail matches.
-Redirects, and POSTs that aren't searches, are passed over. It never reads `/`, a search, a download,
-or an address that the visit had asked for or come from by the time of the dead link. A visitor's vote
-is their latest download or completed form for the link or, if they have none, their latest reading.
-The report shows readings like this:
+Redirects, POSTs that aren't searches, GETs that come under 3 seconds after their page and the canceled
+half of a double click are passed over. It never reads `/`, a search, a download, a page where the hunt
+clicked its dead link, or an address that the visit had asked for or come from by the time of the dead link.
+A visitor's vote is their latest download or completed form for the link or, if they have none, their
+latest reading. The report shows readings like this:
 
     /old -> /leisure/pool
       3 hunts: 3 succeeded
@@ -108,8 +135,9 @@ So hunts for `/old?member=17` and `/old?member=18` add up, and so do votes for `
 are, even with `;sid=a1` in them, and a dropped parameter doesn't make a request a search.
 
 The parameters are still used to keep other tabs off a trail, and to hold back a redirect. There's none
-to `/bins.pdf` if it was missing or refused when it was last asked for without its token. And there's
-none from `/old` if it, or some `/old?member=…`, works and was served since the first counted hunt began.
+to `/bins.pdf` if it was missing or refused when it was last asked for with none of the dropped parameters.
+And there's none from `/old` if it, or some `/old?member=…`, works and was served since the first counted
+hunt began.
 
 **If nobody has asked for a destination without the parameter, it's taken to work that way.** So try such
 a redirect before you use it, and don't drop a parameter that chooses the page.
@@ -120,7 +148,7 @@ Apart from the first rule below, the proofs begin with requests that have been r
 and end before the report is written. They have two gaps in common:
 
 - They take an address as the program spells it, without repeated slashes, tracking parameters or dropped
-  parameters. So a 404 for `//bins` counts as one for `/bins`, even if the server tells them apart.
+  parameters, except where a rule below says otherwise. So a 404 for `//bins` counts as one for `/bins`.
 - They count the hunts that were found to be successful or unclear. Finding those is only tested, and a
   visitor whose success is missed doesn't count against a redirect.
 
@@ -149,11 +177,13 @@ Redirects are safe, as far as the logs show:
 - `/form` gets no redirect if a hunt ended at some `/form?…`.
 - Nor does it if it, or some `/form?…`, works and was served since the first counted hunt began. That holds
   by all requests, by just those with no tracking parameter, and for each address as it was logged, such as
-  `/form?member=17`.
+  `/form?member=17` or `//form`.
 - No redirect goes to an address that's missing or restricted by just the requests that had none of the
-  dropped parameters. A refused request that still had one of them doesn't count here. Nor does a redirect
-  of the site's own, even one that leads back to the dead link.
-- For those last two rules, spotting tracking parameters and keeping the logged addresses are only tested.
+  dropped parameters, by just those that had no repeated slash, or by just those that had neither. Being
+  redirected by the site doesn't count here, even if that leads back to the dead link.
+- For those last two rules, spotting tracking parameters, keeping the logged addresses and merging their
+  slashes are only tested.
+- A link that was found to be an error page gets no redirect. Finding those is only tested.
 
 No link is passed over:
 
@@ -165,7 +195,11 @@ No link is passed over:
 What counts as a success:
 
 - A hunt's success is a served download, an accepted form or a served page that came after its dead link.
-  Its destination was served by a GET, and isn't the page that held the dead link.
+  Its destination was served by a GET, and isn't any page where the hunt had clicked its dead link by then.
+  Nor is a page read if the trail goes on to click the link there.
+- A success never comes under 3 seconds after the visit last loaded its referring page. A redirect, a 204 or a
+  499 loads no page. Nor does a page's GET of itself with other dropped parameters, unless the success's
+  referrer has those.
 - Nothing that `--not-answer` matches is a destination. A page is read only if `--answer` matches it,
   it isn't `/`, and the visit hadn't asked for it or come from it before the dead link. Matching a pattern
   is only tested.
@@ -189,7 +223,8 @@ What counts as a success:
 - Putting a visit in order, and that the output is the same for any order of lines. If one browser's
   pages lead to each other in a circle within one second, their real order can't be recovered.
 - That real successes are found. Hunts are compared with a model browser that has tabs, back steps,
-  reloads, forms, scripts and several dead links.
+  reloads, forms, scripts and several dead links. That doesn't catch the known bugs above.
+- That a double click, or another request that loads no page, doesn't lose a completed form.
 - That a reading is the trail's last page, that a surrender at a form reads nothing, and that a hunt
   carries on through what `--not-answer` matches, including the path that a form is sent to.
 - Telling a back step from a tab that's still on a page before the dead link, or is opened from one
