@@ -23,10 +23,14 @@ pub spec fn is_last_load(visit: [Request], load: Int, click: Int) -> Bool {
     and every later in load + 1..click { not loads_page_of(visit[later], visit[click]) }
 }
 
+// This spells the rule out, so that a slip in the code's own tests would show.
 spec fn loads_page_of(load: Request, click: Request) -> Bool {
+  asked = load.as_logged()
+  is_own_copy =
+    load.method == :get and load.address == load.referrer and asked.address != asked.referrer
   load.address == click.referrer
     and load.status is not 204 | 301 | 302 | 303 | 307 | 308 | 499
-    and (not fetches_own_copy(load) or load.as_logged().address == click.as_logged().referrer)
+    and (not is_own_copy or asked.address == click.as_logged().referrer)
 }
 
 pub fn loads_in(visit: [Request]) -> Loads {
