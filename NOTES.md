@@ -68,6 +68,7 @@ Hunts
   Someone who opens the wrong file first counts for that file, unless `--not-answer` matches it.
 - A GET that comes under 3 seconds after its referring page was last loaded never ends a hunt. It stays on
   the trail, so clicks on it count, and so does its form. A later request for the same file can count too.
+  Any load in the visit restarts those seconds, even another tab's working copy of the dead link.
 - Trying a dead link again during its hunt is the same hunt. Another dead link starts its own, and
   the first carries on through it.
 - A form is completed by a POST that's answered with 200, 201, 302 or 303, at least 3 seconds after
