@@ -1180,7 +1180,10 @@ fn ends_refused(tries: [Try]) -> Bool {
   tries.map(one => (one.time.second, not one.is_served)).max() is some((_, true))
 }
 
-fn Try.is_doubled(self) -> Bool { @spelling is not :plain | :whole_url }
+// A whole URL asks for the same thing as its path does.
+fn Try.folder(self) -> Text { @spelling.start.trim_prefix("https://council.example") }
+
+fn Try.is_doubled(self) -> Bool { @folder().contains("//") }
 
 test "no spelling of its slashes gets a working page replaced, or a missing one proposed" (
   tries: List<Try>,
@@ -1200,7 +1203,7 @@ test "no spelling of its slashes gets a working page replaced, or a missing one 
     alike = tries.filter(one => {
       one.is_for_link
         and one.has_id == served.has_id
-        and (one.spelling == served.spelling or not (one.is_doubled() or served.is_doubled()))
+        and one.folder() == served.folder()
         and (served.is_tracked or not one.is_tracked)
     })
 
