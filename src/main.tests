@@ -1071,6 +1071,231 @@ test "a wrong command line or a missing log exits with 2" with scenarios {
   })
 }
 
+test "a trail shows its back steps and its side branches" with scenarios {
+  log = log_of("0 /waste 200; 10 /old 404 /waste; 20 /bins 200 /waste; 30 /bins.pdf 200 /bins", "a")
+    + log_of(
+      "100 / 200; 105 /waste 200 /; 110 /old 404 /waste; 114 /waste 304 /; 118 / 200;"
+        + "125 /bins 200 /; 135 /bins.pdf 200 /bins",
+      "b",
+    )
+    + log_of(
+      "200 /old 404; 205 /search?q=bins 200 /old; 209 /news 200 /search?q=bins;"
+        + "213 /news/a 500 /news; 217 /news/b 200 /news; 221 /news/c 200 /news/b;"
+        + "230 /bins.pdf 200 /search?q=bins",
+      "c",
+    )
+  expected = """
+    Found 3 hunts from 1 dead link.
+
+    == Proposed redirects (1) ==
+
+    /old -> /bins.pdf
+      3 hunts: 3 succeeded
+      3 visitors ended at /bins.pdf
+        Trail from 2027-01-04T00:00:10
+           0s  /old (missing)
+          10s  back to /waste, then /bins
+          20s  /bins.pdf (downloaded)
+        Trail from 2027-01-04T00:01:50
+           0s  /old (missing)
+           4s  back to /waste
+           8s  back to /
+          15s  /bins
+          25s  /bins.pdf (downloaded)
+        Trail from 2027-01-04T00:03:20
+           0s  /old (missing)
+           5s  /search?q=bins (search)
+           9s  ├─ /news
+          13s  │  ├─ /news/a (status 500)
+          17s  │  /news/b
+          21s  │  /news/c
+          30s  /bins.pdf (downloaded)
+
+    """
+  with_tool(() => { expect run(log) == CommandResult { stdout: expected } })
+}
+
+test "a link with no redirect is told why" with scenarios {
+  log = visitors("a b c", "0 /form 404; 10 /form?id=1 200 /form; 60 POST /send 303 /form?id=1")
+    + visitors("d e f", "0 /mended 404; 10 /tip.pdf 200 /mended")
+    + log_of("500 /mended 301", "x")
+    + visitors("g h i", "0 /old-rates 404; 10 /rates.pdf 200 /old-rates")
+    + log_of("500 /rates.pdf 301", "y")
+    + visitors("j k l", "0 /page.aspx 404; 10 /bins.pdf 200 /page.aspx")
+    + log_of("0 /page.aspx?id=7 200", "z")
+    + visitors("m n", "0 /dogs 410; 10 /dogs.pdf 200 /dogs")
+  expected = """
+    Found 14 hunts from 5 dead links.
+
+    == Other dead links (5) ==
+
+    /form (a redirect could loop, as hunts end at this path with a query)
+      3 hunts: 3 succeeded
+      3 visitors ended at /form?id=1
+
+    /mended (no longer missing)
+      3 hunts: 3 succeeded
+      3 visitors ended at /tip.pdf
+
+    /old-rates (its destination now redirects)
+      3 hunts: 3 succeeded
+      3 visitors ended at /rates.pdf
+
+    /page.aspx (a redirect could replace pages that work at this path with a query)
+      3 hunts: 3 succeeded
+      3 visitors ended at /bins.pdf
+
+    /dogs (too few hunts agree)
+      2 hunts: 2 succeeded
+      2 visitors ended at /dogs.pdf
+
+    """
+  with_tool(() => {
+    expect run(log, "--trails 0") == CommandResult { stdout: expected }
+  })
+}
+
+test "repeated slashes, session ids and tracking parameters don't hide each other's answers"
+    with scenarios {
+  log = sessions("a1 a2 a3", "100 /a 404; 110 /files//a.pdf?sid=ID 200 /a")
+    + log_of("0 HEAD /files/a.pdf?sid=z 404", "z")
+    + sessions("b1 b2 b3", "100 /b 404; 110 /files//b.pdf?sid=ID 200 /b")
+    + log_of("0 HEAD /files//b.pdf 403", "z")
+    + sessions("c1 c2 c3", "100 /c?sid=ID 404; 110 /c.pdf 200 /c?sid=ID")
+    + log_of("150 HEAD //c?sid=z 200; 200 HEAD /c?sid=y 404", "z")
+    + sessions("d1 d2 d3", "100 //d?fbclid=ID 404; 110 /d.pdf 200 //d?fbclid=ID")
+    + log_of("150 HEAD /d 200; 200 HEAD /d?fbclid=z 404", "z")
+    + sessions("e1 e2 e3", "100 //e?sid=ID 404; 110 /files//e.pdf?sid=ID 200 //e?sid=ID")
+    + log_of("99 HEAD /e 200; 0 HEAD /files/e.pdf 404; 50 HEAD /files/e.pdf 200", "z")
+  expected = """
+    Found 15 hunts from 5 dead links.
+
+    == Proposed redirects (1) ==
+
+    /e -> /files/e.pdf
+      3 hunts: 3 succeeded
+      3 visitors ended at /files/e.pdf
+
+    == Other dead links (4) ==
+
+    /a (its destination is now missing too)
+      3 hunts: 3 succeeded
+      3 visitors ended at /files/a.pdf
+
+    /b (its destination isn't known to work for everyone)
+      3 hunts: 3 succeeded
+      3 visitors ended at /files/b.pdf
+
+    /c (a redirect could replace pages that work at this path with a query)
+      3 hunts: 3 succeeded
+      3 visitors ended at /c.pdf
+
+    /d (it works without tracking parameters)
+      3 hunts: 3 succeeded
+      3 visitors ended at /d.pdf
+
+    """
+  with_tool(() => {
+    expect run(log, "--trails 0 --drop-parameter sid") == CommandResult { stdout: expected }
+  })
+}
+
+test "a hunt passes a search box and a refused try, and ends at its form" with scenarios {
+  log = log_of(
+    "0 /old 404; 5 /pets 200 /old; 15 POST /find 200 /pets; 20 /dogs/new 200 /find;"
+      + "60 POST /dogs 422 /dogs/new; 90 POST /dogs 303 /dogs; 99 /privacy.pdf 200 /dogs",
+    "a",
+  )
+    + log_of(
+      "600 /old 404; 605 /pets 200 /old; 615 POST /find 200 /pets; 620 /dogs/new 200 /find;"
+        + "660 POST /dogs 422 /dogs/new; 690 POST /dogs 303 /dogs; 699 /privacy.pdf 200 /dogs",
+      "b",
+    )
+  expected = """
+    Found 2 hunts from 1 dead link.
+
+    == Proposed redirects (1) ==
+
+    /old -> /dogs/new
+      2 hunts: 2 succeeded
+      2 visitors ended at /dogs/new
+        Trail from 2027-01-04T00:10:00
+           0s  /old (missing)
+           5s  /pets
+          15s  POST /find (search)
+          20s  /dogs/new
+          60s  POST /dogs (status 422)
+          90s  POST /dogs (form completed)
+
+    """
+  with_tool(() => {
+    expect run(log, "--min-hunts 2 --trails 1 --search /find") == CommandResult { stdout: expected }
+  })
+}
+
+test "logs that overlap and are damaged still give a CSV, with the busiest link first"
+    with scenarios {
+  start = "0 /waste 200; 10 /old,bins 404 /waste;"
+  early = visitors("a b c", start) + visitors("d e f", "0 /tip 404; 10 /tip.pdf 200 /tip")
+  late = visitors("a b c", start + "20 /bins.pdf 200 /waste")
+    + log_of("0 /tip 404; 10 /fees.pdf 200 /tip", "g")
+  with_tool(() => {
+    write_file("early.log", early + "rubbish\n")
+    write_file("late.log", late)
+    expect run("", "--csv late.log early.log") == CommandResult {
+      exit_code: 1,
+      stdout: csv_header + "/tip,/tip.pdf,3,4\n\"/old,bins\",/bins.pdf,3,3\n",
+      stderr: "deadlink: early.log, line 13: it isn't in the combined log format\n"
+        + "deadlink: left out 1 damaged line\n",
+    }
+  })
+}
+
+test "a visit with 50 missing pages votes, and one with 51 is a scan" with scenarios {
+  tries = List.filled_by(50, second => "{second} /old 404;").join("")
+  log = visitors("a b", "0 /old 404; 10 /bins.pdf 200 /old")
+    + log_of(tries + "60 /bins.pdf 200 /old", "c")
+    + log_of(tries + "50 /old 404; 60 /tip.pdf 200 /old", "d")
+  with_tool(() => {
+    expect run(log, "--csv") == CommandResult {
+      stdout: csv_header + "/old,/bins.pdf,3,3\n",
+      stderr: "deadlink: left out 1 visit with too many missing pages for a person\n",
+    }
+  })
+}
+
+test "a hunt carries on through another --site and a whole --pause, but no further" with scenarios {
+  calendar = "0 /old 404; 60 /bins.pdf 200 /old"
+  log = visitors("a b", calendar)
+    + log_of(calendar, "c").replace("council.example", "WWW.Shire.example:443")
+    + log_of("0 /old 404; 30 /rates 200; 61 /tip.pdf 200 /old", "d")
+    + log_of("0 /old 404; 10 /tip.pdf 200 /old", "e").replace("council.example", "other.example")
+  expected = """
+    Found 5 hunts from 1 dead link.
+
+    == Proposed redirects (1) ==
+
+    /old -> /bins.pdf
+      5 hunts: 3 succeeded, 2 gave up
+      3 visitors ended at /bins.pdf
+
+    """
+  with_tool(() => {
+    expect run(log, "--site shire.example --pause 60s --trails 0")
+      == CommandResult { stdout: expected }
+  })
+}
+
+test "one request in two logs counts once, even if only one of them kept its slashes"
+    with scenarios {
+  rows = "0 /news 200; 10 /old 404 /news; 20 /bins.pdf 200 /news"
+  with_tool(() => {
+    write_file("a", three_visitors(rows))
+    write_file("b", three_visitors("0 //news 200"))
+    expect run("", "a b") == run("", "a")
+  })
+}
+
 table Share      | percent: Int {
   usual          | 70
   bare_majority  | 51
