@@ -13,17 +13,18 @@ pub fn Copies.new(take way_in: Set<Address>) -> Copies { Copies { own: way_in, o
 
 pub fn Copies.add(edit self, request: Request, is_on_trail: Bool) {
   edit loaded = if is_on_trail { @own } else { @others }
-  loaded.add(request.as_logged().address)
+  loaded.add(request.address_with_dropped())
 }
 
 // Whether the request is for a copy that the hunt hasn't had.
 pub fn Copies.fetches_another(self, request: Request) -> Bool {
-  not @own.has(request.as_logged().address)
+  not @own.has(request.address_with_dropped())
 }
 
 // Whether a click on one of the hunt's pages was on another tab's copy.
 pub fn Copies.clicks_on_another(self, request: Request) -> Bool {
-  (some(page), some(clicked)) = (request.referrer, request.as_logged().referrer) else return false
+  page = request.referrer else return false
+  clicked = request.referrer_with_dropped() else return false
   if @own.has(clicked) { return false }
 
   // A script can add the parameters to the address bar, or take them out, with no request.

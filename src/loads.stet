@@ -25,12 +25,12 @@ pub spec fn is_last_load(visit: [Request], load: Int, click: Int) -> Bool {
 
 // This spells the rule out, so that a slip in the code's own tests would show.
 spec fn loads_page_of(load: Request, click: Request) -> Bool {
-  asked = load.as_logged()
+  asked = load.address_with_dropped()
   is_own_copy =
-    load.method == :get and load.address == load.referrer and asked.address != asked.referrer
+    load.method == :get and load.address == load.referrer and asked != load.referrer_with_dropped()
   load.address == click.referrer
     and load.status is not 204 | 301 | 302 | 303 | 307 | 308 | 499
-    and (not is_own_copy or asked.address == click.as_logged().referrer)
+    and (not is_own_copy or asked == click.referrer_with_dropped())
 }
 
 pub fn loads_in(visit: [Request]) -> Loads {
@@ -49,7 +49,7 @@ pub fn loads_in(visit: [Request]) -> Loads {
     var load: Size? = none
     if request.referrer is some(page) {
       load = latest.get((page, none))
-      if latest.get((page, request.as_logged().referrer)) is some(fetch) {
+      if latest.get((page, request.referrer_with_dropped())) is some(fetch) {
         load = max(load else fetch, fetch)
       }
     }
@@ -66,7 +66,7 @@ type Page = (Address, Address?)
 
 fn page_loaded_by(request: Request) -> Page? {
   if request.is_redirect() or request.is_canceled() or request.status == 204 { return none }
-  (request.address, if fetches_own_copy(request) { request.logged?.address } else { none })
+  (request.address, if fetches_own_copy(request) { request.with_dropped?.address } else { none })
 }
 
 // Whether a page asked for itself with other dropped parameters. Its script may have, so this only
@@ -74,6 +74,6 @@ fn page_loaded_by(request: Request) -> Page? {
 fn fetches_own_copy(request: Request) -> Bool {
   request.method == :get
     and request.address == request.referrer
-    and request.logged is some(logged)
-    and logged.address != logged.referrer
+    and request.with_dropped is some(whole)
+    and whole.address != whole.referrer
 }

@@ -40,7 +40,7 @@ fn details(request: Request) -> (Text, Bool, Int, Text) {
 }
 
 // Two requests may differ only in their dropped parameters.
-fn spelling(request: Request) -> Text { request.logged.map(logged => "{logged}") else "" }
+fn spelling(request: Request) -> Text { request.with_dropped.map(whole => "{whole}") else "" }
 
 // Returns the pages that were loaded in this second, each with the turn at which the clicks on it
 // can go. Pages that lead to each other in a circle have to wait until the end.

@@ -14,12 +14,13 @@ pub data Request {
   address: Address,
   kind: Kind,
   status: Status,
-  logged: Box<Logged>? = none,  // This is none unless a parameter was dropped.
-  referrer: Address?,           // This is none unless the visitor came from a page on the site.
+  with_dropped: Box<WithDropped>? = none,  // This is none unless a parameter was dropped.
+  referrer: Address?,  // This is none unless the visitor came from a page on the site.
 }
 
-// A request's addresses with the parameters that --drop-parameter names. They're never printed.
-pub data Logged { address: Address, referrer: Address? }
+// A request's addresses with the parameters that --drop-parameter names, which still tell one tab
+// from another. They're never printed.
+pub data WithDropped { address: Address, referrer: Address? }
 
 pub type Status = u16 where it <= 999
 
@@ -27,8 +28,11 @@ pub data Entry {
   visitor: Text,
   browser: Text,
   request: Request,
-  is_tracked: Bool,        // Whether the request had a tracking parameter.
-  with_slashes: Address?,  // The address as it was logged, if it had repeated slashes.
+  is_tracked: Bool,  // Whether the request had a tracking parameter.
+
+  // The address as it was logged, which means with its dropped parameters and its repeated slashes.
+  // This is none if it had neither. It isn't in the Request, since slashes tell no tabs apart.
+  logged_address: Address?,
 }
 
 pub table Damage | message: Str {
@@ -48,17 +52,18 @@ pub fn Request.is_missing(self) -> Bool { @status is 404 | 410 }
 // This is how nginx logs a request that the browser didn't wait for.
 pub fn Request.is_canceled(self) -> Bool { @status == 499 }
 
-// The same request, with its dropped parameters put back.
-pub fn Request.as_logged(self) -> Request {
-  logged = @logged else return self
-  Request { ..self, address: logged.address, referrer: logged.referrer, logged: none }
+pub fn Request.address_with_dropped(self) -> read Address {
+  if @with_dropped is some(whole) { whole.address } else { @address }
 }
 
-// What the server was asked for, with its dropped parameters and its repeated slashes.
+pub fn Request.referrer_with_dropped(self) -> read Address? {
+  if @with_dropped is some(whole) { whole.referrer } else { @referrer }
+}
+
+// The request, at the address that the server was really asked for.
 pub fn Entry.as_logged(self) -> Request {
-  var whole = @request.as_logged()
-  if @with_slashes is some(address) { whole.address = address }
-  whole
+  address = @logged_address else return @request
+  Request { ..@request, address, with_dropped: none }
 }
 
 // Returns none for a sound line that isn't about a page, such as an OPTIONS request or a connection
@@ -89,14 +94,15 @@ pub fn parse(line: [u8], hosts: [Host], patterns: Patterns, dropped: [Parameter]
   target = (try after_method).cut_last(' ').0
   var address = try (Address.read(target) else addresses.on_site(target, hosts))
   method = try Method.from_name(method_name.utf8_lossy().lower_ascii())
-  with_slashes = address.with_slashes_of(target)
+  var logged_address = address.with_slashes_of(target)
   var referrer = addresses.on_site(referrer_field, hosts)
-  var logged: Box<Logged>? = none
+  var with_dropped: Box<WithDropped>? = none
   if not dropped.is_empty() {
-    whole = Logged { address, referrer }
+    whole = WithDropped { address, referrer }
     address = address.without(dropped)
     referrer = referrer.map(page => page.without(dropped))
-    if address != whole.address or referrer != whole.referrer { logged = Box.of(whole) }
+    if logged_address is none and address != whole.address { logged_address = whole.address }
+    if address != whole.address or referrer != whole.referrer { with_dropped = Box.of(whole) }
   }
 
   request = Request {
@@ -106,7 +112,7 @@ pub fn parse(line: [u8], hosts: [Host], patterns: Patterns, dropped: [Parameter]
     address,
     kind: patterns.kind_of(address, is_post: method == :post),
     status,
-    logged,
+    with_dropped,
     referrer,
   }
 
@@ -116,7 +122,7 @@ pub fn parse(line: [u8], hosts: [Host], patterns: Patterns, dropped: [Parameter]
     browser: browser.utf8_lossy(),
     request,
     is_tracked,
-    with_slashes,
+    logged_address,
   }
 }
 

@@ -52,8 +52,7 @@ pub fn Traffic.add(edit self, take entry: Entry, log: Size) {
     or (@logged else @site).observed == old (@logged else @site).observed + [old entry.as_logged()]
 
   if entry.request.status is 401 | 403 and names_a_robot(entry.browser) { return }
-  is_respelled = entry.request.logged is not none or entry.with_slashes is not none
-  if is_respelled and @logged is none { @logged = @site }
+  if entry.logged_address is not none and @logged is none { @logged = @site }
   @site.observe(entry.request)
   if edit @logged is some(logged) {
     whole = entry.as_logged()

@@ -116,7 +116,10 @@ fn follow(
 
   var places = List.filled(visit.size, Place.outside), last_step = visit[start].time
   var tabs = Tabs { on_trail: Map(), elsewhere: Set(), copies: none }
-  if visit.any(request => request.logged is not none) { tabs.copies = Copies(way_in.logged_pages) }
+  if visit.any(request => request.with_dropped is not none) {
+    tabs.copies = Copies(way_in.pages_with_dropped)
+  }
+
   for at, request in visit {
     invariant every others: Set<Int> {
       if are_unrelated(others, visit, start) {
@@ -157,7 +160,7 @@ fn follow(
 type WayIn {
   dead: Request,
   pages: Set<Address>,
-  logged_pages: Set<Address>,  // The same, with their dropped parameters.
+  pages_with_dropped: Set<Address>,  // The same, with their dropped parameters.
   own_pages: Set<Address>,  // Those of the pages that no other tab can have loaded before then.
   next_page: Map<(Address, Address?), Address>,  // The key is a request's address and referrer.
 }
@@ -184,7 +187,7 @@ fn way_in_to(visit: [Request], start: Size) -> WayIn {
   var way_in = WayIn {
     dead: visit[start],
     pages: Set(),
-    logged_pages: Set(),
+    pages_with_dropped: Set(),
     own_pages: Set(),
     next_page: Map(),
   }
@@ -212,7 +215,7 @@ fn way_in_to(visit: [Request], start: Size) -> WayIn {
     }
 
     way_in.pages.add(page)
-    way_in.logged_pages.add(visit[at].logged?.referrer else page)
+    way_in.pages_with_dropped.add(visit[at].with_dropped?.referrer else page)
     if repeated.has(page) { is_sure = false }
     if is_sure { way_in.own_pages.add(page) }
     earlier = visit[..at].find_last_where(request => request.address == page) else break
