@@ -4,6 +4,7 @@ import ./hunts { Hunt }
 import ./site {
   Answer, Site, State, is_in_use, is_missing_in, is_stem_in_use, is_stem_refused, works_in,
 }
+import ./views { Views }
 
 pub type HuntCount = Int where it >= 2
 pub type Percent = Int where 51 <= it <= 100  // A majority, so that two destinations can't tie.
@@ -23,7 +24,10 @@ pub type Verdict =
   | no_longer_missing
 
 // How a missing link is still in use.
-pub type Usage = with_query | without_tracking
+pub type Usage =
+  | with_query           // The merged view has a page that works at its path.
+  | plainly              // It works with no tracking or dropped parameter, and single slashes.
+  | in_another_spelling  // Only another view shows it working, with a query or repeated slashes.
 
 pub data Finding {
   link: Address,
@@ -34,16 +38,11 @@ pub data Finding {
   unclear_count: Int,
 }
 
-// Returns one finding for each dead link. `untracked` has seen just the requests that had no
-// tracking parameter. `logged` is the site with the `dropped` parameters and repeated slashes kept,
-// if the logs had any.
+// Returns one finding for each dead link.
 pub fn weigh(
   all_hunts: [Hunt],
   error_pages: Set<Address>,
-  site: Site,
-  untracked: Site,
-  logged: Site?,
-  dropped: Cut,
+  views: Views,
   quorum: Quorum,
 ) -> List<Finding> {
   claim result.all_distinct(finding => finding.link)
@@ -71,8 +70,8 @@ pub fn weigh(
   claim every finding in result {
     if finding.verdict is :redirect(to) {
       agree_on(to, finding.votes, quorum)
-        and site.state(finding.link) == :missing
-        and site.state(to) == :working
+        and views.merged.state(finding.link) == :missing
+        and views.merged.state(to) == :working
     }
   }
 
@@ -86,34 +85,34 @@ pub fn weigh(
   // By the logs themselves, it never replaces a page that works, nor points at one that's missing.
   claim every finding in result {
     if finding.verdict is :redirect(to) {
-      is_missing_in(site.observed, finding.link)
-        and not works_in(site.observed, finding.link)
-        and works_in(site.observed, to)
-        and not is_missing_in(site.observed, to)
+      is_missing_in(views.merged.observed, finding.link)
+        and not works_in(views.merged.observed, finding.link)
+        and works_in(views.merged.observed, to)
+        and not is_missing_in(views.merged.observed, to)
     }
   }
 
   // Nor does a server that ignores queries lose a page that worked while the link was being hunted.
   claim every finding in result {
-    if finding.verdict is :redirect(_) { not was_in_use(finding.link, finding.votes, site) }
+    if finding.verdict is :redirect(_) { not was_in_use(finding.link, finding.votes, views.merged) }
   }
 
   // Nor is a page replaced that kept working without tracking parameters during the hunts.
   claim every finding in result {
     if finding.verdict is :redirect(_) {
-      not kept_working(finding.link, finding.votes, untracked)
-        and not was_in_use(finding.link, finding.votes, untracked)
+      not kept_working(finding.link, finding.votes, views.untracked)
+        and not was_in_use(finding.link, finding.votes, views.untracked)
     }
   }
 
   // Dropping parameters and merging slashes hide neither that the destination is refused without
   // them, nor that the link works with some of them.
   claim every finding in result {
-    if finding.verdict is :redirect(to) and logged is some(whole) {
-      not is_missing_in(whole.observed, to)
-        and whole.state(to) != :restricted
-        and not is_refused_plainly(to, whole, dropped)
-        and not had_working_copy(finding.link, finding.votes, untracked, whole, dropped)
+    if finding.verdict is :redirect(to) and views.logged is some(logged) {
+      not is_missing_in(logged.observed, to)
+        and logged.state(to) != :restricted
+        and not is_refused_plainly(to, logged, views.dropped)
+        and not had_working_copy(finding.link, finding.votes, views)
     }
   }
 
@@ -125,7 +124,7 @@ pub fn weigh(
   // A link that's missing is listed as divided exactly when its visitors wanted different things.
   claim every finding in result {
     (finding.verdict is :divided)
-      == (site.state(finding.link) == :missing and are_divided(finding.votes, quorum))
+      == (views.merged.state(finding.link) == :missing and are_divided(finding.votes, quorum))
   }
 
   // A redirect is held back for no reason but those above, and the risk of a loop.
@@ -133,15 +132,15 @@ pub fn weigh(
     every to: Address {
       if agree_on(to, finding.votes, quorum)
           and keeps_share(to, finding.votes, unclear_for(finding.link, all_hunts), quorum)
-          and site.state(finding.link) == :missing
-          and site.state(to) == :working
-          and not was_in_use(finding.link, finding.votes, site)
-          and not kept_working(finding.link, finding.votes, untracked)
-          and not was_in_use(finding.link, finding.votes, untracked)
-          and (if logged is some(whole) {
-            whole.state(to) is not some(:missing | :restricted)
-              and not is_refused_plainly(to, whole, dropped)
-              and not had_working_copy(finding.link, finding.votes, untracked, whole, dropped)
+          and views.merged.state(finding.link) == :missing
+          and views.merged.state(to) == :working
+          and not was_in_use(finding.link, finding.votes, views.merged)
+          and not kept_working(finding.link, finding.votes, views.untracked)
+          and not was_in_use(finding.link, finding.votes, views.untracked)
+          and (if views.logged is some(logged) {
+            logged.state(to) is not some(:missing | :restricted)
+              and not is_refused_plainly(to, logged, views.dropped)
+              and not had_working_copy(finding.link, finding.votes, views)
           })
           and not error_pages.has(finding.link)
           and not is_reached_with_query(finding.link, all_hunts) {
@@ -160,8 +159,8 @@ pub fn weigh(
   }
 
   paths = destination_paths(all_hunts)
-  in_use = InUse(site, untracked, logged, dropped)
-  refusals = Refusals(logged, dropped)
+  in_use = InUse(views)
+  refusals = Refusals(views)
   var findings = List<Finding>()
   for link, hunts in all_hunts.group_by(hunt => hunt.link) {
     invariant findings.all_distinct(finding => finding.link)
@@ -173,8 +172,8 @@ pub fn weigh(
 
     votes = votes_in(hunts)
     unclear_visitors = count_unclear_visitors(hunts)
-    usage = usage_of(link, votes, untracked, in_use)
-    verdict = decide(link, votes, unclear_visitors, site, refusals, paths, usage, quorum)
+    usage = usage_of(link, votes, views.untracked, in_use)
+    verdict = decide(link, votes, unclear_visitors, views.merged, refusals, paths, usage, quorum)
     findings.push(Finding {
       link,
       verdict: if verdict is :redirect(_) and error_pages.has(link) {
@@ -259,30 +258,14 @@ spec fn was_in_use(path: Address, votes: [Hunt], site: Site) -> Bool {
   }
 }
 
-spec fn had_working_copy(
-  link: Address,
-  votes: [Hunt],
-  untracked: Site,
-  logged: Site,
-  dropped: Cut,
-) -> Bool {
-  any vote in votes {
-    is_copy_in_use(link, untracked, logged, dropped, since: vote.began)
-  }
-}
-
 // Whether an address that works, as it was logged, is the link but for its slashes, and its query
-// or `dropped`.
-spec fn is_copy_in_use(
-  link: Address,
-  untracked: Site,
-  logged: Site,
-  dropped: Cut,
-  since: Moment,
-) -> Bool {
-  is_stem_in_use(logged.observed, :query, link, since)
-    or is_stem_in_use(logged.observed, dropped, link, since)
-    or is_stem_in_use(untracked.observed, dropped, link, since)
+// or its dropped parameters.
+spec fn had_working_copy(link: Address, votes: [Hunt], views: Views) -> Bool {
+  views.logged is some(logged) and any vote in votes {
+    is_stem_in_use(logged.observed, :query, link, since: vote.began)
+      or is_stem_in_use(logged.observed, views.dropped, link, since: vote.began)
+      or is_stem_in_use(views.untracked.observed, views.dropped, link, since: vote.began)
+  }
 }
 
 // Whether it's refused by just the requests with no dropped parameter, or by just those with no
@@ -354,69 +337,87 @@ fn decide(
 
 // A redirected visitor arrives with no token and no repeated slash. So an address mustn't have been
 // refused when it was last asked for without the one, the other or both.
-type Refusals { logged: read Site?, stems: List<Map<Address, Answer>> }
+type Refusals {
+  with_neither: read Site?,
+  with_no_dropped_parameter: Map<Address, Answer> = Map(),
+  with_single_slashes: Map<Address, Answer> = Map(),
+}
 
-fn Refusals.new(logged: Site?, dropped: Cut) -> Refusals {
+fn Refusals.new(views: Views) -> Refusals {
   claim every to: Address {
     (result.of(to) is not none)
-      == (logged is some(whole)
-        and (whole.state(to) is some(:missing | :restricted)
-          or is_refused_plainly(to, whole, dropped)))
+      == (views.logged is some(logged)
+        and (logged.state(to) is some(:missing | :restricted)
+          or is_refused_plainly(to, logged, views.dropped)))
   }
 
-  whole = logged else return Refusals { logged: none, stems: [] }
-  Refusals { logged: whole, stems: [whole.refused_stems(:slashes), whole.refused_stems(dropped)] }
+  // A destination has neither part. So with one cut off, it matches the requests without the other.
+  logged = views.logged else return Refusals { with_neither: none }
+  Refusals {
+    with_neither: logged,
+    with_no_dropped_parameter: logged.refused_stems(:slashes),
+    with_single_slashes: logged.refused_stems(views.dropped),
+  }
 }
 
 // Being redirected isn't a refusal, as that's how a visitor gets a session id.
 fn Refusals.of(self, address: Address) -> State? {
-  if @logged?.state(address) is some(state) and state is :missing | :restricted { return state }
-  @stems.first_where(refused => refused.has(address))?.get(address)?.state
+  if @with_neither?.state(address) is some(state) and state is :missing | :restricted {
+    return state
+  }
+
+  @with_no_dropped_parameter.get(address)?.state else @with_single_slashes.get(address)?.state
 }
 
-// The stems of the addresses that work, each with when one of them was last served.
+// When a working address with each stem was last served.
+type LastServed = Map<Address, Moment>
+
+// Each field is named for its view, and for what the stem leaves out besides repeated slashes.
 type InUse {
-  paths: Map<Address, Moment>,
-  untracked_paths: Map<Address, Moment>,
-  copies: List<Map<Address, Moment>>,  // These go by addresses as they were logged.
+  merged_without_query: LastServed,
+  untracked_without_query: LastServed,
+
+  // These are empty if there's no logged view, as they would show nothing more.
+  logged_without_query: LastServed = Map(),
+  logged_without_dropped: LastServed = Map(),
+  untracked_without_dropped: LastServed = Map(),
 }
 
-fn InUse.new(site: Site, untracked: Site, logged: Site?, dropped: Cut) -> InUse {
+fn InUse.new(views: Views) -> InUse {
   claim every link: Address {
     every votes: List<Hunt> {
-      is_during_hunts(result.paths.get(link), votes) == was_in_use(link, votes, site)
-        and is_during_hunts(result.untracked_paths.get(link), votes)
-          == was_in_use(link, votes, untracked)
-        and result.has_copy(link, votes)
-          == (logged is some(whole) and had_working_copy(link, votes, untracked, whole, dropped))
+      is_during_hunts(result.merged_without_query.get(link), votes)
+          == was_in_use(link, votes, views.merged)
+        and result.has_another_spelling(link, votes)
+          == (was_in_use(link, votes, views.untracked) or had_working_copy(link, votes, views))
     }
   }
 
-  var copies = List<Map<Address, Moment>>()
-  if logged is some(whole) {
-    copies = [
-      whole.stems_in_use(:query),
-      whole.stems_in_use(dropped),
-      untracked.stems_in_use(dropped),
-    ]
+  var in_use = InUse {
+    merged_without_query: views.merged.stems_in_use(:query),
+    untracked_without_query: views.untracked.stems_in_use(:query),
   }
 
-  InUse {
-    paths: site.stems_in_use(:query),
-    untracked_paths: untracked.stems_in_use(:query),
-    copies,
+  if views.logged is some(logged) {
+    in_use.logged_without_query = logged.stems_in_use(:query)
+    in_use.logged_without_dropped = logged.stems_in_use(views.dropped)
+    in_use.untracked_without_dropped = views.untracked.stems_in_use(views.dropped)
   }
+
+  in_use
 }
 
-fn InUse.has_copy(self, link: Address, votes: [Hunt]) -> Bool {
-  @copies.any(stems => is_during_hunts(stems.get(link), votes))
+fn InUse.has_another_spelling(self, link: Address, votes: [Hunt]) -> Bool {
+  is_during_hunts(@untracked_without_query.get(link), votes)
+    or is_during_hunts(@logged_without_query.get(link), votes)
+    or is_during_hunts(@logged_without_dropped.get(link), votes)
+    or is_during_hunts(@untracked_without_dropped.get(link), votes)
 }
 
 fn usage_of(link: Address, votes: [Hunt], untracked: Site, in_use: InUse) -> Usage? {
-  if is_during_hunts(in_use.paths.get(link), votes) { return :with_query }
-  if is_during_hunts(untracked.last_served(link), votes) { return :without_tracking }
-  if is_during_hunts(in_use.untracked_paths.get(link), votes) { return :with_query }
-  if in_use.has_copy(link, votes) { :with_query } else { none }
+  if is_during_hunts(in_use.merged_without_query.get(link), votes) { return :with_query }
+  if is_during_hunts(untracked.last_served(link), votes) { return :plainly }
+  if in_use.has_another_spelling(link, votes) { :in_another_spelling } else { none }
 }
 
 // What was only served before the hunts may have gone when the link did.

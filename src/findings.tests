@@ -1,4 +1,4 @@
-import ./samples { requests_of }
+import ./samples { entries_in, log_of }
 
 const usual = Quorum { min_hunts: 3, min_share: 70 }
 
@@ -24,20 +24,12 @@ fn crowd(size: Size, route: Str) -> List<Text> {
 }
 
 fn verdicts(rows: [Text], later_answers: Str = "") -> List<Verdict> {
-  var site = Site.new()
-  for request in requests_of("0 /old 404; 0 /a 200; 0 /b 200; {later_answers}") {
-    site.observe(request)
+  var views = Views(dropped: [])
+  for entry in entries_in(log_of("0 /old 404; 0 /a 200; 0 /b 200; {later_answers}")) {
+    views.observe(entry)
   }
 
-  weigh(
-    hunts_of(rows),
-    error_pages: Set(),
-    site,
-    untracked: site,
-    logged: none,
-    dropped: :parameters([]),
-    quorum: usual,
-  ).map(finding => finding.verdict)
+  weigh(hunts_of(rows), error_pages: Set(), views, quorum: usual).map(finding => finding.verdict)
 }
 
 test "a redirect takes enough hunts, whoever else gave up" {

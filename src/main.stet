@@ -2,7 +2,7 @@
 import cli
 import io
 import system
-import ./addresses { Address, Cut, Host, Parameter }
+import ./addresses { Address, Host, Parameter }
 import ./arrivals { Arrivals }
 import ./findings { HuntCount, Percent, Quorum }
 import ./hunts { Hunt }
@@ -63,7 +63,7 @@ const damaged_lines_shown = 5
 // Returns the traffic, and the number of damaged lines that were left out.
 fn read_logs(options: Options) -> (Traffic, Int) {
   patterns = options.patterns()
-  var traffic = Traffic.new(), damaged = 0
+  var traffic = Traffic(options.dropped), damaged = 0
   paths: List<Path?> = if options.logs.is_empty() {
     [none]
   } else {
@@ -142,10 +142,7 @@ fn main() -> u8 {
   }
 
   quorum = Quorum { min_hunts: options.min_hunts, min_share: options.min_share }
-  dropped = Cut.parameters(options.dropped)
-  links = findings.weigh(
-    found, error_pages, traffic.site, traffic.untracked, traffic.logged, dropped, quorum,
-  )
+  links = findings.weigh(found, error_pages, traffic.views, quorum)
   output = if options.csv {
     report.redirects_csv(links)
   } else {

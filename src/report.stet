@@ -76,9 +76,9 @@ fn conclusion(verdict: Verdict) -> Text {
     :bad_destination(:redirecting) => "(its destination now redirects)"
     :bad_destination(_) => "(its destination isn't known to work for everyone)"
     :could_loop => "(a redirect could loop, as hunts end at this path with a query)"
-    :could_replace(:with_query) =>
+    :could_replace(:with_query | :in_another_spelling) =>
       "(a redirect could replace pages that work at this path with a query)"
-    :could_replace(:without_tracking) => "(it works without tracking parameters)"
+    :could_replace(:plainly) => "(it works without tracking parameters)"
     :too_unclear => "(too many hunts couldn't be told from other tabs)"
     :error_page => "(several addresses are redirected to it)"
     :no_longer_missing => "(no longer missing)"

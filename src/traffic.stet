@@ -1,19 +1,14 @@
 // Gathers the logs' requests into people's visits.
-import ./addresses { Address }
+import ./addresses { Address, Parameter }
 import ./ordering
 import ./requests { Entry, Request }
-import ./site { Site }
+import ./views { Views }
 
 // What one browser asked for without a long pause, in order of time, from all of its tabs.
 pub data Visit { visitor: Str, requests: [Request] }
 
 pub type Traffic {
-  pub readonly site: Site,
-
-  // In these two, addresses keep their dropped parameters and their repeated slashes.
-  pub readonly untracked: Site,  // The site by just the requests with no tracking parameter.
-  pub readonly logged: Site?,    // This is none until an address has either, as `site` is the same.
-
+  pub readonly views: Views,
   by_browser: Map<(Text, Text), Records>,  // The key is a visitor's id and a browser's name.
 }
 
@@ -28,8 +23,8 @@ const robot_marks: List<Text> = [
 // No resident meets more missing pages than this in one visit.
 const most_dead_ends = 50
 
-pub fn Traffic.new() -> Traffic {
-  Traffic { site: Site.new(), untracked: Site.new(), logged: none, by_browser: Map() }
+pub fn Traffic.new(dropped: [Parameter] = []) -> Traffic {
+  Traffic { views: Views(dropped), by_browser: Map() }
 }
 
 // `log` is the number of the log that the entry is from. Each log's entries have to come together.
@@ -40,27 +35,21 @@ pub fn Traffic.add(edit self, take entry: Entry, log: Size) {
   claim if is_blocked_robot { identical(self, old self) }
 
   // Otherwise, even a robot's request shows whether a page is there.
-  claim is_blocked_robot or @site.observed == old @site.observed + [old entry.request]
-  claim @untracked.observed
+  claim is_blocked_robot
+    or @views.merged.observed == old @views.merged.observed + [old entry.request]
+  claim @views.untracked.observed
     == if is_blocked_robot or old entry.is_tracked {
-      old @untracked.observed
+      old @views.untracked.observed
     } else {
-      old @untracked.observed + [old entry.as_logged()]
+      old @views.untracked.observed + [old entry.as_logged()]
     }
 
   claim is_blocked_robot
-    or (@logged else @site).observed == old (@logged else @site).observed + [old entry.as_logged()]
+    or (@views.logged else @views.merged).observed
+      == old (@views.logged else @views.merged).observed + [old entry.as_logged()]
 
   if entry.request.status is 401 | 403 and names_a_robot(entry.browser) { return }
-  if entry.logged_address is not none and @logged is none { @logged = @site }
-  @site.observe(entry.request)
-  if edit @logged is some(logged) {
-    whole = entry.as_logged()
-    logged.observe(whole)
-    if not entry.is_tracked { @untracked.observe(whole) }
-  } else if not entry.is_tracked {
-    @untracked.observe(entry.request)
-  }
+  @views.observe(entry)
 
   Entry { visitor, browser, request, .. } = take entry
   if request.kind == :background or request.method == :head or names_a_robot(browser) { return }

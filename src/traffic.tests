@@ -43,7 +43,7 @@ test "each visitor, and each of their browsers, has its own visits" {
 test "robots and background requests make no visits, but show what's missing" {
   log = log_of("0 /a 404", browser: "Googlebot/2.1") + log_of("1 /b.png 404; 2 HEAD /c 404")
   expect visits_in(log).is_empty()
-  expect traffic_in(log).site.state(each("/a", "/b.png", "/c")) == :missing
+  expect traffic_in(log).views.merged.state(each("/a", "/b.png", "/c")) == :missing
 }
 
 test "more than 50 missing pages make a scan" {
