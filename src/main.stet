@@ -4,13 +4,14 @@ import io
 import system
 import ./addresses { Address, Host, Parameter }
 import ./arrivals { Arrivals }
-import ./findings { HuntCount, Percent, Quorum }
+import ./findings
 import ./hunts { Hunt }
 import ./kinds { Patterns }
 import ./referrers { Clicks }
 import ./report
 import ./requests
 import ./traffic { Traffic }
+import ./voting { HuntCount, Percent, Quorum }
 
 // Rebuilds the hunts that follow dead links, and proposes redirects to where visitors ended up.
 data Options {
