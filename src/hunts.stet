@@ -1,5 +1,6 @@
 // Follows each trail from its dead link to a download, a completed form, a reading or surrender.
 import ./addresses { Address, home_page }
+import ./forms { Forms, OpenPage, SearchBoxes }
 import ./kinds { Patterns, is_named }
 import ./loads { Loads, are_loads_of, is_last_load, loads_in }
 import ./requests { Request }
@@ -76,6 +77,15 @@ spec fn sends(visit: [Request], at: Int, form: Address) -> Bool {
     and (request.referrer == form or any earlier in 0..at {
       request.referrer == visit[earlier].address and sends(visit, earlier, form)
     })
+}
+
+// Whether this is the form's own page, or the answer to a try of the form from before `until`.
+spec fn shows_form(visit: [Request], until: Int, page: OpenPage, form: Address) -> Bool {
+  match page {
+    :from_cache(address) => address == form
+    :loaded_by(load) =>
+      visit.get(load)?.address == form or (load < until and sends(visit, load, form))
+  }
 }
 
 // Whether a person had the time to read the page that this request came from.
@@ -250,20 +260,14 @@ fn first_download_or_form(
   not_answers: [Text],
 ) -> (Size, Outcome)? {
   require start < visit.size and places.size == visit.size
+  proved require are_loads_of(loads, visit)
 
   dead = visit[start]
-  var forms = Forms(), holders = Set<Address?>.of([dead.referrer]), next_search = 0
-  if dead.referrer is some(holder)
-      and may_be_form(visit, loads[start])
-      and not is_named(first_page_of(visit, loads, start) else holder, not_answers) {
-    forms[(holder, loads[start])] = holder
-  }
-
+  var forms = Forms(visit, loads, start, not_answers), search_boxes = SearchBoxes.new()
+  var holders = Set<Address?>.of([dead.referrer])
   for at, request in visit {
-    invariant every shown_at, form in forms {
-      (shown_at.0 == form or any sent in 0..at {
-        visit[sent].address == shown_at.0 and sends(visit, sent, form)
-      })
+    invariant every page, form in forms.by_page {
+      shows_form(visit, at, page, form)
         and (form == dead.referrer or any shown in 0..at {
           places[shown].is_on_trail() and serves(visit[shown], :completed_form(form))
         })
@@ -277,27 +281,19 @@ fn first_download_or_form(
       holders.add(holder)
 
       // The link may be on a refused form, which came back at another address.
-      if forms.get((holder, loads[at])) is some(form) { holders.add(form) }
+      if forms.on_page_of(request, loads[at]) is some(form) { holders.add(form) }
     }
 
     if not places[at].is_on_trail() { continue }
-    sent_form = form_sent_by(request, loads[at], forms, not_answers)
-    if form_shown_by(request, sent_form) is some(shown) { forms[(request.address, at)] = shown }
+    accepted_form = forms.follow(request, at, loads[at])
     if places[at] is not :click(_) | :back_and_click or is_automatic(visit, loads, at) { continue }
     if is_download(request) and not holders.has(request.address) {
       if is_named(request.address, not_answers) { continue }
       return (at, :downloaded(request.address))
     }
 
-    form = sent_form else continue
-    if not is_accepted(request) or is_named(form, not_answers) { continue }
-
-    // Some search boxes post to the page that they're on, which redirects to the results. Other
-    // tabs' requests may come between the two.
-    if next_search <= at { next_search = first_search_from(visit, at) }
-    if visit.get(next_search) is some(results) and results.time - request.time < reaction_time {
-      continue
-    }
+    form = accepted_form else continue
+    if search_boxes.sent(visit, at) { continue }
 
     // The dead link was on a form, which the visitor finished without it.
     if holders.has(form) { return (at, :gave_up) }
@@ -354,57 +350,6 @@ fn mentions(requests: [Request], page: Address) -> Bool {
 
 fn is_download(request: Request) -> Bool {
   request.method == :get and request.kind == :download and request.is_served()
-}
-
-fn is_accepted(post: Request) -> Bool {
-  post.kind != :search and post.status is 200 | 201 | 302 | 303
-}
-
-// The trail's pages whose forms count, by their address and the request that loaded them. Each has
-// the address that shows its form to anyone, which differs when a refused form comes back at the
-// address that it was posted to.
-type Forms = Map<(Address, Size?), Address>
-
-fn form_sent_by(request: Request, load: Size?, forms: Forms, not_answers: [Text]) -> Address? {
-  if request.method != :post { return none }
-
-  // Once a sign-in box is accepted, neither it nor a form in its answer counts for the box's page.
-  if is_accepted(request) and is_named(request.address, not_answers) { return none }
-  forms.get((try request.referrer, load))
-}
-
-fn form_shown_by(request: Request, sent_form: Address?) -> Address? {
-  if only_takes_feedback(request) { return none }
-  if request.method == :get { request.address } else { sent_form }
-}
-
-// A page that came from the cache is taken to be an ordinary one.
-fn may_be_form(visit: [Request], load: Size?) -> Bool {
-  not only_takes_feedback(visit[load else return true])
-}
-
-// The page that first showed the form where this click was made, before any refused tries.
-fn first_page_of(visit: [Request], loads: Loads, click: Size) -> Address? {
-  var at = click
-  while loads[at] is some(load)
-      and visit[load].method == :post
-      and not is_accepted(visit[load])
-      and visit[load].referrer is not none {
-    at = load
-  }
-
-  visit[at].referrer
-}
-
-// Whether this is an error page or search results. A POST's other errors may just refuse a form.
-fn only_takes_feedback(load: Request) -> Bool {
-  load.kind == :search or load.is_missing() or (load.method == :get and not load.is_served())
-}
-
-// Returns the visit's size if there are no more searches.
-fn first_search_from(visit: [Request], start: Size) -> Int {
-  offset = visit[start..].find_where(request => request.kind == :search) else return visit.size
-  start + offset
 }
 
 fn steps(visit: [Request], places: [Place]) -> List<Step> {

@@ -48,8 +48,9 @@ pub fn loads_in(visit: [Request]) -> Loads {
 
     var load: Size? = none
     if request.referrer is some(page) {
-      load = latest.get((page, none))
-      if latest.get((page, request.referrer_with_dropped())) is some(fetch) {
+      load = latest.get(:any_copy(page))
+      if request.referrer_with_dropped() is some(clicked)
+          and latest.get(:one_copy(page, clicked)) is some(fetch) {
         load = max(load else fetch, fetch)
       }
     }
@@ -61,12 +62,15 @@ pub fn loads_in(visit: [Request]) -> Loads {
   loads
 }
 
-// A page that was loaded. If it's just for the clicks on one copy, that has its dropped parameters.
-type Page = (Address, Address?)
+// A page that was loaded.
+type Page =
+  | any_copy(Address)
+  | one_copy(page: Address, with_dropped: Address)  // It's only for the clicks that name this copy.
 
 fn page_loaded_by(request: Request) -> Page? {
   if request.is_redirect() or request.is_canceled() or request.status == 204 { return none }
-  (request.address, if fetches_own_copy(request) { request.with_dropped?.address } else { none })
+  if not fetches_own_copy(request) { return :any_copy(request.address) }
+  :one_copy(request.address, request.address_with_dropped())
 }
 
 // Whether a page asked for itself with other dropped parameters. Its script may have, so this only
