@@ -1,6 +1,7 @@
 // Follows each trail from its dead link to a download, a completed form, a reading or surrender.
 import ./addresses { Address, home_page }
 import ./forms { Forms, OpenPage, SearchBoxes }
+import ./holders { Holders, holder_of }
 import ./kinds { Patterns, is_named }
 import ./loads { Loads, are_loads_of, is_last_load, loads_in }
 import ./requests { Request }
@@ -210,18 +211,17 @@ fn ending(
         places[shown].is_on_trail() and serves(visit[shown], result.1)
       })
 
-  if first_download_or_form(visit, loads, places, start, patterns.not_answer) is some(end) {
-    return end
+  last = last_step(places)
+  holders = match walk(visit, loads, places, start, last, patterns.not_answer) {
+    :ended(at, outcome) => return (at, outcome)
+    :ran_out(found) => found
   }
 
-  last = last_step(places)
   if places.has(:unclear) { return (last, :unclear) }
   if last_view(visit, loads, places) is some(at)
       and is_answer(visit[at], patterns)
       and not mentions(visit[..=start], visit[at].address)
-      and not visit[start..=last].any(
-        request => holder_of(visit[start].address, request) == visit[at].address
-      ) {
+      and not holders.pages.has(visit[at].address) {
     return (at, :read_page(visit[at].address))
   }
 
@@ -251,21 +251,26 @@ pub fn answers_only_add_readings(
   with_answers == without or (without.1 is :gave_up and with_answers.1 is :read_page(_))
 }
 
-// Returns none if no download or completed form ends the hunt.
-fn first_download_or_form(
+type Walk =
+  | ended(at: Size, outcome: Outcome)  // at a download, a completed form or a surrender at a form
+  | ran_out(Holders)
+
+// Goes along the trail, from its dead link at `start` to its `last` step, until the hunt ends.
+fn walk(
   visit: [Request],
   loads: Loads,
   places: [Place],
   start: Size,
+  last: Size,
   not_answers: [Text],
-) -> (Size, Outcome)? {
-  require start < visit.size and places.size == visit.size
+) -> Walk {
+  require start < visit.size and last < visit.size and places.size == visit.size
   proved require are_loads_of(loads, visit)
 
   dead = visit[start]
-  var forms = Forms(visit, loads, start, not_answers), search_boxes = SearchBoxes.new()
-  var holders = Set<Address?>.of([dead.referrer])
-  for at, request in visit {
+  var forms = Forms(visit, loads, start, not_answers)
+  var holders = Holders(dead), search_boxes = SearchBoxes.new()
+  for at in start..last + 1 {
     invariant every page, form in forms.by_page {
       shows_form(visit, at, page, form)
         and (form == dead.referrer or any shown in 0..at {
@@ -273,34 +278,33 @@ fn first_download_or_form(
         })
     }
 
-    invariant holders.has(dead.referrer) and every tried in start..at {
-      if holder_of(dead.address, visit[tried]) is some(holder) { holders.has(holder) }
+    invariant if dead.referrer is some(holder) { holders.pages.has(holder) }
+    invariant every tried in start..at {
+      if holder_of(dead.address, visit[tried]) is some(holder) { holders.pages.has(holder) }
     }
 
-    if at >= start and holder_of(dead.address, request) is some(holder) {
-      holders.add(holder)
-
-      // The link may be on a refused form, which came back at another address.
-      if forms.on_page_of(request, loads[at]) is some(form) { holders.add(form) }
+    request = visit[at]
+    if holder_of(dead.address, request) is some(holder) {
+      holders.add(holder, forms.on_page_of(request, loads[at]))
     }
 
     if not places[at].is_on_trail() { continue }
     accepted_form = forms.follow(request, at, loads[at])
     if places[at] is not :click(_) | :back_and_click or is_automatic(visit, loads, at) { continue }
-    if is_download(request) and not holders.has(request.address) {
-      if is_named(request.address, not_answers) { continue }
-      return (at, :downloaded(request.address))
+    if is_wanted_file(request, not_answers) and not holders.has_page_or_form(request.address) {
+      return :ended(at, :downloaded(request.address))
     }
 
-    form = accepted_form else continue
-    if search_boxes.sent(visit, at) { continue }
-
-    // The dead link was on a form, which the visitor finished without it.
-    if holders.has(form) { return (at, :gave_up) }
-    return (at, :completed_form(form))
+    if accepted_form is some(form) and not search_boxes.sent(visit, at) {
+      // If the dead link was on this form, the visitor has finished it without the link.
+      return :ended(
+        at,
+        if holders.has_page_or_form(form) { :gave_up } else { :completed_form(form) },
+      )
+    }
   }
 
-  none
+  :ran_out(holders)
 }
 
 // A log can't tell who asked. So what comes as soon as its page loads is put down to the page, as a
@@ -339,17 +343,15 @@ fn is_answer(request: Request, patterns: Patterns) -> Bool {
     and not is_named(request.address, patterns.not_answer)
 }
 
-// The page that holds the link, if this request is a click on it.
-fn holder_of(link: Address, request: Request) -> Address? {
-  if request.method == :get and request.address == link { request.referrer } else { none }
-}
-
 fn mentions(requests: [Request], page: Address) -> Bool {
   requests.any(request => request.address == page or request.referrer == page)
 }
 
-fn is_download(request: Request) -> Bool {
-  request.method == :get and request.kind == :download and request.is_served()
+fn is_wanted_file(request: Request, not_answers: [Text]) -> Bool {
+  request.method == :get
+    and request.kind == :download
+    and request.is_served()
+    and not is_named(request.address, not_answers)
 }
 
 fn steps(visit: [Request], places: [Place]) -> List<Step> {

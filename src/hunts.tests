@@ -99,6 +99,12 @@ test "every page where the hunt had clicked its dead link holds it" {
     == endings
 }
 
+test "a form's first page can be read, if the dead link was only clicked on its refused try" {
+  rows = "0 /old 404; 10 /dogs 200 /old; 20 POST /send 422 /dogs; 30 /old 404 /send;"
+    + "40 /dogs 200 /old"
+  expect outcomes(rows, any_page) == [:read_page("/dogs")]
+}
+
 test "a form that's no answer isn't a surrender after a later try, either" {
   rows = "0 /old 404; 10 /login 200 /old; 15 POST /session 401 /login; 20 /old 404 /session;"
     + "30 POST /session 302 /session; 40 /a.pdf 200 /session"
