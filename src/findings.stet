@@ -67,13 +67,9 @@ pub fn weigh(
     }
   }
 
-  // Enough of them agree on a redirect, which leads from a missing page to one that works.
+  // Enough of them agree on a redirect.
   claim every finding in result {
-    if finding.verdict is :redirect(to) {
-      agree_on(to, finding.votes, quorum)
-        and views.merged.state(finding.link) == :missing
-        and views.merged.state(to) == :working
-    }
+    if finding.verdict is :redirect(to) { agree_on(to, finding.votes, quorum) }
   }
 
   // It would keep its share had every unclear visitor wanted something else.

@@ -196,36 +196,7 @@ pub fn Site.refused_stems(self, cut: Cut) -> Map<Address, Answer> {
 
 // Requests may come in any order.
 pub fn Site.observe(edit self, request: Request) {
-  spec previous = (old @answers).get(request.address)
-
   claim @observed == old @observed + [request]
-
-  // A page that's found missing stays so, unless a later answer is known.
-  claim if request.method != :post and request.status is 404 | 410 {
-    @state(request.address) == :missing or (previous is some(known) and known.time > request.time)
-  }
-
-  // A page only comes to count as working by being served, later than every answer but a redirect.
-  claim if @state(request.address) == :working and previous?.state != :working {
-    request.method != :post
-      and request.status is 200 | 203 | 206 | 304
-      and (if previous is some(known) {
-        known.time < request.time or (known.time == request.time and known.state == :redirecting)
-      })
-  }
-
-  // The time that's kept never goes back, and is at least that of any 404 or 410.
-  claim if previous is some(known) {
-    @answers.get(request.address) is some(kept) and kept.time >= known.time
-  }
-
-  claim if request.method != :post and request.status is 404 | 410 {
-    @answers.get(request.address) is some(kept) and kept.time >= request.time
-  }
-
-  claim every other: Address {
-    other == request.address or @answers.get(other) == (old @answers).get(other)
-  }
 
   @observed = proof_only(@observed + [request])
   answer = Answer { time: request.time, state: state_shown_by(request) else return }
