@@ -104,6 +104,8 @@ pub fn Cut.stem_of(self, address: Address) -> Address {
 pub fn on_site(link: [u8], hosts: [Host]) -> Address? {
   (host, rest) = try split_host(link)
   if not hosts.has(try Host.read(try host.utf8())) { return none }
+
+  // A URL may have no path, as in https://host?page=2. If it has one, the two slashes are merged.
   Address.read(concat(["/", rest]))
 }
 

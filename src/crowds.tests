@@ -56,16 +56,16 @@ pub data Probe {
   is_in_same_second: Bool,
   is_tracked: Bool,
   session: Visitor?,
-  reply: Reply,
+  reply: ProbeReply,
 }
 
-pub table Reply | status: Int | is_to_robot: Bool {
-  gone          | 404         | true
-  served        | 200         | true
-  moved         | 301         | true
-  forbidden     | 403         | false
-  blocked       | 403         | true
-  broken        | 500         | true
+pub table ProbeReply | status: Int | is_to_robot: Bool {
+  gone               | 404         | true
+  served             | 200         | true
+  moved              | 301         | true
+  forbidden          | 403         | false
+  blocked            | 403         | true
+  broken             | 500         | true
 }
 
 // Each errand has an hour of one day to itself.
@@ -87,12 +87,12 @@ fn Advice.counts(self, goal: Spot, is_reading: Bool) -> Bool {
 }
 
 data Attempt { visitor: Int, began: Int, link: Spot, goal: Spot, is_reading: Bool, ending: Ending }
-data Answer { address: Text, is_tracked: Bool, session: Int?, second: Int, status: Int }
+data Reply { address: Text, is_tracked: Bool, session: Int?, second: Int, status: Int }
 
 pub type Crowd {
   pub readonly log: Text = "",
   attempts: List<Attempt> = [],
-  answers: List<Answer> = [],
+  replies: List<Reply> = [],
 }
 
 pub fn Crowd.new(errands: Errands, advice: Advice = Advice {}) -> Crowd {
@@ -138,7 +138,7 @@ fn Crowd.add(edit self, rows: Str, hour: Int, visitor: Str, browser: Str, sessio
     status = cells[2].to_int() else continue
     if browser == robot and status == 403 { continue }
     address = cells[1].trim_suffix("?fbclid=1").trim_suffix("&fbclid=1")
-    @answers.push(Answer { address, is_tracked: address != cells[1], session, second, status })
+    @replies.push(Reply { address, is_tracked: address != cells[1], session, second, status })
   }
 }
 
@@ -148,15 +148,15 @@ fn with_session(cell: Str, session: Int?) -> Text {
   "{cell}{if cell.has('?') { "&" } else { "?" }}sid={id}"
 }
 
-// The crowd by just the answers that had this session id, or that had none.
+// The crowd by just the replies that had this session id, or that had none.
 pub fn Crowd.in_session(self, session: Int?) -> Crowd {
-  Crowd { attempts: @attempts, answers: @answers.filter(answer => answer.session == session) }
+  Crowd { attempts: @attempts, replies: @replies.filter(reply => reply.session == session) }
 }
 
-// Of two answers in one second the higher status is believed, unless it's a redirect.
+// Of two replies in one second the higher status is believed, unless it's a redirect.
 pub fn Crowd.latest_status(self, address: Str) -> Int? {
-  answers = @answers.filter(answer => answer.address == address and answer.status != 500)
-  answers.map(answer => (answer.second, answer.status != 301, answer.status)).max()?.2
+  replies = @replies.filter(reply => reply.address == address and reply.status != 500)
+  replies.map(reply => (reply.second, reply.status != 301, reply.status)).max()?.2
 }
 
 // Each visitor's latest file or form from this link, or else their latest reading.
@@ -194,7 +194,7 @@ pub fn Crowd.printout(self, min_hunts: Int, min_share: Int) -> Printout {
   var links = @attempts.group_by(attempt => attempt.link).into_list()
   links.sort_by(((link, attempts)) => (-attempts.size, link.address))
   var csv = "from,to,agreeing_visitors,successful_visitors\n"
-  var enattempts = List.filled(sections.size, List<Text>())
+  var entries = List.filled(sections.size, List<Text>())
   for (link, attempts) in links {
     votes = @votes(link.address)
     ranking = Set.of(votes).map(goal => (-votes.count(vote => vote == goal), copy goal)).sorted()
@@ -213,12 +213,12 @@ pub fn Crowd.printout(self, min_hunts: Int, min_share: Int) -> Printout {
       entry += "\n"
     }
 
-    enattempts[section].push(entry)
+    entries[section].push(entry)
   }
 
   var report = "Found {@attempts.size.with_noun("hunt", "hunts")} "
     + "from {links.size.with_noun("dead link", "dead links")}.\n"
-  for section, listed in enattempts {
+  for section, listed in entries {
     if listed.is_empty() { continue }
     report += "\n== {sections[section]} ({listed.size}) ==\n{listed.join("")}"
   }
@@ -271,19 +271,17 @@ fn Crowd.conclusion(
 // Whether the page works, and was served at or after the start of a vote for the link.
 fn Crowd.was_in_use(self, page: Str, link: Str) -> Bool {
   votes = @counted(link)
-  @latest_status(page) == 200 and @answers.any(answer => {
-    answer.address == page
-      and answer.status == 200
-      and votes.any(vote => vote.began <= answer.second)
+  @latest_status(page) == 200 and @replies.any(reply => {
+    reply.address == page and reply.status == 200 and votes.any(vote => vote.began <= reply.second)
   })
 }
 
 pub fn Crowd.was_in_use_untracked(self, page: Str, link: Str) -> Bool {
-  Crowd { ..self, answers: @answers.filter(answer => not answer.is_tracked) }.was_in_use(page, link)
+  Crowd { ..self, replies: @replies.filter(reply => not reply.is_tracked) }.was_in_use(page, link)
 }
 
 pub fn Crowd.was_in_use_in_a_session(self, page: Str, link: Str) -> Bool {
-  Set.of(@answers.map(answer => answer.session)).any(session => {
+  Set.of(@replies.map(reply => reply.session)).any(session => {
     part = @in_session(session)
     part.was_in_use(page, link) or part.was_in_use_untracked(page, link)
   })

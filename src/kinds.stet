@@ -5,12 +5,15 @@ import ./addresses { Address }
 // A background request is one that a page makes by itself, for a style, a picture or a script.
 pub type Kind = page | search | download | background
 
-// The web team's own patterns, which overrule the guesses. Each is matched with a whole path.
+// The web team's own patterns. Each is matched with a whole path.
 pub data Patterns {
+  // These overrule the guess at an address's Kind.
   background: List<Text> = [],
   search: List<Text> = [],
   download: List<Text> = [],
   form: List<Text> = [],
+
+  // These leave its Kind alone, and say where a hunt may end.
   answer: List<Text> = [],
   not_answer: List<Text> = [],
 }

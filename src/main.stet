@@ -3,7 +3,7 @@ import cli
 import io
 import system
 import ./addresses { Address, Host, Parameter }
-import ./arrivals { Arrivals }
+import ./error_pages { Arrivals }
 import ./findings
 import ./hunts { Hunt }
 import ./kinds { Patterns }

@@ -31,14 +31,14 @@ test "requests that differ only in dropped parameters have one order" {
 }
 
 type Page = a | b | c | d
-type Answer = served | moved | posted
-data Row { is_late: Bool, page: Page, answer: Answer, referrer: Page? }
+type Reply = served | moved | posted
+data Row { is_late: Bool, page: Page, reply: Reply, referrer: Page? }
 
 fn requests_in(rows: [Row]) -> List<Request> {
   rows.flat_map(row => {
     second = if row.is_late { 6 } else { 5 }
-    method = if row.answer == :posted { "POST" } else { "GET" }
-    status = if row.answer == :moved { 301 } else { 200 }
+    method = if row.reply == :posted { "POST" } else { "GET" }
+    status = if row.reply == :moved { 301 } else { 200 }
     referrer = row.referrer.map(page => "/{page.name}") else ""
     requests_of("{second} {method} /{row.page.name} {status} {referrer}")
   })

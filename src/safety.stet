@@ -2,7 +2,7 @@
 // findings.stet asks these questions, and decides which comes first.
 import ./addresses { Address, Cut }
 import ./hunts { Hunt }
-import ./site { Answer, Site, State, is_in_use, is_stem_in_use, is_stem_refused }
+import ./site { Reply, Site, State, is_in_use, is_stem_in_use, is_stem_refused }
 import ./views { Views }
 
 pub type Safety {
@@ -72,8 +72,8 @@ pub fn Safety.works_in_another_spelling(self, link: Address, votes: [Hunt]) -> B
 // refused when it was last asked for without the one, the other or both.
 type Refusals {
   with_neither: read Site?,
-  with_no_dropped_parameter: Map<Address, Answer> = Map(),
-  with_single_slashes: Map<Address, Answer> = Map(),
+  with_no_dropped_parameter: Map<Address, Reply> = Map(),
+  with_single_slashes: Map<Address, Reply> = Map(),
 }
 
 fn Refusals.new(views: Views) -> Refusals {

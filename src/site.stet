@@ -2,31 +2,31 @@
 import ./addresses { Address, Cut }
 import ./requests { Request }
 
-// Of two answers in the same second, the one that's later here is believed. A page that's both
+// Of two replies in the same second, the one that's later here is believed. A page that's both
 // redirected and served was only redirected to itself, as from http to https.
 pub type State = redirecting | working | restricted | missing
 
-pub data Answer { time: Moment, state: State }
+pub data Reply { time: Moment, state: State }
 
 pub type Site {
-  pub readonly answers: Map<Address, Answer>,
+  pub readonly replies: Map<Address, Reply>,
   pub readonly observed: ProofOnly<List<Request>>,
 }
-  // Each answer that's kept was really given, and none that was given supersedes it.
-  claim every address, kept in @answers {
+  // Each reply that's kept was really given, and none that was given supersedes it.
+  claim every address, kept in @replies {
     any request in @observed {
       shows(request, address, kept.state) and request.time == kept.time
     }
   }
   claim every request in @observed {
     if meaning_of(request) is some(state) {
-      @answers.get(request.address) is some(kept)
+      @replies.get(request.address) is some(kept)
         and (kept.time > request.time
           or (kept.time == request.time and Int(kept.state) >= Int(state)))
     }
   }
 
-// Whether the address answered 404 or 410, and gave no other answer later.
+// Whether the address answered 404 or 410, and gave no other reply later.
 pub spec fn is_missing_in(log: [Request], address: Address) -> Bool {
   any failed in log {
     shows(failed, address, :missing) and every other in log {
@@ -62,7 +62,7 @@ pub spec fn is_stem_in_use(log: [Request], cut: Cut, stem: Address, since: Momen
   }
 }
 
-// Whether an address that's cut down to `stem` was refused, and none gave another answer later.
+// Whether an address that's cut down to `stem` was refused, and none gave another reply later.
 pub spec fn is_stem_refused(log: [Request], cut: Cut, stem: Address) -> Bool {
   any refused in log {
     cut.stem_of(refused.address) == stem
@@ -93,7 +93,7 @@ spec fn meaning_of(request: Request) -> State? {
 pub fn Site.new() -> Site {
   claim result.observed.is_empty()
 
-  Site { answers: Map(), observed: proof_only([]) }
+  Site { replies: Map(), observed: proof_only([]) }
 }
 
 // Returns none if the logs don't say.
@@ -101,7 +101,7 @@ pub fn Site.state(self, address: Address) -> State? {
   claim (result == :missing) == is_missing_in(@observed, address)
   claim (result == :working) == works_in(@observed, address)
 
-  @answers.get(address)?.state
+  @replies.get(address)?.state
 }
 
 // Returns none unless the address works.
@@ -110,8 +110,8 @@ pub fn Site.last_served(self, address: Address) -> Moment? {
     (result is some(served) and served >= since) == is_in_use(@observed, address, since)
   }
 
-  answer = try @answers.get(address)
-  if answer.state == :working { answer.time } else { none }
+  reply = try @replies.get(address)
+  if reply.state == :working { reply.time } else { none }
 }
 
 // Returns the stems of the addresses that work, without repeated slashes, each with when one of
@@ -125,68 +125,68 @@ pub fn Site.stems_in_use(self, cut: Cut) -> Map<Address, Moment> {
   }
 
   var stems = Map<Address, Moment>()
-  for address, answer in @answers {
+  for address, reply in @replies {
     invariant every stem, time in stems {
-      any used, kept in @answers {
+      any used, kept in @replies {
         cut.stem_of(used).without_repeated_slashes() == stem
           and kept.state == :working
           and kept.time == time
       }
     }
 
-    invariant every used, kept in @answers {
+    invariant every used, kept in @replies {
       if not _rest.has(used) and kept.state == :working {
         stems.get(cut.stem_of(used).without_repeated_slashes()) is some(time) and time >= kept.time
       }
     }
 
-    if answer.state != :working { continue }
-    edit latest = stems.get_or_insert(cut.stem_of(address).without_repeated_slashes(), answer.time)
-    latest = max(latest, answer.time)
+    if reply.state != :working { continue }
+    edit latest = stems.get_or_insert(cut.stem_of(address).without_repeated_slashes(), reply.time)
+    latest = max(latest, reply.time)
   }
 
   stems
 }
 
-// Returns the stems whose latest answer, for any of their addresses, was a refusal.
-pub fn Site.refused_stems(self, cut: Cut) -> Map<Address, Answer> {
+// Returns the stems whose latest reply, for any of their addresses, was a refusal.
+pub fn Site.refused_stems(self, cut: Cut) -> Map<Address, Reply> {
   claim every stem: Address { result.has(stem) == is_stem_refused(@observed, cut, stem) }
 
-  var stems = Map<Address, Answer>()
-  for address, answer in @answers {
+  var stems = Map<Address, Reply>()
+  for address, reply in @replies {
     invariant every stem, refusal in stems {
       refusal.state is :missing | :restricted
-        and any used, kept in @answers { cut.stem_of(used) == stem and kept == refusal }
+        and any used, kept in @replies { cut.stem_of(used) == stem and kept == refusal }
     }
 
-    invariant every used, kept in @answers {
+    invariant every used, kept in @replies {
       if not _rest.has(used) and kept.state is :missing | :restricted {
         stems.get(cut.stem_of(used)) is some(refusal) and refusal.time >= kept.time
       }
     }
 
-    if answer.state is not :missing | :restricted { continue }
-    edit latest = stems.get_or_insert(cut.stem_of(address), answer)
-    if answer.supersedes(latest) { latest = answer }
+    if reply.state is not :missing | :restricted { continue }
+    edit latest = stems.get_or_insert(cut.stem_of(address), reply)
+    if reply.supersedes(latest) { latest = reply }
   }
 
   spec refusals = stems
-  for address, answer in @answers {
-    invariant every used, _ in @answers { _rest.has(used) or cut.stem_of(used) returns _ }
+  for address, reply in @replies {
+    invariant every used, _ in @replies { _rest.has(used) or cut.stem_of(used) returns _ }
     invariant every stem, refusal in stems { refusals.get(stem) == refusal }
     invariant every stem, refusal in refusals {
       stems.has(stem)
-        or any used, kept in @answers { cut.stem_of(used) == stem and kept.time > refusal.time }
+        or any used, kept in @replies { cut.stem_of(used) == stem and kept.time > refusal.time }
     }
 
-    invariant every used, kept in @answers {
+    invariant every used, kept in @replies {
       if not _rest.has(used) and stems.get(cut.stem_of(used)) is some(refusal) {
         kept.time <= refusal.time
       }
     }
 
     stem = cut.stem_of(address)
-    if stems.get(stem) is some(refusal) and answer.time > refusal.time {
+    if stems.get(stem) is some(refusal) and reply.time > refusal.time {
       _ = stems.swap_remove(stem)
     }
   }
@@ -199,16 +199,16 @@ pub fn Site.observe(edit self, request: Request) {
   claim @observed == old @observed + [request]
 
   @observed = proof_only(@observed + [request])
-  answer = Answer { time: request.time, state: state_shown_by(request) else return }
-  edit latest = @answers.get_or_insert(request.address, answer)
-  if answer.supersedes(latest) { latest = answer }
+  reply = Reply { time: request.time, state: state_shown_by(request) else return }
+  edit latest = @replies.get_or_insert(request.address, reply)
+  if reply.supersedes(latest) { latest = reply }
 }
 
-fn Answer.supersedes(self, other: Answer) -> Bool {
+fn Reply.supersedes(self, other: Reply) -> Bool {
   @time > other.time or (@time == other.time and Int(@state) > Int(other.state))
 }
 
-// A redirected visitor arrives with a GET, so the answer to a POST says nothing. Nor does a passing
+// A redirected visitor arrives with a GET, so the reply to a POST says nothing. Nor does a passing
 // fault of the server.
 fn state_shown_by(request: Request) -> State? {
   if request.method == :post { return none }

@@ -1,6 +1,6 @@
 import ./samples { requests_of }
 
-test "the latest answer decides, in whatever order the logs come" {
+test "the latest reply decides, in whatever order the logs come" {
   (rows, state) = each(
     ("0 /a 200; 9 /a 404", State.missing),
     ("0 /a 404; 9 /a 304", State.working),

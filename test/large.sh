@@ -2,17 +2,20 @@
 # Runs the built program, $PROGRAM, on a million requests, and on the visits that cost it most.
 set -eu
 
-logger='function request(visitor, second, page, status, referrer) {
-  printf "v%d - - [04/Jan/2027:%02d:%02d:%02d +1100] \"GET %s HTTP/1.1\" %d 512 \"%s\" \"Firefox\"\n",
-    visitor, second / 3600, second / 60 % 60, second % 60, page, status,
+logger='function line(method, visitor, second, page, status, referrer) {
+  printf "v%d - - [04/Jan/2027:%02d:%02d:%02d +1100] \"%s %s HTTP/1.1\" %d 512 \"%s\" \"Firefox\"\n",
+    visitor, second / 3600, second / 60 % 60, second % 60, method, page, status,
     referrer == "" ? "-" : "https://council.example" referrer
-}'
+}
+function request(visitor, second, page, status, referrer) {
+  line("GET", visitor, second, page, status, referrer)
+}
+function submit(visitor, second, referrer) { line("POST", visitor, second, "/submit", 200, referrer) }'
 
 redirects_for() {
   requests=$1
   shift
-  awk "$logger BEGIN { $requests }" | sed '\|GET /submit |s|GET|POST|' |
-    "$PROGRAM" --site council.example --csv "$@" > out
+  awk "$logger BEGIN { $requests }" | "$PROGRAM" --site council.example --csv "$@" > out
 }
 
 # Each of 200,000 visitors finds a calendar, while another tab downloads something else.
@@ -50,7 +53,7 @@ grep -qx '/1,/end\.pdf,3,3' out
 # A script on a page of the trail posts 300,000 times in one second.
 redirects_for 'for (v = 0; v < 3; v++) {
   request(v, 0, "/old", 404, "")
-  for (n = 0; v == 0 && n < 300000; n++) request(v, 5, "/submit", 200, "/old")
+  for (n = 0; v == 0 && n < 300000; n++) submit(v, 5, "/old")
   request(v, 9, "/end.pdf", 200, "/old")
 }'
 grep -qx '/old,/end\.pdf,3,3' out
@@ -61,7 +64,7 @@ redirects_for 'for (v = 0; v < 200000; v++) {
   request(v, t, "/old/" n, 404, "")
   request(v, t + 5, "/newsletter.pdf", 200, "/old/" n)
   request(v, t + 10, "/new/" n, 200, "/old/" n)
-  request(v, t + 15, "/submit", 200, "/new/" n)
+  submit(v, t + 15, "/new/" n)
   request(v, t + 20, "/new/rates", 200, "")
 }' --answer '/new/*' --not-answer /newsletter.pdf --not-answer /submit
 [ "$(grep -c '^/old/\([0-9]*\),/new/\1,200,200$' out)" = 1000 ]
@@ -70,7 +73,7 @@ redirects_for 'for (v = 0; v < 200000; v++) {
 redirects_for 'for (v = 0; v < 3; v++) {
   for (n = 1; n <= 50; n++) request(v, n, "/" n, 404, "/" (n - 1))
   request(v, 53, "/51", 200, "/50")
-  for (n = 0; n < 20000; n++) request(v, 60 + n, "/submit", 200, "/51")
+  for (n = 0; n < 20000; n++) submit(v, 60 + n, "/51")
 }' --answer '*' --not-answer /submit
 [ "$(grep -c ',/51,3,3$' out)" = 50 ]
 
@@ -81,7 +84,7 @@ redirects_for 'for (v = 0; v < 200000; v++) {
   request(v, t + 5, "/pets" id, 200, "/old/" n "?member=" v)
   request(v, t + 10, "/rates.pdf", 200, "/pets?sid=older")
   request(v, t + 15, "/new/" n id, 200, "/pets" id)
-  request(v, t + 20, "/submit", 200, "/new/" n id)
+  submit(v, t + 20, "/new/" n id)
 }' --drop-parameter sid --drop-parameter member
 [ "$(grep -c '^/old/\([0-9]*\),/new/\1,200,200$' out)" = 1000 ]
 
