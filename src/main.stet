@@ -2,14 +2,12 @@
 import cli
 import io
 import system
-import ./addresses { Address, Host, Parameter }
-import ./error_pages { Arrivals }
+import ./addresses { Host, Parameter }
 import ./findings
-import ./hunts { Hunt }
 import ./kinds { Patterns }
-import ./referrers { Clicks }
 import ./report
 import ./requests
+import ./survey { Survey }
 import ./traffic { Traffic }
 import ./voting { HuntCount, Percent, Quorum }
 
@@ -95,37 +93,15 @@ fn read_logs(options: Options) -> (Traffic, Int) {
   (traffic, damaged)
 }
 
-type CutReferrers {}
-
-// Returns the hunts, and the dead links that are the site's error pages.
-fn find_hunts(
-  traffic: Traffic,
-  longest_pause: Duration,
-  patterns: Patterns,
-) -> (List<Hunt>, Set<Address>) {
-  var found = List<Hunt>(), scans = 0, has_referrers = false
-  var clicks = Clicks {}, arrivals = Arrivals.new()
-  traffic.each_visit(longest_pause, visit => {
-    if visit.requests.any(request => request.referrer is not none) { has_referrers = true }
-    if visit.is_scan() {
-      scans += 1
-    } else {
-      clicks.add(visit)
-      arrivals.add(visit)
-      found.append(hunts.hunts_in(visit, longest_pause, patterns))
-    }
-  })
-
-  if scans > 0 {
-    warn("left out {scans.with_noun("visit", "visits")} with too many missing pages for a person")
+fn warn_about(survey: Survey) {
+  if survey.scan_count > 0 {
+    scans = survey.scan_count.with_noun("visit", "visits")
+    warn("left out {scans} with too many missing pages for a person")
   }
 
-  if not found.is_empty() and not has_referrers {
+  if not survey.hunts.is_empty() and not survey.has_referrers {
     warn("no request came from a page on the site, so check --site")
   }
-
-  if clicks.seem_cut() { fail CutReferrers {} }
-  (found, arrivals.error_pages())
 }
 
 fn warn(message: Str) { Log.line("deadlink: {system.unquoted_line(message)}") }
@@ -133,17 +109,15 @@ fn warn(message: Str) { Log.line("deadlink: {system.unquoted_line(message)}") }
 fn main() -> u8 {
   options = cli.read<Options>("deadlink") catch e { return cli.report(e) }
   (traffic, damaged) = read_logs(options) catch e { return io.report(2, "deadlink: {e}") }
-  (found, error_pages) = find_hunts(
-    traffic,
-    options.pause,
-    options.patterns(),
-  ) catch CutReferrers(_) {
+  survey = Survey(traffic, options.pause, options.patterns())
+  warn_about(survey)
+  if survey.clicks.seem_cut() {
     warn("the referrers seem to be cut to the host, so trails can't be rebuilt")
     return 2
   }
 
   quorum = Quorum { min_hunts: options.min_hunts, min_share: options.min_share }
-  links = findings.weigh(found, error_pages, traffic.views, quorum)
+  links = findings.weigh(survey.hunts, survey.arrivals.error_pages(), traffic.views, quorum)
   output = if options.csv {
     report.redirects_csv(links)
   } else {
