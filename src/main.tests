@@ -2,23 +2,21 @@
 import random
 import server/scenarios { CommandResult, run_command, write_file }
 import ./crowds { Advice, Crowd, Errands, Spot }
-import ./samples { entries_in, log_of, requests_of, robot }
+import ./samples {
+  calendar_hunt, entries_in, hunts_in_turn, log_of, requests_of, robot, shuffled, three_visitors,
+  unclear_hunt, visitors,
+}
 
-fn with_tool(scene: fn()) { scenarios.run(main, autostart: false, scene) }
+pub fn with_tool(scene: fn()) { scenarios.run(main, autostart: false, scene) }
 
-fn run(log: Str, arguments: Str = "") -> CommandResult {
+pub fn run(log: Str, arguments: Str = "") -> CommandResult {
   run_command("--site council.example {arguments}", input: log)
 }
 
-fn visitors(names: Str, rows: Str) -> Text {
-  names.words().map(visitor => log_of(rows, visitor)).join("")
-}
+pub const csv_header = "from,to,agreeing_visitors,successful_visitors\n"
 
-fn three_visitors(rows: Str) -> Text { visitors("ann bo cy", rows) }
-
-const csv_header = "from,to,agreeing_visitors,successful_visitors\n"
-
-const calendar_hunt = "0 /old 404; 5 /bins 200 /old; 9 /bins.pdf 200 /bins"
+pub const cut_referrers =
+  "deadlink: the referrers seem to be cut to the host, so trails can't be rebuilt\n"
 
 test "reports each kind of link in its own section" with scenarios {
   log = three_visitors(calendar_hunt)
@@ -204,12 +202,6 @@ test "a link gets no redirect while its path serves pages with a query" with sce
   })
 }
 
-// The page that holds the link is reloaded, so a later click on it may be in another tab.
-fn unclear_hunt(start: Int) -> Text {
-  "{start} /news 200; {start + 4} /news 200; {start + 10} /old 404 /news;"
-    + "{start + 20} /dogs.pdf 200 /news"
-}
-
 test "a link gets no redirect if its unclear visitors could outvote the rest" with scenarios {
   log = three_visitors("0 /old 404; 5 /bins.pdf 200 /old")
     + visitors("di ed flo gus", unclear_hunt(0))
@@ -237,17 +229,6 @@ test "a visitor is unclear only once, and not if they ever succeeded" with scena
   with_tool(() => {
     expect run(log, "--csv --min-share {share}") == CommandResult { stdout: csv_header + rows }
   })
-}
-
-// Three visitors' hunts, which begin at seconds 100, 200 and 300.
-fn hunts_in_turn(names: Str, link: Str, file: Str) -> Text {
-  var log = ""
-  for at, visitor in names.words().list() {
-    start = 100 * (at + 1)
-    log += log_of("{start} {link} 404; {start + 5} {file} 200 {link}", visitor)
-  }
-
-  log
 }
 
 test "a page that works without tracking parameters gets no redirect" with scenarios {
@@ -291,7 +272,7 @@ test "a refused tracking parameter doesn't hide that a path serves pages with a 
   })
 }
 
-test "the older reasons come first, then tracking parameters, then unclear visitors"
+test "a mended link, a bad destination or a query comes before tracking, and unclear visitors after"
     with scenarios {
   log = hunts_in_turn("a b c", "/old?fbclid=1", "/bins.pdf") + visitors("d e", unclear_hunt(0))
   (rows, reason) = each(
@@ -306,9 +287,6 @@ test "the older reasons come first, then tracking parameters, then unclear visit
     expect run(log + log_of(rows, "r", robot)).stdout.contains("/old ({reason}")
   })
 }
-
-const cut_referrers =
-  "deadlink: the referrers seem to be cut to the host, so trails can't be rebuilt\n"
 
 test "a log whose referrers are cut to the host is refused" with scenarios {
   log = three_visitors("0 / 200; 5 /rates 200 /; 10 /old 404 /; 30 /rates.pdf 200 /")
@@ -590,11 +568,6 @@ test "--not-answer outranks --answer, and a page is read past its feedback box" 
   })
 }
 
-// In each visitor's rows, ID becomes their own name.
-fn sessions(names: Str, rows: Str) -> Text {
-  names.words().map(visitor => log_of(rows.replace("ID", visitor), visitor)).join("")
-}
-
 const dog_form_hunt = "0 /old 404; 5 /pets?sid=ID 200 /old; 12 /dogs?sid=ID 200 /pets?sid=ID;"
   + "70 POST /send?sid=ID 303 /dogs?sid=ID"
 
@@ -616,13 +589,13 @@ test "--drop-parameter leaves a session id out of destinations and trails" with 
     """
   options = "--drop-parameter {each("sid", "%73id")} --trails 1"
   with_tool(() => {
-    expect run(sessions("a b c", dog_form_hunt), options) == CommandResult { stdout: expected }
+    expect run(visitors("a b c", dog_form_hunt), options) == CommandResult { stdout: expected }
   })
 }
 
 test "hunts and votes add up, with and without the dropped parameters" with scenarios {
   link = "/old?member=ID&utm_source=news"
-  log = sessions("a b c", "0 {link} 404; 5 /bins 200 {link}; 12 /bins.pdf?t=ID 200 /bins")
+  log = visitors("a b c", "0 {link} 404; 5 /bins 200 {link}; 12 /bins.pdf?t=ID 200 /bins")
     + log_of("60 /old 404; 65 /bins 200 /old; 72 /bins.pdf 200 /bins", "d")
   with_tool(() => {
     expect run(log, "--drop-parameter member --drop-parameter t --csv")
@@ -665,7 +638,7 @@ test "paths and other parameters still make different destinations" with scenari
 
 test "a dropped parameter doesn't make a search" with scenarios {
   results = "/search?q=pool&s=ID"
-  log = sessions("a b c", "0 /old 404; 5 {results} 200 /old; 20 /pool?s=ID 200 {results}")
+  log = visitors("a b c", "0 /old 404; 5 {results} 200 /old; 20 /pool?s=ID 200 {results}")
     + log_of("90 /pool 200", "z")
   expected = """
     Found 3 hunts from 1 dead link.
@@ -725,7 +698,7 @@ test "--drop-parameter has no wildcards" with scenarios {
 
     """
   with_tool(() => {
-    expect run(sessions("a1 b2 c3", dog_form_hunt), "--drop-parameter si* --trails 0")
+    expect run(visitors("a1 b2 c3", dog_form_hunt), "--drop-parameter si* --trails 0")
       == CommandResult { stdout: expected }
   })
 }
@@ -733,14 +706,14 @@ test "--drop-parameter has no wildcards" with scenarios {
 test "--drop-parameter refuses what can't be a name" with scenarios {
   name = each("", "sid=a1", "a&b", "?sid", "sid#")
   with_tool(() => {
-    outcome = run(sessions("a b c", dog_form_hunt), "--drop-parameter '{name}'")
+    outcome = run(visitors("a b c", dog_form_hunt), "--drop-parameter '{name}'")
     expect outcome.exit_code == 2 and outcome.stdout == ""
     expect outcome.stderr.contains("--drop-parameter must be a parameter's name")
   })
 }
 
 test "there's no redirect to a file that's refused without its token" with scenarios {
-  log = sessions("a b c", "100 /old 404; 105 /bins.pdf?t=ID 200 /old")
+  log = visitors("a b c", "100 /old 404; 105 /bins.pdf?t=ID 200 /old")
   (rows, conclusion) = each(
     ("0 /bins.pdf 404", "(its destination is now missing too)"),
     ("0 HEAD /bins.pdf?fbclid=1 410", "(its destination is now missing too)"),
@@ -758,7 +731,7 @@ test "there's no redirect to a file that's refused without its token" with scena
 }
 
 test "a destination may hand out its session id by a redirect" with scenarios {
-  log = sessions(
+  log = visitors(
     "a b c",
     "0 /old 404; 5 /dogs 302 /old; 5 /dogs?sid=ID 200 /old; 60 POST /send 303 /dogs?sid=ID",
   )
@@ -789,7 +762,7 @@ test "a link that only fails with some dropped parameters isn't replaced" with s
 
 test "another session's download or reading is no success" with scenarios {
   other_tab = each("/rates.pdf", "/rates")
-  log = sessions("a b c", "0 /old 404; 5 /?sid=ID 200 /old; 9 {other_tab} 200 /?sid=earlier")
+  log = visitors("a b c", "0 /old 404; 5 /?sid=ID 200 /old; 9 {other_tab} 200 /?sid=earlier")
   with_tool(() => {
     expect run(log, "--drop-parameter sid --answer *").stdout
       .ends_with("/old (no hunt succeeded)\n  3 hunts: 3 gave up\n")
@@ -804,7 +777,7 @@ test "a double click doesn't lose a completed form" with scenarios {
     "10 /dogs 499 /old",
     "60 /dogs?sid=ID 200 /dogs",
   )
-  log = sessions(
+  log = visitors(
     "a b c",
     "0 /old 404; 10 /dogs 200 /old; {extra}; 61 POST /dogs 302 /dogs; 62 /thanks 200 /dogs;"
       + "70 /privacy.pdf 200 /thanks",
@@ -1157,15 +1130,15 @@ test "a link with no redirect is told why" with scenarios {
 
 test "repeated slashes, session ids and tracking parameters don't hide each other's answers"
     with scenarios {
-  log = sessions("a1 a2 a3", "100 /a 404; 110 /files//a.pdf?sid=ID 200 /a")
+  log = visitors("a1 a2 a3", "100 /a 404; 110 /files//a.pdf?sid=ID 200 /a")
     + log_of("0 HEAD /files/a.pdf?sid=z 404", "z")
-    + sessions("b1 b2 b3", "100 /b 404; 110 /files//b.pdf?sid=ID 200 /b")
+    + visitors("b1 b2 b3", "100 /b 404; 110 /files//b.pdf?sid=ID 200 /b")
     + log_of("0 HEAD /files//b.pdf 403", "z")
-    + sessions("c1 c2 c3", "100 /c?sid=ID 404; 110 /c.pdf 200 /c?sid=ID")
+    + visitors("c1 c2 c3", "100 /c?sid=ID 404; 110 /c.pdf 200 /c?sid=ID")
     + log_of("150 HEAD //c?sid=z 200; 200 HEAD /c?sid=y 404", "z")
-    + sessions("d1 d2 d3", "100 //d?fbclid=ID 404; 110 /d.pdf 200 //d?fbclid=ID")
+    + visitors("d1 d2 d3", "100 //d?fbclid=ID 404; 110 /d.pdf 200 //d?fbclid=ID")
     + log_of("150 HEAD /d 200; 200 HEAD /d?fbclid=z 404", "z")
-    + sessions("e1 e2 e3", "100 //e?sid=ID 404; 110 /files//e.pdf?sid=ID 200 //e?sid=ID")
+    + visitors("e1 e2 e3", "100 //e?sid=ID 404; 110 /files//e.pdf?sid=ID 200 //e?sid=ID")
     + log_of("99 HEAD /e 200; 0 HEAD /files/e.pdf 404; 50 HEAD /files/e.pdf 200", "z")
   expected = """
     Found 15 hunts from 5 dead links.
@@ -1304,12 +1277,6 @@ table Share      | percent: Int {
 }
 
 type FewHunts = Int where 2 <= it <= 4
-
-fn shuffled(log: Str, seed: u64) -> Text {
-  var lines = log.lines(), rng = random.new(seed)
-  rng.shuffle(edit lines)
-  lines.join("\n")
-}
 
 test "the report and the CSV agree with a plain model, in any order of lines" (
   errands: Errands,

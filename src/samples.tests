@@ -1,5 +1,6 @@
 // A short way for tests to write a log. A row is "SECOND [METHOD] ADDRESS STATUS [REFERRER]", and
 // rows are separated by semicolons or line breaks.
+import random
 import ./addresses { Host, Parameter }
 import ./kinds { Patterns }
 import ./requests { Entry, Request }
@@ -33,4 +34,36 @@ pub fn entries_in(log: Str, dropped: [Parameter] = []) -> List<Entry> {
 
 pub fn requests_of(rows: Str, dropped: [Parameter] = []) -> List<Request> {
   entries_in(log_of(rows), dropped).map(entry => entry.request)
+}
+
+// Each of these visitors makes the same requests. In the rows, ID becomes the visitor's own name.
+pub fn visitors(names: Str, rows: Str) -> Text {
+  names.words().map(visitor => log_of(rows.replace("ID", visitor), visitor)).join("")
+}
+
+pub fn three_visitors(rows: Str) -> Text { visitors("ann bo cy", rows) }
+
+// Three visitors' hunts, which begin at seconds 100, 200 and 300.
+pub fn hunts_in_turn(names: Str, link: Str, file: Str) -> Text {
+  var log = ""
+  for at, visitor in names.words().list() {
+    start = 100 * (at + 1)
+    log += log_of("{start} {link} 404; {start + 5} {file} 200 {link}", visitor)
+  }
+
+  log
+}
+
+pub const calendar_hunt = "0 /old 404; 5 /bins 200 /old; 9 /bins.pdf 200 /bins"
+
+// The page that holds the link is reloaded, so a later click on it may be in another tab.
+pub fn unclear_hunt(start: Int) -> Text {
+  "{start} /news 200; {start + 4} /news 200; {start + 10} /old 404 /news;"
+    + "{start + 20} /dogs.pdf 200 /news"
+}
+
+pub fn shuffled(log: Str, seed: u64) -> Text {
+  var lines = log.lines(), rng = random.new(seed)
+  rng.shuffle(edit lines)
+  lines.join("\n")
 }
