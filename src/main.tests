@@ -1,10 +1,7 @@
-// These tests run the real main on a simulated machine.
-import random
+// These tests run the real main on a simulated machine. Those with generated cases are in drawn/.
 import server/scenarios { CommandResult, run_command, write_file }
-import ./crowds { Advice, Crowd, Errands, Spot }
 import ./samples {
-  calendar_hunt, entries_in, hunts_in_turn, log_of, requests_of, robot, shuffled, three_visitors,
-  unclear_hunt, visitors,
+  calendar_hunt, hunts_in_turn, log_of, robot, three_visitors, unclear_hunt, visitors,
 }
 
 pub fn with_tool(scene: fn()) { scenarios.run(main, autostart: false, scene) }
@@ -163,22 +160,6 @@ test "a pattern may be written as the address bar shows it" with scenarios {
   log = three_visitors("0 /old 404; 9 /M%C4%81ori/41 200 /old")
   with_tool(() => {
     expect run(log, "--download /Māori/*").stdout.contains("/old -> /M%C4%81ori/41\n")
-  })
-}
-
-fn escaped(name: [u8]) -> Text { name.map(byte => "%{Int(byte).hex(2)}").join("") }
-
-test "any path that's copied from the log works as a pattern" (name: List<u8>) with scenarios {
-  path = "/a" + escaped(name)
-  (option, rows) = each(
-    ("--download", "9 {path} 200 /old"),
-    ("--search", "5 / 200 /old; 30 POST {path} 200 /; 40 /bins.pdf 200 /"),
-    ("--ignore", "5 / 200 /old; 30 POST {path} 200 /; 40 /bins.pdf 200 /"),
-  )
-  log = three_visitors("0 /old 404; {rows}")
-  with_tool(() => {
-    report = run(log, "{option} {path}").stdout
-    expect report.contains("/old -> ") and report.count(" (downloaded)\n") == 3
   })
 }
 
@@ -1269,384 +1250,8 @@ test "one request in two logs counts once, even if only one of them kept its sla
   })
 }
 
-table Share      | percent: Int {
-  usual          | 70
-  bare_majority  | 51
-  three_quarters | 75
-  everyone       | 100
-}
-
-type FewHunts = Int where 2 <= it <= 4
-
-test "the report and the CSV agree with a plain model, in any order of lines" (
-  errands: Errands,
-  min_hunts: FewHunts,
-  share: Share,
-  drawn_advice: Advice,
-  seed: u64,
-) with scenarios {
-  advice = each(Advice {}, drawn_advice)
-  crowd = Crowd(errands, advice)
-  log = shuffled(crowd.log, seed)
-  options = "--min-hunts {min_hunts} --min-share {share.percent} {advice.options()}"
-  expected = crowd.printout(min_hunts, share.percent)
-  with_tool(() => {
-    expect run(log, "{options} --trails 0") == CommandResult { stdout: expected.report }
-    expect run(log, "{options} --csv") == CommandResult { stdout: expected.csv }
-    expect run(log, options) == run(crowd.log, options)
-  })
-}
-
-test "logs that overlap give the same report as one log" (errands: Errands, seed: u64)
-    with scenarios {
-  log = Crowd(errands).log
-  var files = List.filled(3, Text("")), rng = random.new(seed)
-  for line in log.lines() {
-    surely_in = rng.below(files.size)
-    for at in 0..files.size {
-      if at == surely_in or rng.chance(0.4) { files[at] += "{line}\n" }
-    }
-  }
-
-  with_tool(() => {
-    write_file("a", files[0])
-    write_file("b", files[1])
-    write_file("c", files[2])
-    expect run("", "a b c") == run(log)
-  })
-}
-
-// Has some of the GETs come by http, and be redirected to https in that second or the one before.
-// A server error or a robot's 403 is left alone, since the redirect would then be all that's known
-// of the page.
-fn with_detours(log: Str, seed: u64) -> Text {
-  var detours = "", rng = random.new(seed)
-  for line in log.lines() {
-    entry = entries_in(line)[0]
-    request = entry.request
-    if request.method != :get or request.status == 500 or rng.chance(0.5) { continue }
-    if entry.browser == robot and request.status == 403 { continue }
-    second = max((request.time - requests_of("0 / 200")[0].time).seconds() - rng.below(2), 0)
-    referrer = request.referrer.map(page => Text(page)) else ""
-    target = line.words().get(6) else panic("a line has a target")
-    detours += log_of("{second} {target} 301 {referrer}", entry.visitor, entry.browser)
-  }
-
-  detours + log
-}
-
-test "redirects to https change nothing in the report" (errands: Errands, seed: u64)
-    with scenarios {
-  log = Crowd(errands).log
-  with_tool(() => { expect run(with_detours(log, seed)) == run(log) })
-}
-
-// A robot's request for the link or for its destination, before, during or after the hunts.
-data Try {
-  is_for_link: Bool,
-  spelling: Spelling,
-  has_id: Bool,
-  is_tracked: Bool,
-  time: Phase,
-  is_served: Bool,
-}
-
-table Spelling  | start: Str {
-  plain         | "/waste/"
-  doubled_first | "//waste/"
-  doubled_later | "/waste//"
-  with_dots     | "/waste/a//../"
-  whole_url     | "https://council.example/waste/"
-  doubled_url   | "https://council.example//waste/"
-}
-
-table Phase | second: Int {
-  before    | 0
-  during    | 150
-  later     | 200
-  after     | 400
-}
-
-// Whether the last of these answers is a refusal, which is believed if two come in one second.
-fn ends_refused(tries: [Try]) -> Bool {
-  tries.map(one => (one.time.second, not one.is_served)).max() is some((_, true))
-}
-
-// A whole URL asks for the same thing as its path does.
-fn Try.folder(self) -> Text { @spelling.start.trim_prefix("https://council.example") }
-
-fn Try.is_doubled(self) -> Bool { @folder().contains("//") }
-
-test "no spelling of its slashes gets a working page replaced, or a missing one proposed" (
-  tries: List<Try>,
-  has_ids: Bool,
-) with scenarios {
-  // These hunts never ask for either address plainly, so only the robot shows how those answer.
-  id = if has_ids { "?sid=v" } else { "" }
-  var log = hunts_in_turn("a b c", "/waste///old{id}", "/waste///bins.pdf{id}")
-  for one in tries {
-    name = if one.is_for_link { "old" } else { "bins.pdf" }
-    query = "{if one.has_id { "sid=r" } else { "" }}&{if one.is_tracked { "fbclid=1" } else { "" }}"
-    row = "{one.time.second} GET {one.spelling.start}{name}?{query} {if one.is_served { 200 } else { 404 }}"
-    log += log_of(row, "r", robot)
-  }
-
-  is_in_use = tries.any(served => {
-    alike = tries.filter(one => {
-      one.is_for_link
-        and one.has_id == served.has_id
-        and one.folder() == served.folder()
-        and (served.is_tracked or not one.is_tracked)
-    })
-
-    served.is_for_link and served.is_served and served.time != :before and not ends_refused(alike)
-  })
-
-  files = tries.filter(one => not one.is_for_link)
-  is_missing = ends_refused(files.filter(one => not one.is_doubled()))
-    or ends_refused(files.filter(one => not one.is_doubled() and not one.has_id))
-  with_tool(() => {
-    is_proposed =
-      run(log, "--drop-parameter sid").stdout.contains("/waste/old -> /waste/bins.pdf\n")
-    if is_in_use or is_missing { expect not is_proposed }
-    if tries.all(one => one.time == :before and one.is_served != one.is_for_link) {
-      expect is_proposed
-    }
-  })
-}
-
-// One of the three visitors' requests, an hour after their hunts.
-data Hop { visitor: Int, second: Int, method: Text, target: Text, status: Int, referrer: Text }
-
-fn pick<T: Copy>(edit rng: random.Rng, choices: [T]) -> T { choices[rng.below(choices.size)] }
-
-fn draw_hops(edit rng: random.Rng) -> List<Hop> {
-  var hops = List<Hop>()
-  for at in 0..rng.between(3, 16) {
-    visitor = rng.below(3)
-    second = 3600 + 10 * at
-    referrer = pick<Text>(edit rng, ["", "/news"])
-    target = pick<Text>(edit rng, ["/old", "/old", "/old", "/old?id=1", "/older"])
-    hops.push(Hop {
-      visitor,
-      second,
-      method: "GET",
-      target,
-      status: pick(edit rng, [404, 410]),
-      referrer,
-    })
-
-    hops.push(Hop {
-      visitor: if rng.chance(0.9) { visitor } else { rng.below(3) },
-      second: second + pick(edit rng, [-2, -1, -1, 0, 0, 0, 1]),
-      method: pick<Text>(edit rng, ["GET", "GET", "GET", "GET", "GET", "POST", "HEAD"]),
-      target: pick<Text>(edit rng, ["/a", "/a?page=2", "/b.pdf", "/y", "/z", "/old?id=2"]),
-      status: pick(edit rng, [301, 302, 303, 307, 308, 500]),
-      referrer: if rng.chance(0.85) { referrer } else { "/rates" },
-    })
-  }
-
-  hops
-}
-
-fn is_redirected_to(link: Str, hop: Hop, hops: [Hop]) -> Bool {
-  hop.method == "GET" and hop.status is 301..=303 | 307 | 308 and hops.any(miss => {
-    (miss.target == link and miss.status >= 404)
-      and (miss.visitor == hop.visitor and miss.referrer == hop.referrer)
-      and 0 <= miss.second - hop.second <= 1
-  })
-}
-
-test "a link loses its redirect just when three other paths led people to it" (seed: u64)
-    with scenarios {
-  var rng = random.new(seed), log = visitors("v0 v1 v2", calendar_hunt)
-  hops = draw_hops(edit rng)
-  for hop in hops {
-    row = "{hop.second} {hop.method} {hop.target} {hop.status} {hop.referrer}"
-    log += log_of(row, "v{hop.visitor}")
-  }
-
-  // Neither a robot nor a scanner is a person.
-  others = "0 /p 302; 0 /q 302; 0 /r 302; 0 /old 404;"
-  log += log_of(others, "r", robot) + log_of(others + "0 /old 404;".repeat(50), "scanner")
-  paths =
-    hops.filter(hop => is_redirected_to("/old", hop, hops)).map(hop => Text(hop.target.cut('?').0))
-  conclusion = if Set.of(paths).count(path => path != "/old") >= 3 {
-    "(several addresses are redirected to it)"
-  } else {
-    "-> /bins.pdf"
-  }
-
-  with_tool(() => {
-    expect run(shuffled(log, seed)).stdout.contains("\n/old {conclusion}\n")
-  })
-}
-
-table FormPath | shape: Str {
-  api          | "/api/*"
-  ajax         | "/*/admin-ajax.php"
-  json         | "/*.JSON"
-  search       | "/search/*"
-  document     | "/*.pdf"
-}
-
-test "with --form, it doesn't matter where a crowd's forms are sent" (
-  errands: Errands,
-  name: List<u8>,
-  path: FormPath,
-) with scenarios {
-  log = Crowd(errands).log
-  target = path.shape.replace("*", "a" + escaped(name))
-  moved = log.replace("POST /submit ", "POST {target} ")
-  with_tool(() => {
-    expected = run(log, "--trails 0")
-    for pattern in [target[..], path.shape, "*"] {
-      expect run(moved, "--trails 0 --form /other --form {pattern}") == expected
-    }
-  })
-}
-
-test "dropping parameters that no address has changes nothing" (errands: Errands) with scenarios {
-  log = Crowd(errands).log
-  absent = "--drop-parameter sid --drop-parameter ID --drop-parameter i --drop-parameter 1"
-  options = each("--answer *", "--csv")
-  with_tool(() => { expect run(log, "{options} {absent}") == run(log, options) })
-}
-
-// Puts a session id, spelled in some way, in some of the log's addresses and referrers.
-fn with_stray_ids(log: Str, seed: u64) -> Text {
-  var rng = random.new(seed), words = List<Text>()
-  for word in log.split(' ') {
-    if not (word.starts_with("/") or word.starts_with("\"https:")) or rng.chance(0.3) {
-      words.push(word)
-      continue
-    }
-
-    pair = ["sid=1", "sid", "%73id=&sid=2"][rng.below(3)]
-    (path, query) = word.trim_suffix("\"").cut('?')
-    quote = if word.ends_with("\"") { "\"" } else { "" }
-    words.push("{path}?{pair}&{query else ""}&{pair}{quote}")
-  }
-
-  words.join(" ")
-}
-
-test "a dropped parameter is never printed" (errands: Errands, seed: u64) with scenarios {
-  log = with_stray_ids(Crowd(errands).log, seed)
-  options = "--drop-parameter sid --answer * --min-hunts 2 {each("--trails 9", "--csv")}"
-  with_tool(() => {
-    outcome = run(log, options)
-    expect outcome.exit_code == 0 and not outcome.stdout.contains("sid")
-    expect run(shuffled(log, seed), options) == outcome
-  })
-}
-
-type Second = Int where 0 <= it < 86400
-data Refusal { spot: Spot, second: Second, is_head: Bool, asks_for_sign_in: Bool }
-
-test "refusing robots changes nothing in the report or the CSV" (
-  errands: Errands,
-  refusals: List<Refusal>,
-) with scenarios {
-  log = Crowd(errands).log
-  rows = refusals.map(refusal => {
-    method = if refusal.is_head { "HEAD" } else { "GET" }
-    status = if refusal.asks_for_sign_in { 401 } else { 403 }
-    "{refusal.second} {method} {refusal.spot.address} {status} /"
-  })
-
-  blocked = log_of(rows.join(";"), "v0", robot)
-  with_tool(() => {
-    expect run(blocked + log) == run(log)
-    expect run(log + blocked, "--csv") == run(log, "--csv")
-  })
-}
-
-// These requests name a page of the site, but none is in a person's visit.
-fn clicks_by_no_person(referrer: Str) -> Text {
-  log_of("0 /pool 200 {referrer};".repeat(20), "r", robot)
-    + log_of("0 /admin 404 {referrer};".repeat(51), "scanner")
-    + log_of("0 /logo.png 200 {referrer}; 0 /track 200 {referrer};".repeat(20))
-}
-
-type FewClicks = Int where 0 <= it <= 6
-
-test "a crowd's log is refused just when nearly all of 20 or more referrers are cut" (
-  errands: Errands,
-  whole: FewClicks,
-  are_others_cut: Bool,
-) with scenarios {
-  var log = log_of("0 /pool 200 /?page=2;".repeat(whole), "di"), cut = 0
-  for line in Crowd(errands).log.lines() {
-    (start, path_onward) = line.cut_text("https://council.example/")
-    log += start
-    if path_onward is some(rest) {
-      log += "https://council.example/{rest[rest.find_or_end('"')..]}"
-      cut += 1
-    }
-
-    log += "\n"
-  }
-
-  is_refused = cut + whole >= 20 and cut >= 19 * whole
-  with_tool(() => {
-    write_file("log", log + clicks_by_no_person(if are_others_cut { "/" } else { "/news" }))
-    outcome = run("", "--ignore /track log log")
-    expect outcome.exit_code == if is_refused { 2 } else { 0 }
-    expect outcome.stdout.is_empty() == is_refused
-    expect outcome.stderr.ends_with(cut_referrers) == is_refused
-  })
-}
-
 test "referrers seem cut from exactly 20 clicks and 95%, even with damaged lines" with scenarios {
   (cut, whole, exit_code) = each((19, 0, 1), (20, 0, 2), (19, 1, 2), (37, 2, 1), (38, 2, 2))
   log = log_of("0 /pool 200 /;".repeat(cut) + "0 /pool 200 /news;".repeat(whole)) + "rubbish"
   with_tool(() => { expect run(log).exit_code == exit_code })
-}
-
-test "printed redirects do no harm, and their trails lead where they say" (
-  errands: Errands,
-  drawn_advice: Advice,
-  seed: u64,
-) with scenarios {
-  advice = each(Advice {}, drawn_advice)
-  crowd = Crowd(errands, advice)
-  log = shuffled(crowd.log, seed)
-  with_tool(() => {
-    csv = run(log, "--csv {advice.options()}").stdout
-    redirects = csv.lines()[1..].map(row => row.split(',').list())
-    for row in redirects {
-      [from, to, ..] = row else panic("a row has two addresses")
-      votes = crowd.votes(from)
-      agreeing = votes.count(vote => vote == to)
-      expect agreeing >= 3 and 10 * agreeing >= 7 * crowd.possible_voters(from)
-      expect crowd.latest_status(from) is some(404 | 410) and crowd.latest_status(to) == 200
-      expect not redirects.any(other => other[0] == to or other[0] == to.cut('?').0)
-      expect not crowd.was_in_use_untracked(from, from)
-      expect not crowd.was_in_use_untracked("{from}?id=1", from)
-      expect not crowd.was_in_use_in_a_session(from, from)
-      expect crowd.in_session(none).latest_status(to) is not some(403 | 404 | 410)
-    }
-
-    report = run(log, advice.options()).stdout
-    expect report.lines().filter(line => line.contains(" -> ")).map(line => copy line)
-      == redirects.map(row => "{row[0]} -> {row[1]}")
-    for entry in report.split_text("\n\n") { check_trails(entry) }
-  })
-}
-
-// Each trail starts at the entry's link, and ends at the destination that it's listed under.
-fn check_trails(entry: Str) {
-  link = entry.cut(' ').0
-  for group in entry.split_text(" ended at ").list()[1..] {
-    destination = group.cut('\n').0.cut(' ').0
-    trails = group.split_text("Trail from ").list()[1..]
-    expect 1 <= trails.size <= 3
-    for trail in trails {
-      expect trail.lines()[1].trim() == "0s  {link} (missing)"
-      expect trail.contains("{destination} (downloaded)")
-        or trail.contains("{destination} (read)")
-        or (trail.contains("{destination}\n") and trail.contains("(form completed)"))
-    }
-  }
 }
