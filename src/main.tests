@@ -1,5 +1,6 @@
-// These tests run the real main on a simulated machine. Those with generated cases are in drawn/.
-import server/scenarios { CommandResult, run_command, write_file }
+// These tests run the real main on a simulated machine. So do those in examples/, which has fixed
+// cases, and in drawn/, which has generated ones. Both have a file for each subject.
+import server/scenarios { CommandResult, run_command }
 import ./samples {
   calendar_hunt, hunts_in_turn, log_of, robot, three_visitors, unclear_hunt, visitors,
 }
@@ -15,107 +16,6 @@ pub const csv_header = "from,to,agreeing_visitors,successful_visitors\n"
 pub const cut_referrers =
   "deadlink: the referrers seem to be cut to the host, so trails can't be rebuilt\n"
 
-test "reports each kind of link in its own section" with scenarios {
-  log = three_visitors(calendar_hunt)
-    + log_of("0 /old 404; 60 /pool 410", "di")
-    + log_of("0 /forms 404; 5 /dogs 200 /forms; 50 POST /dogs 303 /dogs", "ed")
-    + log_of("0 /forms 404; 5 /tree.pdf 200 /forms", "flo")
-  expected = """
-    Found 7 hunts from 3 dead links.
-
-    == Proposed redirects (1) ==
-
-    /old -> /bins.pdf
-      4 hunts: 3 succeeded, 1 gave up
-      3 visitors ended at /bins.pdf
-
-    == Links whose visitors wanted different things (1) ==
-
-    /forms (no destination has a large enough share)
-      2 hunts: 2 succeeded
-      1 visitor ended at /dogs
-      1 visitor ended at /tree.pdf
-
-    == Other dead links (1) ==
-
-    /pool (no hunt succeeded)
-      1 hunt: 1 gave up
-
-    """
-  with_tool(() => {
-    expect run(log, "--trails 0") == CommandResult { stdout: expected }
-  })
-}
-
-test "a redirect comes with its latest trails, which name no visitor" with scenarios {
-  log = log_of("60 /old 404; 64 /bins.pdf 200 /old", "di") + three_visitors(calendar_hunt)
-  expected = """
-    /old -> /bins.pdf
-      4 hunts: 4 succeeded
-      4 visitors ended at /bins.pdf
-        Trail from 2027-01-04T00:00:00
-           0s  /old (missing)
-           5s  /bins
-           9s  /bins.pdf (downloaded)
-        Trail from 2027-01-04T00:01:00
-           0s  /old (missing)
-           4s  /bins.pdf (downloaded)
-
-    """
-  with_tool(() => { expect run(log, "--trails 2").stdout.ends_with(expected) })
-}
-
-test "--csv lists only the proposed redirects" with scenarios {
-  log = three_visitors("0 /a,b 404; 5 /bins.pdf 200 /a,b")
-    + log_of("0 /a,b 404; 5 /tip.pdf 200 /a,b; 9 /pool 404", "di")
-  expected = "from,to,agreeing_visitors,successful_visitors\n\"/a,b\",/bins.pdf,3,4\n"
-  with_tool(() => {
-    expect run(log, "--csv") == CommandResult { stdout: expected }
-  })
-}
-
-test "a hunt may span logs, which may come in any order or twice" with scenarios {
-  with_tool(() => {
-    write_file("first", three_visitors("0 /old 404; 5 /bins 200 /old"))
-    write_file("second", three_visitors("9 /bins.pdf 200 /bins"))
-    expect run("", "second first") == run(three_visitors(calendar_hunt))
-    expect run("", "first second first second").stdout.contains("3 hunts: 3 succeeded")
-  })
-}
-
-test "a log that's given twice doesn't get a divided link a redirect" with scenarios {
-  others = ["di", "ed", "flo"].map(
-    visitor => log_of("0 /waste 200; 5 /old 404 /waste; 15 /tip.pdf 200 /waste", visitor)
-  )
-  with_tool(() => {
-    write_file("log", three_visitors(calendar_hunt) + others.join(""))
-    expect run("", "log log").stdout.contains("/old (no destination has a large enough share)")
-  })
-}
-
-test "a line that's twice in one log may still be two tabs" with scenarios {
-  with_tool(() => {
-    write_file("log", three_visitors("0 / 200; 0 / 200; 9 /old 404 /; 20 /rates.pdf 200 /"))
-    expect run("", each("log", "log log")).stdout.contains("3 couldn't be told from other tabs")
-  })
-}
-
-test "lines from the same second may come in either order" with scenarios {
-  rows = each(
-    "0 /old 404; 5 /waste 200 /old; 5 /bins 200 /waste",
-    "0 /old 404; 5 /bins 200 /waste; 5 /waste 200 /old",
-    "0 /bins 200 /old; 0 /old 404",
-  )
-  log = three_visitors("{rows}; 9 /bins.pdf 200 /bins")
-  with_tool(() => { expect run(log).stdout.contains("/old -> /bins.pdf\n") })
-}
-
-test "of a visitor's two hunts in one second, the same one votes in either order" with scenarios {
-  phone = log_of("0 /old 404; 5 /a.pdf 200 /old", browser: "Safari")
-  laptop = log_of(each("0 /old 404; 5 /b.pdf 200 /old", "0 /old 404; 9 /a.pdf 200 /old"))
-  with_tool(() => { expect run(phone + laptop) == run(laptop + phone) })
-}
-
 test "a download from a second tab on the home page gets no redirect" with scenarios {
   rows = "0 / 200; 20 / 200; 30 /news 200 /; 40 /old 404 /news; 50 / 200 /old;"
     + "60 /rates 200 /; 70 /rates.pdf 200 /rates"
@@ -123,16 +23,6 @@ test "a download from a second tab on the home page gets no redirect" with scena
     expect run(three_visitors(rows)).stdout
       .ends_with("/old (no hunt succeeded)\n  3 hunts: 3 couldn't be told from other tabs\n")
   })
-}
-
-test "a redirect to https on the way in isn't taken for a second tab" with scenarios {
-  log = three_visitors("0 / 301; 0 / 200; 10 /old 404 /; 20 /bins.pdf 200 /")
-  with_tool(() => { expect run(log).stdout.contains("/old -> /bins.pdf\n") })
-}
-
-test "a redirect to https doesn't make a destination look as if it has moved" with scenarios {
-  log = three_visitors(calendar_hunt) + log_of("99 /bins.pdf 301; 99 /bins.pdf 200", "di")
-  with_tool(() => { expect run(log).stdout.contains("/old -> /bins.pdf\n") })
 }
 
 test "options change what counts" with scenarios {
@@ -160,13 +50,6 @@ test "a pattern may be written as the address bar shows it" with scenarios {
   log = three_visitors("0 /old 404; 9 /M%C4%81ori/41 200 /old")
   with_tool(() => {
     expect run(log, "--download /Māori/*").stdout.contains("/old -> /M%C4%81ori/41\n")
-  })
-}
-
-test "a robot's later 404 stops a redirect to that page" with scenarios {
-  log = three_visitors(calendar_hunt) + log_of("99 /bins.pdf 404", "crawler", "Googlebot/2.1")
-  with_tool(() => {
-    expect run(log).stdout.contains("/old (its destination is now missing too)")
   })
 }
 
@@ -267,63 +150,6 @@ test "a mended link, a bad destination or a query comes before tracking, and unc
   with_tool(() => {
     expect run(log + log_of(rows, "r", robot)).stdout.contains("/old ({reason}")
   })
-}
-
-test "a log whose referrers are cut to the host is refused" with scenarios {
-  log = three_visitors("0 / 200; 5 /rates 200 /; 10 /old 404 /; 30 /rates.pdf 200 /")
-    + visitors(
-      "d e f g h",
-      "0 /news 200; 1 /font.woff2 200 /site.css; 9 /pool 200 /; 20 /library 200 /",
-    )
-    + log_of("0 /guide.pdf 200; 30 /pool 200 /guide.pdf", "i")
-    + log_of("50 /pool 200 /news", "r", robot)
-  with_tool(() => {
-    expect run(log, each("", "--csv")) == CommandResult { exit_code: 2, stderr: cut_referrers }
-  })
-}
-
-test "19 clicks on the home page are too few to seem cut" with scenarios {
-  log = three_visitors("0 / 200; 10 /old 404 /; 30 /bins.pdf 200 /")
-    + visitors("d e f g h i j k l m n o p", "9 /pool 200 /")
-  with_tool(() => {
-    expect run(log, "--csv") == CommandResult { stdout: csv_header + "/old,/bins.pdf,3,3\n" }
-  })
-}
-
-test "a blocked robot says nothing about a link or its destination" with scenarios {
-  log = visitors("a b c", "0 /old-bins 404; 5 /bins.pdf 200 /old-bins")
-    + visitors("d e f", "0 /old-dogs 404; 5 /dogs.pdf 200 /old-dogs")
-    + visitors("g h i", "0 /old-rates 404; 5 /rates.pdf 200 /old-rates")
-    + log_of("97 /old-bins 403; 98 /bins.pdf 401; 99 /dogs.pdf 404; 100 /dogs.pdf 403", "r", robot)
-    + log_of("99 /rates.pdf 403", "z")
-  expected = """
-    Found 9 hunts from 3 dead links.
-
-    == Proposed redirects (1) ==
-
-    /old-bins -> /bins.pdf
-      3 hunts: 3 succeeded
-      3 visitors ended at /bins.pdf
-
-    == Other dead links (2) ==
-
-    /old-dogs (its destination is now missing too)
-      3 hunts: 3 succeeded
-      3 visitors ended at /dogs.pdf
-
-    /old-rates (its destination isn't known to work for everyone)
-      3 hunts: 3 succeeded
-      3 visitors ended at /rates.pdf
-
-    """
-  with_tool(() => {
-    expect run(log, "--trails 0") == CommandResult { stdout: expected }
-  })
-}
-
-test "a robot's redirect counts, even if the robot is then blocked" with scenarios {
-  log = three_visitors(calendar_hunt) + log_of("99 /old 301; 99 /old 403", "r", robot)
-  with_tool(() => { expect run(log).stdout.contains("/old (no longer missing)") })
 }
 
 test "--form finds a form that's sent to /api/" with scenarios {
@@ -967,34 +793,6 @@ test "a referrer needn't have the slashes that its page was asked for with" with
   with_tool(() => { expect run(log).stdout.contains("/old -> /bins.pdf\n") })
 }
 
-test "a damaged line is reported, and the rest is still used" with scenarios {
-  with_tool(() => {
-    write_file("log", "\nrubbish\n" + three_visitors(calendar_hunt))
-    expect run("", "log") == CommandResult {
-      exit_code: 1,
-      stdout: run(three_visitors(calendar_hunt)).stdout,
-      stderr: "deadlink: log, line 2: it isn't in the combined log format\n"
-        + "deadlink: left out 1 damaged line\n",
-    }
-  })
-}
-
-test "a log whose lines start with the site's name isn't taken for one visitor's" with scenarios {
-  lines = three_visitors(calendar_hunt).lines().map(line => "council.example:443 {line}")
-  with_tool(() => {
-    outcome = run(lines.join("\n"))
-    expect outcome.exit_code == 1 and outcome.stdout == "Found 0 hunts from 0 dead links.\n"
-    expect outcome.stderr.contains("line 1: it starts with the site's name, and not a visitor id")
-  })
-}
-
-test "a line that isn't about a page changes nothing" with scenarios {
-  log = three_visitors(calendar_hunt)
-  with_tool(() => {
-    expect run(log_of("99 OPTIONS /bins.pdf 404") + log) == run(log)
-  })
-}
-
 test "warns of a scan, and of a site that no referrer names" with scenarios {
   with_tool(() => {
     expect run(log_of("0 /admin 404;".repeat(51))) == CommandResult {
@@ -1023,50 +821,6 @@ test "a wrong command line or a missing log exits with 2" with scenarios {
     outcome = run_command(arguments)
     expect outcome.exit_code == 2 and outcome.stdout == ""
   })
-}
-
-test "a trail shows its back steps and its side branches" with scenarios {
-  log = log_of("0 /waste 200; 10 /old 404 /waste; 20 /bins 200 /waste; 30 /bins.pdf 200 /bins", "a")
-    + log_of(
-      "100 / 200; 105 /waste 200 /; 110 /old 404 /waste; 114 /waste 304 /; 118 / 200;"
-        + "125 /bins 200 /; 135 /bins.pdf 200 /bins",
-      "b",
-    )
-    + log_of(
-      "200 /old 404; 205 /search?q=bins 200 /old; 209 /news 200 /search?q=bins;"
-        + "213 /news/a 500 /news; 217 /news/b 200 /news; 221 /news/c 200 /news/b;"
-        + "230 /bins.pdf 200 /search?q=bins",
-      "c",
-    )
-  expected = """
-    Found 3 hunts from 1 dead link.
-
-    == Proposed redirects (1) ==
-
-    /old -> /bins.pdf
-      3 hunts: 3 succeeded
-      3 visitors ended at /bins.pdf
-        Trail from 2027-01-04T00:00:10
-           0s  /old (missing)
-          10s  back to /waste, then /bins
-          20s  /bins.pdf (downloaded)
-        Trail from 2027-01-04T00:01:50
-           0s  /old (missing)
-           4s  back to /waste
-           8s  back to /
-          15s  /bins
-          25s  /bins.pdf (downloaded)
-        Trail from 2027-01-04T00:03:20
-           0s  /old (missing)
-           5s  /search?q=bins (search)
-           9s  ├─ /news
-          13s  │  ├─ /news/a (status 500)
-          17s  │  /news/b
-          21s  │  /news/c
-          30s  /bins.pdf (downloaded)
-
-    """
-  with_tool(() => { expect run(log) == CommandResult { stdout: expected } })
 }
 
 test "a link with no redirect is told why" with scenarios {
@@ -1187,37 +941,6 @@ test "a hunt passes a search box and a refused try, and ends at its form" with s
   })
 }
 
-test "logs that overlap and are damaged still give a CSV, with the busiest link first"
-    with scenarios {
-  start = "0 /waste 200; 10 /old,bins 404 /waste;"
-  early = visitors("a b c", start) + visitors("d e f", "0 /tip 404; 10 /tip.pdf 200 /tip")
-  late = visitors("a b c", start + "20 /bins.pdf 200 /waste")
-    + log_of("0 /tip 404; 10 /fees.pdf 200 /tip", "g")
-  with_tool(() => {
-    write_file("early.log", early + "rubbish\n")
-    write_file("late.log", late)
-    expect run("", "--csv late.log early.log") == CommandResult {
-      exit_code: 1,
-      stdout: csv_header + "/tip,/tip.pdf,3,4\n\"/old,bins\",/bins.pdf,3,3\n",
-      stderr: "deadlink: early.log, line 13: it isn't in the combined log format\n"
-        + "deadlink: left out 1 damaged line\n",
-    }
-  })
-}
-
-test "a visit with 50 missing pages votes, and one with 51 is a scan" with scenarios {
-  tries = List.filled_by(50, second => "{second} /old 404;").join("")
-  log = visitors("a b", "0 /old 404; 10 /bins.pdf 200 /old")
-    + log_of(tries + "60 /bins.pdf 200 /old", "c")
-    + log_of(tries + "50 /old 404; 60 /tip.pdf 200 /old", "d")
-  with_tool(() => {
-    expect run(log, "--csv") == CommandResult {
-      stdout: csv_header + "/old,/bins.pdf,3,3\n",
-      stderr: "deadlink: left out 1 visit with too many missing pages for a person\n",
-    }
-  })
-}
-
 test "a hunt carries on through another --site and a whole --pause, but no further" with scenarios {
   calendar = "0 /old 404; 60 /bins.pdf 200 /old"
   log = visitors("a b", calendar)
@@ -1238,20 +961,4 @@ test "a hunt carries on through another --site and a whole --pause, but no furth
     expect run(log, "--site shire.example --pause 60s --trails 0")
       == CommandResult { stdout: expected }
   })
-}
-
-test "one request in two logs counts once, even if only one of them kept its slashes"
-    with scenarios {
-  rows = "0 /news 200; 10 /old 404 /news; 20 /bins.pdf 200 /news"
-  with_tool(() => {
-    write_file("a", three_visitors(rows))
-    write_file("b", three_visitors("0 //news 200"))
-    expect run("", "a b") == run("", "a")
-  })
-}
-
-test "referrers seem cut from exactly 20 clicks and 95%, even with damaged lines" with scenarios {
-  (cut, whole, exit_code) = each((19, 0, 1), (20, 0, 2), (19, 1, 2), (37, 2, 1), (38, 2, 2))
-  log = log_of("0 /pool 200 /;".repeat(cut) + "0 /pool 200 /news;".repeat(whole)) + "rubbish"
-  with_tool(() => { expect run(log).exit_code == exit_code })
 }
