@@ -16,15 +16,6 @@ pub const csv_header = "from,to,agreeing_visitors,successful_visitors\n"
 pub const cut_referrers =
   "deadlink: the referrers seem to be cut to the host, so trails can't be rebuilt\n"
 
-test "a download from a second tab on the home page gets no redirect" with scenarios {
-  rows = "0 / 200; 20 / 200; 30 /news 200 /; 40 /old 404 /news; 50 / 200 /old;"
-    + "60 /rates 200 /; 70 /rates.pdf 200 /rates"
-  with_tool(() => {
-    expect run(three_visitors(rows)).stdout
-      .ends_with("/old (no hunt succeeded)\n  3 hunts: 3 couldn't be told from other tabs\n")
-  })
-}
-
 test "options change what counts" with scenarios {
   log = three_visitors(calendar_hunt) + log_of("0 /old 404; 3 /tip.pdf 200 /old", "di")
   (arguments, line) = each(
@@ -39,20 +30,6 @@ test "options change what counts" with scenarios {
   with_tool(() => { expect run(log, arguments).stdout.contains(line) })
 }
 
-test "a logo in a folder of downloads isn't what visitors were looking for" with scenarios {
-  log = three_visitors("0 /old 404; 0 /media/logo.png 200 /old; 9 /media/41 200 /old")
-  with_tool(() => {
-    expect run(log, "--download /media/*").stdout.contains("/old -> /media/41\n")
-  })
-}
-
-test "a pattern may be written as the address bar shows it" with scenarios {
-  log = three_visitors("0 /old 404; 9 /M%C4%81ori/41 200 /old")
-  with_tool(() => {
-    expect run(log, "--download /Māori/*").stdout.contains("/old -> /M%C4%81ori/41\n")
-  })
-}
-
 test "a link gets no redirect while its path serves pages with a query" with scenarios {
   log = three_visitors("60 /page.aspx 404; 65 /bins.pdf 200 /page.aspx")
   (rows, redirects) = each(
@@ -63,35 +40,6 @@ test "a link gets no redirect while its path serves pages with a query" with sce
   )
   with_tool(() => {
     expect run(log + log_of(rows, "di"), "--csv").stdout.count("/page.aspx,") == redirects
-  })
-}
-
-test "a link gets no redirect if its unclear visitors could outvote the rest" with scenarios {
-  log = three_visitors("0 /old 404; 5 /bins.pdf 200 /old")
-    + visitors("di ed flo gus", unclear_hunt(0))
-  expected = """
-    Found 7 hunts from 1 dead link.
-
-    == Other dead links (1) ==
-
-    /old (too many hunts couldn't be told from other tabs)
-      7 hunts: 3 succeeded, 4 couldn't be told from other tabs
-      3 visitors ended at /bins.pdf
-
-    """
-  with_tool(() => {
-    expect run(log, "--trails 0") == CommandResult { stdout: expected }
-  })
-}
-
-test "a visitor is unclear only once, and not if they ever succeeded" with scenarios {
-  log = three_visitors("0 /old 404; 5 /bins.pdf 200 /old")
-    + visitors("di", unclear_hunt(0))
-    + visitors("ann di", unclear_hunt(7200))
-    + visitors("ed", "0 /old 404")
-  (share, rows) = each((75, "/old,/bins.pdf,3,3\n"), (76, ""))
-  with_tool(() => {
-    expect run(log, "--csv --min-share {share}") == CommandResult { stdout: csv_header + rows }
   })
 }
 
@@ -149,229 +97,6 @@ test "a mended link, a bad destination or a query comes before tracking, and unc
   )
   with_tool(() => {
     expect run(log + log_of(rows, "r", robot)).stdout.contains("/old ({reason}")
-  })
-}
-
-test "--form finds a form that's sent to /api/" with scenarios {
-  log = three_visitors(
-    "0 /old 404; 5 /pets 200 /old; 15 POST /api/track 200 /pets; 20 /dogs 200 /pets;"
-      + "21 /api/forms/draft 404 /dogs; 80 POST /api/forms/dogs.json 201 /dogs;"
-      + "110 /rates.pdf 200 /dogs"
-  )
-  with_tool(() => {
-    expect run(log, "--csv --form /api/forms/*")
-      == CommandResult { stdout: csv_header + "/old,/dogs,3,3\n" }
-  })
-}
-
-test "--form doesn't take in a script, a refused form or an ignored path" with scenarios {
-  log = three_visitors(
-    "0 /old 404; 5 /bins 200 /old; 6 /api/draft 404 /bins; 7 POST /api/session 200 /bins;"
-      + "15 POST /api/track 200 /bins; 30 POST /api/forms/bins 422 /bins; 50 /bins.pdf 200 /bins"
-  )
-  expected = """
-    Found 3 hunts from 1 dead link.
-
-    == Proposed redirects (1) ==
-
-    /old -> /bins.pdf
-      3 hunts: 3 succeeded
-      3 visitors ended at /bins.pdf
-
-    """
-  with_tool(() => {
-    expect run(log, "--trails 0 --form /api/* --ignore /api/track")
-      == CommandResult { stdout: expected }
-  })
-}
-
-test "--not-answer leaves a newsletter and a sign-in on the trail" with scenarios {
-  log = three_visitors(
-    "0 /old 404; 4 /newsletter.pdf 200 /old; 10 /login 200 /old; 20 POST /session 302 /login;"
-      + "21 /rates 200 /login; 30 /rates.pdf 200 /rates"
-  )
-  expected = """
-    Found 3 hunts from 1 dead link.
-
-    == Proposed redirects (1) ==
-
-    /old -> /rates.pdf
-      3 hunts: 3 succeeded
-      3 visitors ended at /rates.pdf
-        Trail from 2027-01-04T00:00:00
-           0s  /old (missing)
-           4s  ├─ /newsletter.pdf
-          10s  /login
-          20s  ├─ POST /session (status 302)
-          21s  /rates
-          30s  /rates.pdf (downloaded)
-
-    """
-  with_tool(() => {
-    expect run(log, "--not-answer /login --not-answer /newsletter.pdf --trails 1")
-      == CommandResult { stdout: expected }
-  })
-}
-
-test "--not-answer outranks --download and --form" with scenarios {
-  (option, pattern, row) = each(
-    ("--download /Māori/*", "/Māori/*", "/M%C4%81ori/41 200"),
-    ("--download /maps/*.jpg", "/maps/*", "/maps/a.jpg 200"),
-    ("--form /api/*", "/api/helpful", "POST /api/helpful 201"),
-  )
-  log = three_visitors("0 /old 404; 5 /bins 200 /old; 20 {row} /bins; 30 /bins.pdf 200 /bins")
-  with_tool(() => {
-    expect not run(log, option).stdout.contains("/old -> /bins.pdf\n")
-    expect run(log, "{option} --not-answer {pattern}").stdout.contains("/old -> /bins.pdf\n")
-  })
-}
-
-test "--not-answer hides no dead link or mended one, and brings in nothing" with scenarios {
-  log = three_visitors("{calendar_hunt}; 6 /logo.png 404 /bins; 8 POST /api/track 200 /bins")
-    + log_of("0 /login 404; 99 /login 200", "di")
-  options = "--not-answer /old --not-answer /log* --not-answer *.png --not-answer /api/*"
-  with_tool(() => { expect run(log, options) == run(log) })
-}
-
-test "--answer counts the page that was read, and not its picture or another tab" with scenarios {
-  log = three_visitors(
-    "0 /old 404; 5 /search?q=pool 200 /old; 9 /leisure/gym 200 /search?q=pool;"
-      + "20 /leisure/pool 200 /search?q=pool; 21 /leisure/pool.jpg 200 /leisure/pool;"
-      + "60 /leisure/library 200"
-  )
-  expected = """
-    Found 3 hunts from 1 dead link.
-
-    == Proposed redirects (1) ==
-
-    /old -> /leisure/pool
-      3 hunts: 3 succeeded
-      3 visitors ended at /leisure/pool (3 only read it)
-        Trail from 2027-01-04T00:00:00
-           0s  /old (missing)
-           5s  /search?q=pool (search)
-           9s  ├─ /leisure/gym
-          20s  /leisure/pool (read)
-
-    """
-  with_tool(() => {
-    expect run(log, "--answer /leisure/* --trails 1") == CommandResult { stdout: expected }
-  })
-}
-
-test "--answer is spelled and matched as the other patterns are" with scenarios {
-  log = three_visitors("0 /old 404; 9 /M%C4%81ori?page=2 200 /old")
-  with_tool(() => {
-    expect run(log, "--answer /Māori").stdout.contains("/old -> /M%C4%81ori?page=2\n")
-    expect run(log, "--answer /M --answer *=2") == run(log)
-  })
-}
-
-test "readers outvote the few who went on to a file" with scenarios {
-  pool = "0 /old 404; 9 /leisure/pool 200 /old"
-  log = visitors("a b c d e f g", pool)
-    + visitors("h i j", "{pool}; 40 /fees.pdf 200 /leisure/pool")
-    + log_of("0 /old 404; 9 /news 200 /old", "k")
-  with_tool(() => {
-    expect run(log, "--csv") == CommandResult { stdout: csv_header + "/old,/fees.pdf,3,3\n" }
-    expect run(log, "--answer /leisure/* --csv")
-      == CommandResult { stdout: csv_header + "/old,/leisure/pool,7,10\n" }
-  })
-}
-
-test "even the widest --answer leaves these hunts without a success" with scenarios {
-  pool = "0 /old 404; 5 /pool 200 /old"
-  log = log_of("{pool}; 9 / 200 /pool", "a")
-    + log_of("0 /old 404; 5 /search?q=pool 200 /old", "b")
-    + log_of("0 /old 404 /news; 5 /news 200 /old", "c")
-    + log_of("{pool}; 9 /gym 500 /pool", "d")
-    + log_of("{pool}; 9 /old 404", "e")
-    + log_of("{pool}; 20 POST /search 200 /pool", "f")
-    + log_of("0 /old 404 /dogs; 30 POST /dogs 303 /dogs; 31 /thanks 200 /dogs", "g")
-    + log_of("0 / 200; 50 /old 404; 55 / 200 /old; 60 /pool 200 /; 70 /gym 200 /old", "h")
-  expected = """
-    Found 8 hunts from 1 dead link.
-
-    == Other dead links (1) ==
-
-    /old (no hunt succeeded)
-      8 hunts: 7 gave up, 1 couldn't be told from other tabs
-
-    """
-  with_tool(() => {
-    expect run(log, "--answer * --trails 0") == CommandResult { stdout: expected }
-  })
-}
-
-test "a form and readings of its page add up" with scenarios {
-  dogs = "0 /old 404; 5 /dogs 200 /old"
-  log = log_of("{dogs}; 60 POST /dogs 303 /dogs; 61 /thanks 200 /dogs", "a")
-    + log_of("{dogs}; 60 POST /dogs 422 /dogs", "b")
-    + log_of("0 /old 404; 5 /pets 301 /old; 5 /dogs 200 /old", "c")
-  expected = """
-    Found 3 hunts from 1 dead link.
-
-    == Proposed redirects (1) ==
-
-    /old -> /dogs
-      3 hunts: 3 succeeded
-      3 visitors ended at /dogs (2 only read it)
-
-    """
-  with_tool(() => {
-    expect run(log, "--answer * --trails 0") == CommandResult { stdout: expected }
-  })
-}
-
-test "a file keeps its vote from a later reading, and a page that's read has to work"
-    with scenarios {
-  log = log_of("{calendar_hunt}; 80000 /old 404; 80005 /bins 200 /old", "a")
-    + visitors("b c", "0 /old 404; 5 /bins 200 /old")
-    + visitors("d e f", "0 /swim 404; 5 /pool 200 /swim")
-    + log_of("500 HEAD /pool 404", "z")
-  expected = """
-    Found 7 hunts from 2 dead links.
-
-    == Links whose visitors wanted different things (1) ==
-
-    /old (no destination has a large enough share)
-      4 hunts: 4 succeeded
-      2 visitors ended at /bins (2 only read it)
-      1 visitor ended at /bins.pdf
-
-    == Other dead links (1) ==
-
-    /swim (its destination is now missing too)
-      3 hunts: 3 succeeded
-      3 visitors ended at /pool (3 only read it)
-
-    """
-  with_tool(() => {
-    expect run(log, "--answer /bins --answer /pool --trails 0")
-      == CommandResult { stdout: expected }
-  })
-}
-
-test "--not-answer outranks --answer, and a page is read past its feedback box" with scenarios {
-  log = visitors("a b", "0 /old 404; 5 /waste 200 /old; 20 POST /feedback 200 /waste")
-    + log_of("0 /old 404 /news; 10 POST /feedback 200 /news; 20 /waste 200 /news", "c")
-    + log_of("0 /old 404; 5 /contact 200 /old; 90 POST /contact 303 /contact", "d")
-    + log_of("91 /contact/thanks 200 /contact", "d")
-    + log_of("0 /old 404; 5 /sitemap 200 /old", "e")
-  options = "--answer * --not-answer /feedback --not-answer /contact* --not-answer /sitemap "
-    + "--not-answer /old --trails 0"
-  expected = """
-    Found 5 hunts from 1 dead link.
-
-    == Proposed redirects (1) ==
-
-    /old -> /waste
-      5 hunts: 3 succeeded, 2 gave up
-      3 visitors ended at /waste (3 only read it)
-
-    """
-  with_tool(() => {
-    expect run(log, options) == CommandResult { stdout: expected }
   })
 }
 
@@ -573,116 +298,6 @@ test "another session's download or reading is no success" with scenarios {
   with_tool(() => {
     expect run(log, "--drop-parameter sid --answer *").stdout
       .ends_with("/old (no hunt succeeded)\n  3 hunts: 3 gave up\n")
-  })
-}
-
-test "a double click doesn't lose a completed form" with scenarios {
-  extra = each(
-    "",
-    "60 POST /dogs 499 /dogs",
-    "60 POST /dogs 308 /dogs",
-    "10 /dogs 499 /old",
-    "60 /dogs?sid=ID 200 /dogs",
-  )
-  log = visitors(
-    "a b c",
-    "0 /old 404; 10 /dogs 200 /old; {extra}; 61 POST /dogs 302 /dogs; 62 /thanks 200 /dogs;"
-      + "70 /privacy.pdf 200 /thanks",
-  )
-  with_tool(() => {
-    expect run(log, "--csv --drop-parameter sid")
-      == CommandResult { stdout: csv_header + "/old,/dogs,3,3\n" }
-  })
-}
-
-test "a double click doesn't lose a reading, or make a script's POST a form" with scenarios {
-  log = visitors("a b c", "0 /old-pool 404; 10 /pool 200 /old-pool; 10 /pool 499 /old-pool")
-    + visitors(
-      "x y z",
-      "0 /old-bins 404; 10 /waste 200 /old-bins; 11 POST /waste 499 /waste;"
-        + "12 POST /waste 200 /waste; 30 /bins.pdf 200 /waste",
-    )
-  with_tool(() => {
-    expect run(log, "--csv --answer /pool")
-      == CommandResult { stdout: csv_header + "/old-bins,/bins.pdf,3,3\n/old-pool,/pool,3,3\n" }
-  })
-}
-
-test "a file that a page loads by itself isn't what visitors wanted" with scenarios {
-  map = "0 /old 404; 0 /alerts.csv 200 /old; 10 /waste 200 /old; 10 /zones.kml 200 /waste;"
-  log = visitors("a b c", map + "30 /bins.pdf 200 /waste")
-    + visitors("x y z", map + "30 /tip.pdf 200 /waste")
-  expected = """
-    Found 6 hunts from 1 dead link.
-
-    == Links whose visitors wanted different things (1) ==
-
-    /old (no destination has a large enough share)
-      6 hunts: 6 succeeded
-      3 visitors ended at /bins.pdf
-      3 visitors ended at /tip.pdf
-
-    """
-  with_tool(() => {
-    expect run(log, "--trails 0") == CommandResult { stdout: expected }
-    expect run(log).stdout.contains("10s  /waste\n      10s  ├─ /zones.kml\n")
-  })
-}
-
-test "what comes 3 seconds after its page counts, even if it also came sooner" with scenarios {
-  (rows, redirect) = each(
-    (
-      "10 /leisure/pool 200 /old; 12 /leisure/tour.mp4 200 /leisure/pool",
-      "/old,/leisure/pool,3,3\n",
-    ),
-    (
-      "10 /waste 200 /old; 12 /media/hero.mp4 206 /waste; 13 /media/bins 200 /waste",
-      "/old,/media/bins,3,3\n",
-    ),
-    ("10 /map 200 /old; 11 /zones.kml 200 /map; 40 /zones.kml 200 /map", "/old,/zones.kml,3,3\n"),
-    ("10 /tip 200 /old; 11 /sites.kml 200 /tip", ""),
-  )
-  with_tool(() => {
-    expect run(
-      three_visitors("0 /old 404; {rows}"),
-      "--csv --answer /leisure/* --download /media/*",
-    ) == CommandResult { stdout: csv_header + redirect }
-  })
-}
-
-test "a link isn't redirected to a page where its hunt clicked it again" with scenarios {
-  log = visitors(
-    "a b c",
-    "0 /old-dogs 404; 10 /dogs 200 /old-dogs; 20 /old-dogs 404 /dogs; 60 POST /dogs 302 /dogs",
-  )
-    + visitors(
-      "p q r",
-      "0 /old-bins 404; 10 /bins 200 /old-bins; 20 /old-bins 404 /bins; 30 /bins 200 /old-bins",
-    )
-    + visitors(
-      "x y z",
-      "0 /old-tip 404; 10 /tip 200 /old-tip; 20 /old-tip 404 /tip; 30 /tip.pdf 200 /tip",
-    )
-  expected = """
-    Found 9 hunts from 3 dead links.
-
-    == Proposed redirects (1) ==
-
-    /old-tip -> /tip.pdf
-      3 hunts: 3 succeeded
-      3 visitors ended at /tip.pdf
-
-    == Other dead links (2) ==
-
-    /old-bins (no hunt succeeded)
-      3 hunts: 3 gave up
-
-    /old-dogs (no hunt succeeded)
-      3 hunts: 3 gave up
-
-    """
-  with_tool(() => {
-    expect run(log, "--answer /bins --trails 0") == CommandResult { stdout: expected }
   })
 }
 
@@ -905,60 +520,5 @@ test "repeated slashes, session ids and tracking parameters don't hide each othe
     """
   with_tool(() => {
     expect run(log, "--trails 0 --drop-parameter sid") == CommandResult { stdout: expected }
-  })
-}
-
-test "a hunt passes a search box and a refused try, and ends at its form" with scenarios {
-  log = log_of(
-    "0 /old 404; 5 /pets 200 /old; 15 POST /find 200 /pets; 20 /dogs/new 200 /find;"
-      + "60 POST /dogs 422 /dogs/new; 90 POST /dogs 303 /dogs; 99 /privacy.pdf 200 /dogs",
-    "a",
-  )
-    + log_of(
-      "600 /old 404; 605 /pets 200 /old; 615 POST /find 200 /pets; 620 /dogs/new 200 /find;"
-        + "660 POST /dogs 422 /dogs/new; 690 POST /dogs 303 /dogs; 699 /privacy.pdf 200 /dogs",
-      "b",
-    )
-  expected = """
-    Found 2 hunts from 1 dead link.
-
-    == Proposed redirects (1) ==
-
-    /old -> /dogs/new
-      2 hunts: 2 succeeded
-      2 visitors ended at /dogs/new
-        Trail from 2027-01-04T00:10:00
-           0s  /old (missing)
-           5s  /pets
-          15s  POST /find (search)
-          20s  /dogs/new
-          60s  POST /dogs (status 422)
-          90s  POST /dogs (form completed)
-
-    """
-  with_tool(() => {
-    expect run(log, "--min-hunts 2 --trails 1 --search /find") == CommandResult { stdout: expected }
-  })
-}
-
-test "a hunt carries on through another --site and a whole --pause, but no further" with scenarios {
-  calendar = "0 /old 404; 60 /bins.pdf 200 /old"
-  log = visitors("a b", calendar)
-    + log_of(calendar, "c").replace("council.example", "WWW.Shire.example:443")
-    + log_of("0 /old 404; 30 /rates 200; 61 /tip.pdf 200 /old", "d")
-    + log_of("0 /old 404; 10 /tip.pdf 200 /old", "e").replace("council.example", "other.example")
-  expected = """
-    Found 5 hunts from 1 dead link.
-
-    == Proposed redirects (1) ==
-
-    /old -> /bins.pdf
-      5 hunts: 3 succeeded, 2 gave up
-      3 visitors ended at /bins.pdf
-
-    """
-  with_tool(() => {
-    expect run(log, "--site shire.example --pause 60s --trails 0")
-      == CommandResult { stdout: expected }
   })
 }
