@@ -29,20 +29,34 @@ pub type Browser {
   pub readonly fetches: List<Fetch> = [],
   tabs: List<List<Size>> = [],  // Each tab's history of loads.
   second: Int = 0,
-  do_pages_repeat: Bool,  // If not, every load has an address of its own.
-  has_scripts: Bool,      // If so, a script posts from each page as soon as it's fetched.
+  do_pages_repeat: Bool,           // If not, every load has an address of its own.
+  has_scripts: Bool,               // If so, a script posts from each page as soon as it's fetched.
+  keeps_hunt_apart: Bool = false,  // If so, the pages beyond a dead link have their own folder.
 }
 
 // The first tab starts on the home page.
 pub fn browse(moves: [Move], do_pages_repeat: Bool, has_scripts: Bool) -> Browser {
   var browser = Browser { do_pages_repeat, has_scripts }
   browser.act(tab: 0, action: :type_in(:home))
-  for move in moves {
-    browser.second += if move.is_quick { 1 } else { 5 }
-    browser.act(Int(move.tab) % browser.tabs.size, move.action)
-  }
-
+  browser.make(moves, slow_seconds: 5)
   browser
+}
+
+// The first tab is on some page, and the second opens a dead link from outside the site. A slow
+// move takes just the 3 seconds that a person needs.
+pub fn browse_from_dead_link(first: Page, moves: [Move], keeps_hunt_apart: Bool) -> Browser {
+  var browser = Browser { do_pages_repeat: true, has_scripts: false, keeps_hunt_apart }
+  browser.act(tab: 0, action: :type_in(first))
+  browser.tabs.push([browser.load("/old", :error, none)])
+  browser.make(moves, slow_seconds: 3)
+  browser
+}
+
+fn Browser.make(edit self, moves: [Move], slow_seconds: Int) {
+  for move in moves {
+    @second += if move.is_quick { 1 } else { slow_seconds }
+    @act(Int(move.tab) % @tabs.size, move.action)
+  }
 }
 
 fn Browser.act(edit self, tab: Size, action: Action) {
@@ -71,7 +85,9 @@ fn Browser.address_for(self, name: Str) -> Text {
 }
 
 fn Browser.load_page(edit self, page: Page, parent: Size?) -> Size {
-  @load(@address_for(page.name), if page == :search { :results } else { :page }, parent)
+  is_apart = @keeps_hunt_apart and parent is some(clicked) and @is_past_dead_link(clicked)
+  address = "{if is_apart { "/hunt" } else { "" }}{@address_for(page.name)}"
+  @load(address, if page == :search { :results } else { :page }, parent)
 }
 
 fn Browser.load(edit self, take address: Text, content: Content, parent: Size?) -> Size {
@@ -109,6 +125,11 @@ pub fn Browser.session_of(self, load: Size) -> Size { @way_to(load).last() else 
 pub fn Browser.way_to(self, load: Size) -> List<Size> {
   parent = @loads[load].parent else return []
   [parent] + @way_to(parent)
+}
+
+// Whether this load is a dead link, or clicks led to it from one.
+pub fn Browser.is_past_dead_link(self, load: Size) -> Bool {
+  ([load] + @way_to(load)).any(step => @loads[step].content == :error)
 }
 
 // Moves that are likelier than generated ones to make a long hunt among a few tabs.

@@ -1,5 +1,5 @@
 import random
-import ./browser { Browser, Fetch, Move }
+import ./browser { Browser, Fetch, Move, Page }
 import ./ordering
 import ./samples { requests_of, session_id }
 
@@ -338,60 +338,30 @@ test "canceled requests for the last page never lose a reading" (seconds: List<S
     == [:read_page("/dogs")]
 }
 
-// A model of a browser, which knows what a log doesn't: the tab that each request is from.
-type Page = home | bins | rates
-type Action = click(Page) | open_tab(Page) | type_in(Page) | go_back | download
-data Tab { history: List<Text>, is_hunting: Bool }
+// With just these moves, the model can tell exactly which downloads are the hunt's.
+type PlainMove = Move
+  where it.action is :click(_) | :open_tab(_) | :type_in(_) | :go_back(false) | :download
 
-test "hunts agree with a browser that knows its tabs" (
-  actions: List<(u8, Action, Bool)>,
-  do_tabs_share_pages: Bool,
+test "a hunt that downloads never gives up, and gets its first file if no other tab is in the way" (
+  first: Page,
+  moves: List<PlainMove>,
+  keeps_hunt_apart: Bool,
 ) {
-  var tabs: List<Tab> = [
-    Tab { history: ["/news"], is_hunting: false },
-    Tab { history: ["/old"], is_hunting: true },
-  ]
-  var rows = "0 /news 200; 0 /old 404;", hunted_files = List<Address>()
-  var second = 0, loaded = Map<Text, Int>.of_pairs([("/news", 0), ("/old", 0)])
-  for (choice, action, is_quick) in actions {
-    second += if is_quick { 1 } else { 3 }
-    index = Int(choice) % tabs.size
-    is_hunting = tabs[index].is_hunting
-    current = tabs[index].history.last() else panic("a tab shows a page")
-    folder = if is_hunting and not do_tabs_share_pages { "/hunt" } else { "" }
-    match action {
-      :click(page) => {
-        rows += "{second} {folder}/{page.name} 200 {current};"
-        loaded["{folder}/{page.name}"] = second
-        tabs[index].history.push("{folder}/{page.name}")
-      }
-      :open_tab(page) => {
-        rows += "{second} {folder}/{page.name} 200 {current};"
-        loaded["{folder}/{page.name}"] = second
-        tabs.push(Tab { history: ["{folder}/{page.name}"], is_hunting })
-      }
-      :type_in(page) => {
-        rows += "{second} /{page.name} 200;"
-        loaded["/{page.name}"] = second
-        tabs.push(Tab { history: ["/{page.name}"], is_hunting: false })
-      }
-      :go_back => if tabs[index].history.size > 1 { _ = tabs[index].history.pop() }
-      :download => {
-        rows += "{second} /{second}.pdf 200 {current};"
-        if is_hunting and second >= loaded[current] + 3 {
-          hunted_files.push(Address("/{second}.pdf"))
-        }
-      }
-    }
-  }
+  model = browser.browse_from_dead_link(first, moves, keeps_hunt_apart)
+  hunted_files = model.fetches
+    .filter(fetch => {
+      model.loads[fetch.load].content == :file
+        and model.is_past_dead_link(fetch.load)
+        and not comes_too_soon(model, fetch)
+    })
+    .map(fetch => Address(model.loads[fetch.load].address))
 
-  [hunt] = hunts_of(rows) else panic("there's one dead link")
+  [hunt] = hunts_of(model.rows()) else panic("there's one dead link")
   if hunt.destination() is some(file) { expect hunted_files.has(file) }
   if hunt.outcome is :gave_up { expect hunted_files.is_empty() }
-  if not do_tabs_share_pages { expect hunt.destination() == hunted_files.first() }
+  if keeps_hunt_apart { expect hunt.destination() == hunted_files.first() }
 }
 
-// The rest use the fuller model in browser.tests, whose hunts begin partway through a visit.
 test "hunts agree with a browser that came to its dead links by other pages" (
   before: List<Move>,
   after: List<Move>,
