@@ -1,5 +1,5 @@
-// These tests run the real main on a simulated machine. So do those in examples/, which has fixed
-// cases, and in drawn/, which has generated ones. Both have a file for each subject.
+// Runs the real main on a simulated machine, and tests its command line. Other tests of the whole
+// tool have a file for each subject, with fixed cases in examples/ and generated ones in drawn/.
 import server/scenarios { CommandResult, run_command }
 import ./samples { calendar_hunt, log_of, three_visitors }
 

@@ -160,8 +160,8 @@ test "a browser's unrelated sessions stay off the trail" (seed: u64, has_scripts
   }
 }
 
-// hunts.tests checks hunts that never pause against the model, and this carries that over to the
-// rest.
+// drawn/tabs.tests checks hunts that never pause against the model, and this carries that over to
+// the rest.
 test "a pause only cuts a trail short, and never puts anything on it" (
   seed: u64,
   do_pages_repeat: Bool,
