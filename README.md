@@ -1,85 +1,207 @@
 # After the Dead Link
 
-`deadlink` reads a website's anonymized requests and rebuilds the hunt that followed each missing
-page (404 or 410), through extra tabs, back steps and site searches, to a download, a completed form,
-a page that you've named as an answer, or surrender. It proposes redirects with the trails that
-support them, and lists the links whose visitors wanted different things.
+When a council reorganizes its website, residents keep following dead links to forms and bin calendars.
+`deadlink` reads the site's access logs to see where they went next, and proposes redirects to what they
+were looking for. It also lists the links whose visitors wanted different things.
 
-## Running it
+A *hunt* is what one visitor does after a link answers 404 or 410. The program follows its *trail* through
+extra tabs, back steps and site searches. The hunt succeeds at its first download or completed form, which
+is its *destination*. Otherwise the visitor gave up, or the hunt is *unclear* because it can't be told from
+their other tabs. Each successful visitor has one *vote* for the link, and by default a redirect needs three
+votes that agree and a share of 70%.
+
+## From a log to redirects
+
+**1. Build the program.** Run this and the later commands in the project's top folder.
 
     stet build -o tmp/deadlink
-    tmp/deadlink --site council.example sample/access.log
-    tmp/deadlink --site council.example --csv < sample/access.log
 
-The second run prints only the redirects. The first prints [sample/report.txt](sample/report.txt),
-where side branches are set in from the way to the success:
+**2. Gather the logs.** They have to be uncompressed, and in the combined format of Apache and nginx, as
+[sample/access.log](sample/access.log) is. The first field can be any id that's stable for a visitor, and
+referrers have to include their paths. Lines can come in any order, and logs may overlap if they're given
+as separate files. If you name no file, the program reads standard input.
 
-    /waste/bin-calendar.pdf -> /files/bin-calendar-2027.pdf
-      4 hunts: 3 succeeded, 1 gave up
-      3 visitors ended at /files/bin-calendar-2027.pdf
-        Trail from 2027-01-04T09:00:00
-           0s  /waste/bin-calendar.pdf (missing)
-          11s  /search?q=bin+calendar (search)
-          17s  ├─ /news/new-green-bins
-          34s  /services/bins
-          49s  /files/bin-calendar-2027.pdf (downloaded)
+**3. Read the report.** In each trail, side branches are set in from the way to the success.
 
-Logs are in the combined format of Apache and nginx, uncompressed, in any order. They may overlap,
-if they're given as separate files. The first field can be any id that's stable for a visitor, and
-referrers have to include their paths. A million page requests take about 2 seconds and 500 MB,
-or 800 MB if every address has a session id. A million different addresses take up to 1.2 GB.
+```console
+$ tmp/deadlink --site council.example --trails 1 sample/access.log
+Found 7 hunts from 3 dead links.
+
+== Proposed redirects (1) ==
+
+/waste/bin-calendar.pdf -> /files/bin-calendar-2027.pdf
+  4 hunts: 3 succeeded, 1 gave up
+  3 visitors ended at /files/bin-calendar-2027.pdf
+    Trail from 2027-01-04T09:15:25
+       0s  /waste/bin-calendar.pdf (missing)
+       8s  back to /news/new-green-bins, then /services/bins
+      16s  ├─ /services/hard-rubbish
+      37s  /files/bin-calendar-2027.pdf (downloaded)
+
+== Links whose visitors wanted different things (1) ==
+
+/forms (no destination has a large enough share)
+  2 hunts: 2 succeeded
+  1 visitor ended at /files/verge-permit.pdf
+    Trail from 2027-01-04T09:11:40
+       0s  /forms (missing)
+      14s  /search?q=verge+permit (search)
+      22s  /files/verge-permit.pdf (downloaded)
+  1 visitor ended at /services/pets/register
+    Trail from 2027-01-04T09:02:00
+       0s  /forms (missing)
+       8s  /services/pets/register
+     214s  POST /services/pets/register (form completed)
+
+== Other dead links (1) ==
+
+/leisure/pool-hours (no hunt succeeded)
+  1 hunt: 1 gave up
+```
+
+Without `--trails 1`, it shows up to three trails for each destination, as in
+[sample/report.txt](sample/report.txt). Read each redirect's trails. If one ends at the wrong thing, such as
+a newsletter or a sign-in, correct that with the [options](#options) and run it again.
+
+**4. Write the CSV.** Give the same options, and add `--csv`.
+
+```console
+$ tmp/deadlink --site council.example --csv sample/access.log > tmp/redirects.csv
+$ cat tmp/redirects.csv
+from,to,agreeing_visitors,successful_visitors
+/waste/bin-calendar.pdf,/files/bin-calendar-2027.pdf,3,3
+```
+
+**5. Check the CSV before you load it.** The program never contacts the site, and doesn't know how your
+redirect manager matches addresses.
+
+- Open each destination. A page only "works" in the sense that it did when the logs last showed it.
+- Take out a redirect that changes only case or a trailing slash, such as `/Bins.pdf -> /bins.pdf`, if your
+  redirect manager ignores that difference. It would loop.
+- Take out a redirect within one path, such as `/dogs?v=1 -> /dogs`, if your server passes the query on or
+  matches just part of it. That can loop too.
+
+The program exits with 0 if all went well, and with 1 if it had to leave out damaged lines. It exits with 2
+for a wrong option, a log that can't be read or referrers that seem cut, and with 3 if the report couldn't
+be written.
+
+A million page requests take about 2 seconds and 500 MB, or 800 MB if every address has a session id.
+A million different addresses take up to 1.2 GB.
+
+## Options
 
 | Option | Default | Meaning |
 |-|-|-|
-| `--site HOST` | required | The site's host name. Repeat it for aliases. |
-| `--min-hunts N` | 3 | How many visitors have to agree. |
-| `--min-share PERCENT` | 70 | Their share of the visitors who found anything, or may have. |
+| `--site HOST` | required | This is the site's host name. Repeat it for aliases. |
+| `--min-hunts N` | 3 | This many visitors have to agree. |
+| `--min-share PERCENT` | 70 | They need this share of the visitors who found anything, or may have. |
 | `--pause TIME` | 30m | A longer pause ends a hunt. |
-| `--trails N` | 3 | How many of the latest trails to show for each destination. |
-| `--search`, `--download`, `--ignore` | | Paths such as `'/media/*'` that it would otherwise misjudge. Ignore any analytics path that pages post to, or it can look like a form. |
-| `--form PATTERN` | | Paths that forms are sent to, such as `'/api/forms/*'`. Without it, a form that's sent to `/api/` is missed, and a later download can count. A POST to such a path is judged as any form is, whatever its name or extension. `--ignore` and `--search` outrank it. |
-| `--answer PATTERN` | | Pages that are answers in themselves, such as `'/leisure/*'`. |
-| `--not-answer PATTERN` | | Pages, files and forms that nobody was hunting for, such as `/login`. It outranks `--answer`, `--download` and `--form`. |
-| `--drop-parameter NAME` | | A query parameter to leave out of addresses, such as `sid`. |
+| `--trails N` | 3 | The report shows this many of the latest trails for each destination. |
+| `--csv` | | It prints only the proposed redirects, as CSV. |
+| `--search`, `--download`, `--ignore` | | Each takes a pattern such as `'/media/*'`, for paths that the program would otherwise misjudge. Ignore any analytics path that pages post to, or it can look like a form. |
+| `--form PATTERN` | | Forms are sent to these paths, such as `'/api/forms/*'`. Without it, a form that's sent to `/api/` is missed, and a later download can count. A POST to such a path is judged as any form is, whatever its name or extension. `--ignore` and `--search` outrank it. |
+| `--answer PATTERN` | | These pages, such as `'/leisure/*'`, are answers in themselves. |
+| `--not-answer PATTERN` | | Nobody was hunting for these pages, files and forms, such as `/login`. It outranks `--answer`, `--download` and `--form`. |
+| `--drop-parameter NAME` | | This query parameter, such as `sid`, is left out of addresses. |
 
-Each option that takes a pattern or a name can be repeated.
+Each option that takes a pattern or a name can be repeated. A pattern is matched with an address's whole
+path, without its query. In a pattern, `*` stands for any text and `?` for one character.
 
-It exits with 0, with 1 if it had to leave out damaged lines, with 2 for a wrong option, a log that
-can't be read or referrers that seem cut, and with 3 if the report couldn't be written.
+### Saying which pages are answers
 
-It never contacts the site, so a page "works" if it did when the logs last showed it. A log doesn't
-name tabs either. If one visit shows a page being loaded both for the hunt and for another tab,
-clicks on that page aren't counted, unless it's the dead link itself or the load looks just like a
-back step. So read a redirect's trails before you use it. [NOTES.md](NOTES.md) has the finer rules,
-and the cases that can still mislead it.
+Some visitors only want to read a page. In [sample/answers.log](sample/answers.log), three look for the
+pool's hours. With no options, two seem to give up, and the third counts for a newsletter that they opened
+on the way. These options get the link its redirect:
 
-Case and a trailing slash make different addresses. A redirect manager that ignores either can loop on
-a redirect such as `/Bins.pdf -> /bins.pdf`, so take those out of the CSV before you load it there.
+```console
+$ tmp/deadlink --site council.example --answer '/leisure/*' --not-answer /newsletter.pdf --trails 1 sample/answers.log
+Found 3 hunts from 1 dead link.
 
-Where a log can't settle something, a simple rule does, and each has a limit:
+== Proposed redirects (1) ==
 
+/pool-hours -> /leisure/pool
+  3 hunts: 3 succeeded
+  3 visitors ended at /leisure/pool (3 only read it)
+    Trail from 2027-01-04T09:10:00
+       0s  /pool-hours (missing)
+       5s  /search?q=swim (search)
+       9s  ├─ /leisure/gym
+      20s  /leisure/pool (read)
+```
+
+With `--answer`, a hunt that would have given up succeeds if the last page on its trail matches. That
+success is called a *reading*. Redirects, POSTs that aren't searches, GETs that come under 3 seconds after
+their page and the canceled half of a double click are passed over. A hunt never reads `/`, a search, a
+download, a page where it clicked its dead link, or an address that the visit had asked for or come from by
+the time of the dead link.
+
+With `--not-answer`, a matching page is never read, and a matching download doesn't end a hunt. Nor
+does a form, if the pattern matches the page that first showed it or the path that it's sent to. The option
+only decides where a hunt may end. Unlike with `--ignore`, those requests stay on the trail, and the hunt
+carries on through them.
+
+**A log can't tell reading a page from giving up on it,** nor which of the hunt's tabs was read last.
+So name answers narrowly, or list menus under `--not-answer`.
+
+### Leaving out session ids
+
+In [sample/sessions.log](sample/sessions.log), three visitors complete one form. Each has their own `sid` in
+its address, so they seem to want different things. Dropping that parameter lets their votes add up:
+
+```console
+$ tmp/deadlink --site council.example --drop-parameter sid --trails 1 sample/sessions.log
+Found 3 hunts from 1 dead link.
+
+== Proposed redirects (1) ==
+
+/dog-form -> /pets/register
+  3 hunts: 3 succeeded
+  3 visitors ended at /pets/register
+    Trail from 2027-01-04T09:10:00
+       0s  /dog-form (missing)
+       9s  /pets/register
+     118s  POST /pets/register (form completed)
+```
+
+The named parameters are left out of dead links, destinations and trails, as tracking parameters such as
+`utm_source` always are. So hunts for `/old?sid=a1` and `/old?sid=b2` add up too. NAME is a parameter's whole
+name, in its own case, with no wildcards. Paths stay as they are, even with `;sid=a1` in them, and a dropped
+parameter doesn't make a request a search.
+
+The parameters are still used to keep other tabs off a trail, and to hold back a redirect, as the next
+section says. But **if nobody has asked for a destination without the parameter, it's taken to work that
+way.** So try such a redirect before you use it, and don't drop a parameter that chooses the page.
+
+## Where a log can mislead it
+
+Where a log can't settle something, a simple rule does, and each has a limit. [NOTES.md](NOTES.md) has the
+finer rules. "During the hunts" means at or after the start of the first hunt that's counted as a vote.
+
+- **Other tabs.** A log doesn't name tabs. If one visit shows a page being loaded both for the hunt and for
+  another tab, clicks on that page aren't counted, unless it's the dead link itself or the load looks just
+  like a back step.
+- **Unclear visitors.** A visitor is unclear if none of their hunts for a link succeeded, and at least
+  one couldn't be told from other tabs. A redirect needs `--min-share` of the successful and unclear
+  visitors together. They may really have agreed, so a good redirect can be held back. And someone
+  whose success left no trace in the log seems to have given up, and doesn't count against it.
 - **Files that pages load by themselves.** A GET that comes under 3 seconds after its referring page was last
-  loaded never ends a hunt, and is passed over in choosing a reading. It stays on the trail, and a later request
-  for the same file can count. So a visitor who really did click that fast isn't counted for it, nor is a
-  download that a page starts for them at once. And a map or a video that's fetched, or fetched again, after
-  3 seconds or more can still be taken for the answer. List those under `--ignore`.
+  loaded never ends a hunt. It stays on the trail, and a later request for the same file can count. So a
+  visitor who really did click that fast isn't counted for it, nor is a download that a page starts for them
+  at once. And a map or a video that's fetched, or fetched again, after 3 seconds or more can still be taken
+  for the answer. List those under `--ignore`.
 - **Error pages.** A link gets no redirect if three or more other paths led to it, ignoring queries. A path led
   to it if a person's GET for that path was redirected in the same second as their missing answer for the link,
   or the second before, with the same referrer or both with none. A log doesn't say where a redirect went. So
   an error page can still get a redirect if only one or two paths were seen to lead to it, or if it answers more
   slowly. And a real dead link with three old addresses gets none.
-- **Unclear visitors.** A visitor is unclear if none of their hunts for a link succeeded, and at least
-  one couldn't be told from other tabs. A redirect needs `--min-share` of the successful and unclear
-  visitors together. They may really have agreed, so a good redirect can be held back. And someone
-  whose success left no trace in the log seems to have given up, and doesn't count against it.
 - **Refused tracking parameters.** A 404 for `/bins?fbclid=1` counts for `/bins`. But there's no redirect
-  if, by just the requests with no tracking parameter, `/bins` works and was served at or after the start
-  of the first counted hunt. The counted hunts are the visitors' votes. If nobody has asked
-  for plain `/bins` since then, it can still be replaced.
-- **Repeated slashes.** `//bins` and `/bins` are one address. But there's no redirect from it if any one
-  spelling works, and was served at or after the start of the first counted hunt. And there's none to an address
-  that was missing or refused when it was last asked for with single slashes. If nobody has asked for that
-  spelling, or for the link's other spellings since the hunts began, the log can't hold the redirect back.
+  if, by just the requests with no tracking parameter, `/bins` works and was served during the hunts. If nobody
+  has asked for plain `/bins` since they began, it can still be replaced.
+- **Dropped parameters and repeated slashes.** `//bins` and `/bins` are one address, and so is `/bins?sid=1` if
+  `sid` is dropped. But there's no redirect from it if any one of those *spellings* works and was served during
+  the hunts. And there's none to an address that was missing or refused when it was last asked for with none of
+  the dropped parameters, with single slashes, or with both. If nobody has asked for the destination that way,
+  or for the link's other spellings during the hunts, the log can't hold the redirect back.
 - **Referrers cut to the host.** If at least 20 requests in people's visits have a referrer on the site,
   and at least 95% of those name just `/`, it prints no report or CSV, and exits with 2. A smaller log,
   or one that's only partly cut, gets through, and another tab's download can then count. A site whose
@@ -96,51 +218,6 @@ Where a log can't settle something, a simple rule does, and each has a limit:
 - With two dropped parameters, a file that's refused without one of them can still be proposed, if the refused
   request had the other.
 - In a pattern, `?` doesn't match a space, an accented letter or anything else that an address escapes. Use `*`.
-
-## Saying which pages are answers
-
-    tmp/deadlink --site council.example --answer '/leisure/*' \
-      --not-answer /login --not-answer /feedback --not-answer '/contact*' sample/access.log
-
-With `--answer`, a hunt that would have given up succeeds if the last page on its trail matches.
-Redirects, POSTs that aren't searches, GETs that come under 3 seconds after their page and the canceled
-half of a double click are passed over. It never reads `/`, a search, a download, a page where the hunt
-clicked its dead link, or an address that the visit had asked for or come from by the time of the dead link.
-A visitor's vote is their latest download or completed form for the link or, if they have none, their
-latest reading. The report shows readings like this:
-
-    /old -> /leisure/pool
-      3 hunts: 3 succeeded
-      3 visitors ended at /leisure/pool (3 only read it)
-        Trail from 2027-01-04T09:00:00
-           0s  /old (missing)
-           5s  /search?q=pool (search)
-           9s  ├─ /leisure/gym
-          20s  /leisure/pool (read)
-
-With `--not-answer`, a matching page is never read, and a matching download doesn't end a hunt. Nor
-does a form, if the pattern matches the page that first showed it or the path that it's sent to. Unlike
-with `--ignore`, those requests stay on the trail, and the hunt carries on through them.
-
-**A log can't tell reading a page from giving up on it,** nor which of the hunt's tabs was read last.
-So name answers narrowly, or list menus under `--not-answer`.
-
-## Leaving out session ids
-
-    tmp/deadlink --site council.example --drop-parameter sid --drop-parameter member sample/access.log
-
-The named parameters are left out of dead links, destinations and trails, as `utm_source` always is.
-So hunts for `/old?member=17` and `/old?member=18` add up, and so do votes for `/dogs?sid=a1` and
-`/dogs?sid=b2`. NAME is a parameter's whole name, in its own case, with no wildcards. Paths stay as they
-are, even with `;sid=a1` in them, and a dropped parameter doesn't make a request a search.
-
-The parameters are still used to keep other tabs off a trail, and to hold back a redirect. There's none
-to `/bins.pdf` if it was missing or refused when it was last asked for with none of the dropped parameters.
-And there's none from `/old` if it, or some `/old?member=…`, works and was served since the first counted
-hunt began.
-
-**If nobody has asked for a destination without the parameter, it's taken to work that way.** So try such
-a redirect before you use it, and don't drop a parameter that chooses the page.
 
 ## What's proved
 
