@@ -207,17 +207,70 @@ finer rules. "During the hunts" means at or after the start of the first hunt th
   or one that's only partly cut, gets through, and another tab's download can then count. A site whose
   clicks really are nearly all on its home page is refused.
 
+Some things in a log are missed or misread. A visitor whose success is missed seems to have given up, so a
+link whose visitors wanted different things can then get a redirect.
+
+- A form isn't completed if it's sent by GET or PUT, or if it answers 202 or 204, even with `--form`.
+- A file isn't counted if it's fetched under another browser name, as by a phone's download manager, or if it
+  has `;sid=…` after its extension.
+- A pattern with a query, such as `'/index.php?p=login'`, is accepted but matches nothing.
+- Lines with a syslog prefix are all read as one visitor's, with no warning. Take the prefix off first.
+
 ## Known bugs
 
-[REVIEWS.md](REVIEWS.md) has an input for each of these.
+**A second try of a dead link can lose a download.** Here a visitor gets a 404 for `/old`, opens `/pets` from
+outside the site, meets `/old` again on that page, and then downloads `/dogs.pdf` from `/pets`. Their clicks
+on `/pets` are missed, since it isn't on the first try's trail. So they seem to have given up, and a link
+whose visitors wanted different things can get a redirect.
 
-- If a visitor tries a dead link again from a page that isn't on the hunt's trail, their later clicks on that
-  page are missed. They seem to have given up, so a divided link can get a redirect.
-- A redirect on the way to a dead link, as from `/old/` to `/old`, can make a hunt unclear if it has no download
-  or form. That loses its reading, and can hold back a good redirect.
-- With two dropped parameters, a file that's refused without one of them can still be proposed, if the refused
-  request had the other.
-- In a pattern, `?` doesn't match a space, an accented letter or anything else that an address escapes. Use `*`.
+```console
+$ tmp/deadlink --site council.example sample/bugs/second-try.log
+Found 1 hunt from 1 dead link.
+
+== Other dead links (1) ==
+
+/old (no hunt succeeded)
+  1 hunt: 1 gave up
+```
+
+**A redirect on the way to a dead link can make a hunt unclear,** if the hunt has no download or form. Here a
+visitor on `/news` clicks `/old/`, which redirects to a missing `/old` in the same second, and then goes on
+to `/pool`. That should be a reading. Unclear hunts can also hold back a good redirect.
+
+```console
+$ tmp/deadlink --site council.example --answer /pool sample/bugs/redirect-on-the-way.log
+Found 1 hunt from 1 dead link.
+
+== Other dead links (1) ==
+
+/old (no hunt succeeded)
+  1 hunt: 1 couldn't be told from other tabs
+```
+
+**With two dropped parameters, a file that's refused without one of them can still be proposed.** Here three
+visitors go from `/old` to `/bins.pdf?sid=…&t=…`. Before the last does, someone gets a 404 for
+`/bins.pdf?sid=9`. That should hold the redirect back, but it doesn't, since it still had a `sid`.
+
+```console
+$ tmp/deadlink --site council.example --drop-parameter sid --drop-parameter t --csv sample/bugs/two-parameters.log
+from,to,agreeing_visitors,successful_visitors
+/old,/bins.pdf,3,3
+```
+
+**In a pattern, `?` doesn't match a space,** an accented letter or anything else that an address escapes. Here
+a visitor goes from `/old` to `/news%20letter.pdf` and to `/bins.pdf`, and should count for the second. Use
+`*` in place of `?`.
+
+```console
+$ tmp/deadlink --site council.example --not-answer '/news?letter.pdf' --trails 0 sample/bugs/escaped-space.log
+Found 1 hunt from 1 dead link.
+
+== Other dead links (1) ==
+
+/old (too few hunts agree)
+  1 hunt: 1 succeeded
+  1 visitor ended at /news%20letter.pdf
+```
 
 ## What's proved
 
