@@ -274,98 +274,129 @@ Found 1 hunt from 1 dead link.
 
 ## What's proved
 
-Apart from the first rule below, the proofs begin with requests that have been read and sorted into visits,
-and end before the report is written. They have two gaps in common:
+The compiler proves the rules in this section for every input. In short, every proposed redirect has enough
+different visitors behind it, and leads from a page that the logs show missing to one that they show working.
+Proposed redirects form no loop among themselves. And an unrelated tab's download or form is never a success,
+apart from the exceptions below.
 
+The proofs don't cover the whole program:
+
+- Apart from the rules on reading the logs, they begin with requests that have been read and sorted into
+  visits. They end before the report is written.
 - They take an address as the program spells it, without repeated slashes, tracking parameters or dropped
-  parameters, except where a rule below says otherwise. So a 404 for `//bins` counts as one for `/bins`.
+  parameters, unless a rule says otherwise. So a 404 for `//bins` counts as one for `/bins`.
 - They count the hunts that were found to be successful or unclear. Finding those is only tested, and a
   visitor whose success is missed doesn't count against a redirect.
 
-Reading the logs:
+### Enough visitors agree
+
+- At least `--min-hunts` different visitor ids voted for a proposed redirect's destination.
+- They are at least `--min-share` of the visitors whose hunts for that link succeeded. They would still be if
+  every unclear visitor had wanted something else.
+- Each visitor counts once. Their vote is their latest download or completed form for the link or, if they have
+  none, their latest reading.
+
+### Redirects are safe, as far as the logs show
+
+These rules go by the replies to GET and HEAD requests, in whatever order the lines came. Robots' requests
+count too, unless a named robot was restricted (401 or 403). An address is *missing* if it answered 404 or 410,
+and wasn't later served, redirected or restricted. It *works* if it was served later than every 404, 410, 401
+and 403, and wasn't redirected in a later second.
+
+- Every proposed redirect leads from a missing address to one that works.
+- No proposed redirect leads to the start of another. That still holds with the destination's query cut off,
+  though the cutting itself is only tested.
+- `/form` gets no redirect if a hunt ended at some `/form?…`.
+- `/form` gets no redirect if it, or some `/form?…`, works and was served during the hunts. That's judged by
+  all requests, by just those with no tracking parameter, and for each spelling by itself, such as
+  `/form?sid=1` or `//form`.
+- No redirect goes to an address that was missing or restricted when it was last asked for with none of the
+  dropped parameters, with single slashes, or with both. Being redirected by the site doesn't count here,
+  even if that leads back to the dead link.
+- A link that was found to be an error page gets no redirect.
+
+Spotting tracking parameters, keeping each spelling, merging slashes and finding error pages are only tested.
+
+### No link is passed over
+
+- Every dead link in a person's visit has a hunt, and appears once in the findings.
+- A link that's still missing is marked as one whose visitors wanted different things exactly when some hunt
+  succeeded and no destination has `--min-share`.
+- A link does get its redirect if enough visitors agree on a working address, unless a rule above holds it back.
+
+### A success is something that the visitor could have chosen
+
+- It's a served download, an accepted form or a served page, and it came after the dead link. Its destination
+  was served by a GET.
+- The destination isn't a page where the hunt had clicked its dead link by then. Nor is a page read if the
+  trail goes on to click the link there.
+- A success never comes under 3 seconds after the visit last loaded its referring page. A redirect, a 204 or a
+  499 loads no page. Nor does a page's GET of itself with other dropped parameters, unless the success's
+  referrer has those.
+- Nothing that `--not-answer` matches is a destination.
+- A page is read only if `--answer` matches it, it isn't `/`, and the visit hadn't asked for it or come from it
+  before the dead link.
+- Given a trail, `--answer` can only change its ending from giving up to a reading.
+
+Matching a pattern is only tested, and so is the rule that the same hunts begin with and without `--answer`.
+
+### An unrelated tab never counts
+
+Neither a success nor the GET that served its destination is ever a request from an unrelated tab, even one
+that shows the same pages as the hunt, or the pages that led to the dead link.
+
+A tab is unrelated if it never loads the dead link, and none of its clicks led there. It may have been opened
+before the dead link from anywhere, or after it from outside the site or from another unrelated tab. The proof
+leaves out these cases, in which another tab's clicks can count as the hunt's:
+
+- After the dead link, a tab comes from outside the site to the very page where the way to the dead
+  link began. That looks just like the Back button.
+- The hunt and another tab show one page, and one of them didn't load it in that visit, as it came from
+  the cache or was left open through a pause longer than `--pause`.
+- A referrer names another page than the one that was clicked, as when it's cut to the host.
+
+### Reading the logs
 
 - Once a line is read, neither its address nor its referrer has a parameter that `--drop-parameter` names.
   Dropping keeps the path, and the other parameters in their order. Undoing needless escapes is only tested.
 - A named robot's 401 or 403 has no effect on the findings. Recognizing a robot's name is only tested.
 
-Enough visitors agree:
-
-- Every proposed redirect has at least `--min-hunts` different visitor ids whose hunts ended at its
-  destination. They are at least `--min-share` of the visitors whose hunts for that link succeeded.
-- It would keep that share had every unclear visitor wanted something else.
-- Each visitor counts once, for their latest download or completed form or, if they have none, their
-  latest reading.
-
-Redirects are safe, as far as the logs show:
-
-- Every proposed redirect leads from a missing address to a working one, whatever order the requests
-  came in. Missing means that it answered 404 or 410, and wasn't later served, redirected or
-  restricted (401 or 403). Working means that it was served later than every 404, 410, 401 and 403, and
-  wasn't redirected in a later second. Only GET and HEAD count, from anyone, robots included.
-- No proposed redirect leads to the start of another, so they form no loop among themselves. That still
-  holds with the destination's query cut off, though the cutting itself is only tested.
-- `/form` gets no redirect if a hunt ended at some `/form?…`.
-- Nor does it if it, or some `/form?…`, works and was served since the first counted hunt began. That holds
-  by all requests, by just those with no tracking parameter, and for each address as it was logged, such as
-  `/form?member=17` or `//form`.
-- No redirect goes to an address that's missing or restricted by just the requests that had none of the
-  dropped parameters, by just those that had no repeated slash, or by just those that had neither. Being
-  redirected by the site doesn't count here, even if that leads back to the dead link.
-- For those last two rules, spotting tracking parameters, keeping the logged addresses and merging their
-  slashes are only tested.
-- A link that was found to be an error page gets no redirect. Finding those is only tested.
-
-No link is passed over:
-
-- Every dead link in a person's visit has a hunt, and appears once in the findings.
-- A link that's still missing is marked as divided exactly when some hunt succeeded and no destination
-  has `--min-share`.
-- It does get its redirect if enough visitors agree on a working address, unless a rule above holds it back.
-
-What counts as a success:
-
-- A hunt's success is a served download, an accepted form or a served page that came after its dead link.
-  Its destination was served by a GET, and isn't any page where the hunt had clicked its dead link by then.
-  Nor is a page read if the trail goes on to click the link there.
-- A success never comes under 3 seconds after the visit last loaded its referring page. A redirect, a 204 or a
-  499 loads no page. Nor does a page's GET of itself with other dropped parameters, unless the success's
-  referrer has those.
-- Nothing that `--not-answer` matches is a destination. A page is read only if `--answer` matches it,
-  it isn't `/`, and the visit hadn't asked for it or come from it before the dead link. Matching a pattern
-  is only tested.
-- Given a trail, `--answer` can only change its ending from giving up to a reading. That the same hunts
-  begin with and without it is only tested.
-- Neither the success nor that GET is ever a request from an unrelated tab, even one that shows the same
-  pages as the hunt, or the pages that led to the dead link. A tab is unrelated if it never loads the dead
-  link, and none of its clicks led there. It may have been opened before the dead link from anywhere, or
-  after it from outside the site or from another unrelated tab. The proof leaves out these cases, in which
-  another tab's clicks can count as the hunt's:
-  - After the dead link, a tab comes from outside the site to the very page where the way to the dead
-    link began. That looks just like the Back button.
-  - The hunt and another tab show one page, and one of them didn't load it in that visit, as it came from
-    the cache or was left open through a pause longer than `--pause`.
-  - A referrer names another page than the one that was clicked, as when it's cut to the host.
-
 ## What's only tested
 
-- Reading and merging logs, spelling addresses, splitting visits, and recognizing robots, redirects to
-  https, cut referrers, searches, downloads and forms.
-- Putting a visit in order, and that the output is the same for any order of lines. If one browser's
-  pages lead to each other in a circle within one second, their real order can't be recovered.
-- That real successes are found. Hunts are compared with a model browser that has tabs, back steps,
+- Tests cover reading and merging logs, spelling addresses and splitting visits. They also cover recognizing
+  robots, redirects to https, cut referrers, searches, downloads and forms.
+- Tests check that a visit is put in order, and that the output is the same for any order of lines. If one
+  browser's pages lead to each other in a circle within one second, their real order can't be recovered.
+- To check that real successes are found, hunts are compared with a model browser that has tabs, back steps,
   reloads, forms, scripts and several dead links. That doesn't catch the known bugs above.
-- That a double click, or another request that loads no page, doesn't lose a completed form.
-- That a reading is the trail's last page, that a surrender at a form reads nothing, and that a hunt
-  carries on through what `--not-answer` matches, including the path that a form is sent to.
-- Telling a back step from a tab that's still on a page before the dead link, or is opened from one
-  afterward. The two can look the same in a log, and such a tab's clicks can count as the hunt's.
-- That a tab stays off the trail when only a dropped parameter shows that it's unrelated.
-- That no dropped parameter is printed, and that naming one that the logs don't have changes nothing.
-- Passing the options and hunts from one stage to the next, and writing the report and the CSV. Drawn
-  crowds go from shuffled log lines to both, which are compared with a plain model and the rules.
+- Tests check that a double click, or another request that loads no page, doesn't lose a completed form.
+- Tests check that a reading is the trail's last page, that a surrender at a form reads nothing, and that a
+  hunt carries on through what `--not-answer` matches, including the path that a form is sent to.
+- Telling a back step from a tab that's still on a page before the dead link, or is opened from one afterward,
+  is only tested. The two can look the same in a log, and such a tab's clicks can count as the hunt's.
+- Tests check that a tab stays off the trail when only a dropped parameter shows that it's unrelated.
+- Tests check that no dropped parameter is printed, and that naming one that the logs don't have changes nothing.
+- Passing the options and hunts from one stage to the next, and writing the report and the CSV, are only
+  tested. Generated crowds go from shuffled log lines to both, which are compared with a plain model and the rules.
 
 ## What's checked at run time
 
 - `--min-hunts` is at least 2, and `--min-share` is from 51 to 100. The proofs rely on both.
 - Nothing is proved about panics. Indexes and arithmetic are guarded where the compiler can't rule
   out a fault.
+
+## Working on the code
+
+A log goes through these modules in src/, in this order:
+
+1. `requests` reads each line. `traffic` gathers the requests into visits, and `views` keeps what they show
+   about each address.
+2. `survey` goes through the visits. `trails` rebuilds each trail, and `hunts` works out how it ended.
+3. `findings` gives each link its verdict, from `voting` and `safety`. `report` writes the verdicts out.
+
+A module's own tests are beside it. Tests of the whole tool have a file for each subject, with fixed cases in
+src/examples and generated ones in src/drawn. The scripts in test/ run the built program, and one of them runs
+the examples on this page. Before you commit, run these:
+
+    stet prove --thorough
+    stet test --thorough --scripts

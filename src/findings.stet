@@ -118,13 +118,18 @@ pub fn weigh(
     if finding.verdict is :redirect(_) { not error_pages.has(finding.link) }
   }
 
+  // Nor does a path at which some hunt ended with a query.
+  claim every finding in result {
+    if finding.verdict is :redirect(_) { not is_reached_with_query(finding.link, all_hunts) }
+  }
+
   // A link that's missing is listed as divided exactly when its visitors wanted different things.
   claim every finding in result {
     (finding.verdict is :divided)
       == (views.merged.state(finding.link) == :missing and are_divided(finding.votes, quorum))
   }
 
-  // A redirect is held back for no reason but those above, and the risk of a loop.
+  // A redirect is held back for no reason but those above.
   claim every finding in result {
     every to: Address {
       if agree_on(to, finding.votes, quorum)
