@@ -297,10 +297,8 @@ fn walk(
 
     if accepted_form is some(form) and not search_boxes.sent(visit, at) {
       // If the dead link was on this form, the visitor has finished it without the link.
-      return :ended(
-        at,
-        if holders.has_page_or_form(form) { :gave_up } else { :completed_form(form) },
-      )
+      if holders.has_page_or_form(form) { return :ended(at, :gave_up) }
+      return :ended(at, :completed_form(form))
     }
   }
 
